@@ -1,0 +1,56 @@
+// A molecule as atoms and the bonds between them, with nothing about its shape.
+import ./source { Place }
+
+pub table BondKind | order: u8 {
+  single           | 1
+  double           | 2
+  triple           | 3
+}
+
+// An implied hydrogen has the place of the atom that it was added to.
+pub data Atom { element: Text, place: Place, is_implied: Bool = false }
+
+// The ends are positions in the molecule's atoms, and `low` is the earlier one.
+pub data Bond { low: Size, high: Size, kind: BondKind }
+
+pub type Molecule { pub readonly atoms: List<Atom>, pub readonly bonds: List<Bond> }
+  claim every bond in @bonds { bond.low < bond.high < @atoms.size }
+
+pub fn Molecule.new() -> Molecule { Molecule { atoms: [], bonds: [] } }
+
+// Returns the new atom's position.
+pub fn Molecule.add_atom(edit self, take atom: Atom) -> Size {
+  @atoms.push(atom)
+  @atoms.size - 1
+}
+
+pub fn Molecule.add_bond(edit self, one: Size, other: Size, kind: BondKind) {
+  require one != other, one < @atoms.size, other < @atoms.size
+
+  @bonds.push(Bond.between(one, other, kind))
+}
+
+pub fn Bond.between(one: Size, other: Size, kind: BondKind) -> Bond {
+  Bond { low: min(one, other), high: max(one, other), kind }
+}
+
+// An atom's load is the number of bonds that it makes, where a double bond counts as two.
+pub spec fn load_of(bonds: [Bond], atom: Int) -> Int {
+  bonds.sum(bond => if bond.low == atom or bond.high == atom { Int(bond.kind.order) } else { 0 })
+}
+
+pub fn Molecule.loads(self) -> List<Int> {
+  claim result.size == @atoms.size
+  claim every atom, load in result { load == load_of(@bonds, atom) }
+
+  var loads = List.filled(@atoms.size, 0)
+  for at, bond in @bonds {
+    invariant loads.size == @atoms.size
+    invariant every atom, load in loads { load == load_of(@bonds[..at], atom) }
+
+    loads[bond.low] += bond.kind.order
+    loads[bond.high] += bond.kind.order
+  }
+
+  loads
+}

@@ -54,3 +54,8 @@ pub fn Molecule.loads(self) -> List<Int> {
 
   loads
 }
+
+// Any word that's spelled like an element's symbol counts, since users can add elements.
+pub fn is_symbol(word: Str) -> Bool {
+  word.get(0) is some('A'..='Z') and word.bytes[1..].all(letter => letter is 'a'..='z')
+}

@@ -1,0 +1,88 @@
+// Gathers a grid's bond characters into strokes, without deciding what they join.
+import ./grid { Cell, Grid, down, right }
+import ./molecule { BondKind }
+import ./source { Problem, Unreadable }
+
+// One end of a stroke. It has a cell for each strand, so `||` has two.
+pub data End { cells: List<Cell>, heading: Cell }
+
+pub data Stroke { kind: BondKind, cells: List<Cell>, ends: [End; 2] }
+
+// The step from a character to the next one of the same stroke, in reading order.
+table step_along(char: Char) -> Cell? {
+  '-' or '_' or '=' or '#' => Cell { x: 1, y: 0 }
+  '|'                      => Cell { x: 0, y: 1 }
+  '/'                      => Cell { x: -1, y: 1 }
+  '\\'                     => Cell { x: 1, y: 1 }
+  else                     => none
+}
+
+pub fn is_stroke(char: Char) -> Bool { step_along(char) is not none }
+
+table kind_of(char: Char, strands: Int) -> BondKind? {
+  '=' | _ => :double
+  '#' | _ => :triple
+  _   | 1 => :single
+  _   | 2 => :double
+  _   | 3 => :triple
+  _   | _ => none
+}
+
+// Returns the cells of the straight line that starts at a cell.
+fn strand_from(grid: Grid, start: Cell, step: Cell) -> List<Cell> {
+  var cells: List<Cell> = [start], last = start
+  while continues(grid, last, step) {
+    last = last.plus(step)
+    cells.push(last)
+  }
+
+  cells
+}
+
+fn continues(grid: Grid, cell: Cell, step: Cell) -> Bool {
+  grid.at(cell.plus(step)) == grid.at(cell)
+}
+
+// Returns the strand that starts at a cell, and those that lie right beside it, as in `//`.
+fn strands_from(grid: Grid, start: Cell, step: Cell) -> List<List<Cell>> {
+  var strands: List<List<Cell>> = [strand_from(grid, start, step)], next = start.plus(right)
+  while step != right and grid.at(next) == grid.at(start) {
+    strands.push(strand_from(grid, next, step))
+    next = next.plus(right)
+  }
+
+  strands
+}
+
+// Whether some strands are all as long as each other, with no piece of another beside them.
+fn are_even(grid: Grid, strands: [List<Cell>]) -> Bool {
+  char = grid.at(strands[0][0])
+  strands.all(strand => strand.size == strands[0].size)
+    and strands[0].all(cell => grid.at(cell.minus(right)) != char)
+    and strands[strands.size - 1].all(cell => grid.at(cell.plus(right)) != char)
+}
+
+pub fn find(grid: Grid) -> List<Stroke> {
+  var strokes = List<Stroke>(), problems = List<Problem>(), used = Set<Cell>()
+  for start, mark in grid.marks {
+    step = step_along(mark.char) else continue
+    if used.has(start) { continue }
+
+    strands = strands_from(grid, start, step)
+    cells = strands.flatten()
+    used.extend(cells)
+    if step != right and not are_even(grid, strands) {
+      message = "strokes that lie side by side have to start and end together"
+      problems.push(Problem { place: mark.place, message })
+    } else if kind_of(mark.char, strands.size) is some(kind) {
+      first = End { cells: strands.map(strand => strand[0]), heading: step.opposite() }
+      last = End { cells: strands.map(strand => strand[strand.size - 1]), heading: step }
+      strokes.push(Stroke { kind, cells, ends: [first, last] })
+    } else {
+      problems.push(Problem { place: mark.place, message: "a bond has at most three strokes" })
+    }
+  }
+
+  if not problems.is_empty() { fail Unreadable { problems } }
+  strokes
+}

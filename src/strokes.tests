@@ -1,0 +1,26 @@
+fn strokes_in(text: Str) -> List<Stroke> { find(Grid(source.lines(text))) }
+fn kinds_in(text: Str) -> List<BondKind> { strokes_in(text).map(stroke => stroke.kind) }
+
+test "a line is one stroke, however long" {
+  expect kinds_in(each("-", "---", "__", "|\n|", " /\n/", "\\\n \\")) == [:single]
+  expect kinds_in(each("=", "===", "||", "||\n||", "//", " //\n//", "\\\\")) == [:double]
+  expect kinds_in(each("#", "##", "|||", "///", "\\\\\\")) == [:triple]
+}
+
+test "a turn or a gap starts another stroke" {
+  expect kinds_in(each("/\\", "- -", "| |", "/\n/", "-\n-")) == [:single, :single]
+  expect kinds_in("\\=//") == [:single, :double, :double]
+}
+
+test "an end has a cell for each strand, and heads away from its stroke" {
+  expect strokes_in(" //\n//")[0].ends == [
+    End { cells: [Cell { x: 1, y: 0 }, Cell { x: 2, y: 0 }], heading: Cell { x: 1, y: -1 } },
+    End { cells: [Cell { x: 0, y: 1 }, Cell { x: 1, y: 1 }], heading: Cell { x: -1, y: 1 } },
+  ]
+}
+
+test "uneven strands, and more than three, are refused" {
+  expect kinds_in(
+    each("||\n|", "|\n||", " |\n||", "||\n |", "|\n||\n |", "  /\n//", "||||")
+  ) fails Unreadable { .. }
+}

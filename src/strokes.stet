@@ -6,6 +6,9 @@ import ./source { Problem, Unreadable }
 // One end of a stroke. It has a cell for each strand, so `||` has two.
 pub data End { cells: List<Cell>, heading: Cell }
 
+// Returns the cells that the end points at.
+pub fn End.ahead(self) -> List<Cell> { @cells.map(cell => cell.plus(@heading)) }
+
 pub data Stroke { kind: BondKind, cells: List<Cell>, ends: [End; 2] }
 
 // The step from a character to the next one of the same stroke, in reading order.

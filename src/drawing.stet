@@ -1,0 +1,108 @@
+// Reads a drawing into the molecule that it shows, before any hydrogens are filled in.
+import graph { UnionFind }
+import ./endpoints { Scene }
+import ./grid { Cell, Grid, right }
+import ./molecule { Atom, Molecule }
+import ./source { Line, Place, Problem, Unreadable, unreadable }
+import ./strokes { Stroke }
+import ./valences { Valences }
+
+// A run of letters and digits, which has one for each cell from `start` on.
+data Word { text: Text, start: Cell }
+
+fn is_in_word(char: Char) -> Bool { char is 'A'..='Z' | 'a'..='z' | '0'..='9' }
+
+fn words(grid: Grid) -> List<Word> {
+  var words = List<Word>()
+  for cell, mark in grid.marks {
+    if not is_in_word(mark.char) { continue }
+    if not is_in_word(grid.at(cell.minus(right))) { words.push(Word { text: "", start: cell }) }
+    words[words.size - 1].text.push_char(mark.char)
+  }
+
+  words
+}
+
+// A molecule that's being read, and what has been found wrong so far.
+type Reading { molecule: Molecule = Molecule(), problems: List<Problem> = [] }
+
+fn Reading.report(edit self, place: Place, message: Str) {
+  @problems.push(Problem { place, message })
+}
+
+// Each stage relies on the one before, so it would only add false reports to that one's problems.
+fn Reading.end_stage(self) {
+  if not @problems.is_empty() { fail Unreadable { problems: @problems } }
+}
+
+fn Reading.check_characters(edit self, grid: Grid) {
+  for _, mark in grid.marks {
+    if not is_in_word(mark.char) and not strokes.is_stroke(mark.char) {
+      @report(mark.place, "'{mark.char}' is neither a stroke nor part of a label")
+    }
+  }
+}
+
+// Returns the atom that each character of a label stands for.
+fn Reading.add_labels(edit self, grid: Grid, valences: Valences) -> Map<Cell, Size> {
+  var atom_at = Map<Cell, Size>()
+  for word in words(grid) {
+    place = grid.place(word.start)
+    if not valences.has(word.text) {
+      @report(place, "{word.text} isn't a known element")
+      continue
+    }
+
+    atom = @molecule.add_atom(Atom { element: word.text, place })
+    for x in 0..word.text.size { atom_at[word.start.plus(Cell { x, y: 0 })] = atom }
+  }
+
+  atom_at
+}
+
+fn Reading.add_strokes(edit self, scene: Scene, found: [Stroke]) {
+  atoms = endpoints.resolve(scene, found).map(endpoint => endpoint.atom)
+  var joined = Set.of(@molecule.bonds.map(bond => (bond.low, bond.high)))
+  for at, stroke in found {
+    (one, other) = (atoms[2 * at], atoms[2 * at + 1])
+    place = scene.grid.place(stroke.cells[0])
+    if one == other {
+      @report(place, "this stroke's endpoints are uncertain: both are at the same atom")
+    } else if not joined.add((min(one, other), max(one, other))) {
+      @report(place, "this stroke's endpoints are uncertain: those atoms are already joined")
+    } else {
+      @molecule.add_bond(one, other, stroke.kind)
+    }
+  }
+}
+
+// A piece that nothing joins to the rest is most likely stray text, or the sign of a lost stroke.
+fn Reading.check_in_one_piece(edit self) {
+  var pieces = UnionFind()
+  for bond in @molecule.bonds { _ = pieces.union(bond.low, bond.high) }
+  for atom, first in pieces.labels(@molecule.atoms.size) {
+    if atom == first and atom > 0 {
+      @report(
+        @molecule.atoms[atom].place,
+        "no stroke joins this to the piece at {@molecule.atoms[0].place}",
+      )
+    }
+  }
+}
+
+pub fn read(lines: [Line], valences: Valences) -> Molecule {
+  grid = Grid(lines)
+  if grid.marks.is_empty() {
+    fail unreadable(Place { line: lines.first()?.number else 1, column: 1 }, "there's no drawing")
+  }
+
+  var reading = Reading {}
+  reading.check_characters(grid)
+  atom_at = reading.add_labels(grid, valences)
+  reading.end_stage()
+  reading.add_strokes(Scene { grid, atom_at }, strokes.find(grid))
+  reading.end_stage()
+  reading.check_in_one_piece()
+  reading.end_stage()
+  reading.molecule
+}

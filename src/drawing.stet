@@ -60,8 +60,20 @@ fn Reading.add_labels(edit self, grid: Grid, valences: Valences) -> Map<Cell, Si
   atom_at
 }
 
+// Returns two atoms for each stroke, in order.
+fn Reading.add_corners(edit self, scene: Scene, found: [Stroke]) -> List<Size> {
+  var carbons = Map<Size, Size>()
+  endpoints.resolve(scene, found).map(endpoint => match endpoint {
+    :atom(atom) => atom
+    :corner(end) => carbons.get_or_insert_by(end, () => {
+      place = scene.grid.place(found[end / 2].ends[end % 2].cells[0])
+      @molecule.add_atom(Atom { element: "C", place })
+    })
+  })
+}
+
 fn Reading.add_strokes(edit self, scene: Scene, found: [Stroke]) {
-  atoms = endpoints.resolve(scene, found).map(endpoint => endpoint.atom)
+  atoms = @add_corners(scene, found)
   var joined = Set.of(@molecule.bonds.map(bond => (bond.low, bond.high)))
   for at, stroke in found {
     (one, other) = (atoms[2 * at], atoms[2 * at + 1])

@@ -17,7 +17,7 @@ test "a stroke that ends at nothing is reported" {
   expect outcome("C-O-") == "1:4: this stroke's right endpoint is uncertain: it ends at no atom"
   expect outcome("C-  O") == "1:2: this stroke's right endpoint is uncertain: it ends at no atom"
   expect outcome("C\n |\n O")
-    == "2:2: this stroke's upper endpoint is uncertain: it ends at no atom"
+    == "2:2: this stroke's upper endpoint is uncertain: it stops near something without reaching it"
 }
 
 test "a stroke between two atoms is reported" {

@@ -1,13 +1,21 @@
 // Decides where each stroke ends, or reports that it's uncertain.
+//
+// An end that points straight at a label is settled. The others are gathered into junctions of ends
+// that meet, and all the ends in a junction share an endpoint.
+import graph { UnionFind }
 import ./grid { Cell, Grid }
 import ./source { Problem, Unreadable }
 import ./strokes { End, Stroke }
 
-pub data Endpoint { atom: Size }
+// A corner is an unlabeled carbon, and is known by the number of the first end that's there.
+pub type Endpoint = atom(Size) | corner(Size)
 
 table Doubt | message: Str {
   loose     | "it ends at no atom"
   two_atoms | "it could end at either of two atoms"
+  near_miss | "it stops near something without reaching it"
+  no_turn   | "it meets another stroke, but they make no corner"
+  hits_side | "it runs into the side of another stroke"
 }
 
 // A drawing's grid, and the atom that each character of a label stands for.
@@ -19,33 +27,149 @@ fn Scene.atoms_in(self, cells: [Cell]) -> List<Size> {
   atoms
 }
 
-// People put spaces around a dash, as in `C - O`, so a level stroke reaches over one blank.
-fn Scene.atoms_over_gap(self, end: End) -> List<Size> {
+// Returns the atoms whose labels an end touches without pointing at them, as in `/\OH`. People put
+// spaces around a dash, as in `C - O`, so a level stroke also reaches over one blank.
+fn Scene.atoms_in_reach(self, end: End) -> List<Size> {
+  centers = end.tips
+    .flat_map(tip => tip.surroundings())
+    .filter(point => point.x % 2 == 0 and point.y % 2 == 0)
+  touched = centers.map(center => Cell { x: center.x / 2, y: center.y / 2 })
   gaps = end.ahead().filter(cell => end.heading.y == 0 and @grid.is_blank(cell))
-  @atoms_in(gaps.map(cell => cell.plus(end.heading)))
+  @atoms_in(touched + gaps.map(cell => cell.plus(end.heading)))
 }
 
-fn Scene.endpoint(self, end: End) -> Endpoint {
-  match @atoms_in(end.ahead()) + @atoms_over_gap(end) {
-    [] => fail Doubt.loose
-    [atom] => Endpoint { atom }
-    else => fail Doubt.two_atoms
+// Whether two ends that point at the same blank cell have a clear way there. The slashes in `\ /`
+// do, but those in `\_/` belong to different corners.
+fn can_converge(grid: Grid, blank: Cell, one: End, other: End) -> Bool {
+  if not (one.ahead() + other.ahead()).all(cell => grid.is_blank(cell)) { return false }
+  sum = one.heading.plus(other.heading)
+  sum.x % 2 != 0
+    or sum.y % 2 != 0
+    or grid.is_blank(blank.minus(Cell { x: sum.x / 2, y: sum.y / 2 }))
+}
+
+// Returns, for each end, those that it meets, which include itself. Two ends meet if their tips are
+// within half a cell of each other, or if they converge on a blank cell.
+fn meetings(grid: Grid, ends: [End]) -> List<List<Size>> {
+  var with_tip = Map<Cell, List<Size>>(), pointing_at = Map<Cell, List<Size>>()
+  for at, end in ends {
+    for tip in end.tips { with_tip.get_or_insert(tip, []).push(at) }
+    for cell in end.ahead() { pointing_at.get_or_insert(cell, []).push(at) }
   }
+
+  ends.map(end => {
+    var met = List<Size>()
+    for point in end.tips.flat_map(tip => tip.surroundings()) {
+      if with_tip.get(point) is some(others) { met.extend(others) }
+    }
+
+    for blank in end.ahead().filter(cell => grid.is_blank(cell)) {
+      met.append(pointing_at[blank].filter(other => can_converge(grid, blank, end, ends[other])))
+    }
+
+    met
+  })
+}
+
+// Stroke n has ends 2n and 2n + 1. The lists but `strokes` have an item for each end.
+type Layout {
+  scene: read Scene,
+  strokes: [Stroke],
+  ends: List<End>,
+  pointed_at: List<List<Size>>,
+  meets: List<List<Size>>,
+  first_in_junction: List<Size>,
+  junctions: Map<Size, List<Size>>,
+}
+
+fn Layout.new(scene: Scene, strokes: [Stroke]) -> Layout {
+  ends = strokes.flat_map(stroke => stroke.ends.list())
+  pointed_at = ends.map(end => scene.atoms_in(end.ahead()))
+  meets = meetings(scene.grid, ends)
+  var sets = UnionFind()
+  for at, met in meets {
+    for other in met {
+      if pointed_at[at].is_empty() and pointed_at[other].is_empty() { _ = sets.union(at, other) }
+    }
+  }
+
+  first_in_junction = sets.labels(ends.size)
+  var junctions = Map<Size, List<Size>>()
+  for at, first in first_in_junction { junctions.get_or_insert(first, []).push(at) }
+  Layout { scene, strokes, ends, pointed_at, meets, first_in_junction, junctions }
+}
+
+fn Layout.junction_of(self, end: Size) -> [Size] { @junctions[@first_in_junction[end]] }
+
+// Whether some cells hold nothing but the strokes of a junction.
+fn Layout.hold_only(self, cells: [Cell], junction: [Size]) -> Bool {
+  cells.all(cell => {
+    @scene.grid.is_blank(cell) or junction.any(end => @strokes[end / 2].cells.has(cell))
+  })
+}
+
+// Returns the atom that a junction is at, or none if it's away from every label. Its own ends, and
+// the settled ones that they meet, all have to agree.
+fn Layout.atom_of(self, junction: [Size]) -> Size? {
+  var atoms = Set<Size>()
+  for end in junction {
+    atoms.extend(@scene.atoms_in_reach(@ends[end]))
+    for other in @meets[end] { atoms.extend(@pointed_at[other]) }
+  }
+
+  if atoms.size > 1 { fail Doubt.two_atoms }
+  atom = try atoms.keys().first()
+  if junction.any(end => @scene.atoms_in_reach(@ends[end]).is_empty()) { fail Doubt.near_miss }
+  atom
+}
+
+fn Layout.check_corner(self, junction: [Size]) {
+  heading = @ends[junction[0]].heading
+  if junction.all(
+    end => @ends[end].heading == heading or @ends[end].heading == heading.opposite()
+  ) {
+    fail Doubt.no_turn
+  }
+
+  if not @hold_only(junction.flat_map(end => @ends[end].ahead()), junction) { fail Doubt.hits_side }
+}
+
+// In a skeleton such as `/\/`, a line's free end is a carbon. That's only certain if the line comes
+// from a corner, and there's nothing nearby that it could have been meant to reach.
+fn Layout.check_free_end(self, end: Size) {
+  origin = @junction_of(end ^ 1)
+  if not @hold_only(@ends[end].ahead().flat_map(cell => cell.surroundings()), origin) {
+    fail Doubt.near_miss
+  }
+
+  is_from_corner =
+    origin.size > 1 and origin.all(other => @scene.atoms_in_reach(@ends[other]).is_empty())
+  if not is_from_corner { fail Doubt.loose }
+}
+
+fn Layout.endpoint(self, junction: [Size]) -> Endpoint {
+  first = junction[0]
+  if @pointed_at[first].size > 1 { fail Doubt.two_atoms }
+  if @pointed_at[first] is [atom] { return :atom(atom) }
+  if @atom_of(junction) is some(atom) { return :atom(atom) }
+
+  if junction.size == 1 { @check_free_end(first) } else { @check_corner(junction) }
+  :corner(first)
 }
 
 // Returns two endpoints for each stroke, in order.
 pub fn resolve(scene: Scene, strokes: [Stroke]) -> List<Endpoint> {
-  var endpoints = List<Endpoint>(), problems = List<Problem>()
-  for stroke in strokes {
-    for end in stroke.ends {
-      endpoints.push(scene.endpoint(end)) catch doubt {
-        problems.push(uncertain(scene.grid, end, doubt))
-      }
+  layout = Layout(scene, strokes)
+  var endpoints = Map<Size, Endpoint>(), problems = List<Problem>()
+  for first, junction in layout.junctions {
+    endpoints[first] = layout.endpoint(junction) catch doubt {
+      problems.push(uncertain(scene.grid, layout.ends[first], doubt))
+      continue
     }
   }
 
   if not problems.is_empty() { fail Unreadable { problems } }
-  endpoints
+  layout.first_in_junction.map(first => endpoints[first])
 }
 
 table side_name(x: Int, y: Int) -> Str {

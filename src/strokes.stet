@@ -3,8 +3,9 @@ import ./grid { Cell, Grid, down, right }
 import ./molecule { BondKind }
 import ./source { Problem, Unreadable }
 
-// One end of a stroke. It has a cell for each strand, so `||` has two.
-pub data End { cells: List<Cell>, heading: Cell }
+// One end of a stroke. It has a cell and a tip for each strand, so `||` has two. A tip is the point
+// where the ink stops. It's measured in half cells, so a cell's center is at twice its x and y.
+pub data End { cells: List<Cell>, heading: Cell, tips: List<Cell> }
 
 // Returns the cells that the end points at.
 pub fn End.ahead(self) -> List<Cell> { @cells.map(cell => cell.plus(@heading)) }
@@ -42,8 +43,29 @@ fn strand_from(grid: Grid, start: Cell, step: Cell) -> List<Cell> {
   cells
 }
 
+// A diagonal line stops where another stroke's tip lands on it, since the two make a corner there.
 fn continues(grid: Grid, cell: Cell, step: Cell) -> Bool {
-  grid.at(cell.plus(step)) == grid.at(cell)
+  if grid.at(cell.plus(step)) != grid.at(cell) { return false }
+  if step.x == 0 or step.y == 0 { return true }
+
+  crossing = if grid.at(cell) == '/' { '\\' } else { '/' }
+  beside = grid.at(cell.plus(Cell { x: step.x, y: 0 }))
+  beside != crossing and beside != '_' and grid.at(cell.plus(down)) != crossing
+}
+
+fn tip(grid: Grid, cell: Cell, heading: Cell) -> Cell {
+  edge = cell.plus(cell).plus(heading)
+  if grid.at(cell) != '_' { return edge }
+
+  // In `/__\`, the underscores reach the feet of the slashes. With more underscores right above,
+  // they may be half of a double bond instead, so they're left short and get reported.
+  overhanging = if heading == right { '\\' } else { '/' }
+  reaches_foot = grid.at(cell.plus(heading)) == overhanging and grid.at(cell.minus(down)) != '_'
+  edge.plus(Cell { x: if reaches_foot { 2 * heading.x } else { 0 }, y: 1 })
+}
+
+fn end_at(grid: Grid, take cells: List<Cell>, heading: Cell) -> End {
+  End { tips: cells.map(cell => tip(grid, cell, heading)), cells, heading }
 }
 
 // Returns the strand that starts at a cell, and those that lie right beside it, as in `//`.
@@ -78,8 +100,8 @@ pub fn find(grid: Grid) -> List<Stroke> {
       message = "strokes that lie side by side have to start and end together"
       problems.push(Problem { place: mark.place, message })
     } else if kind_of(mark.char, strands.size) is some(kind) {
-      first = End { cells: strands.map(strand => strand[0]), heading: step.opposite() }
-      last = End { cells: strands.map(strand => strand[strand.size - 1]), heading: step }
+      first = end_at(grid, strands.map(strand => strand[0]), step.opposite())
+      last = end_at(grid, strands.map(strand => strand[strand.size - 1]), step)
       strokes.push(Stroke { kind, cells, ends: [first, last] })
     } else {
       problems.push(Problem { place: mark.place, message: "a bond has at most three strokes" })

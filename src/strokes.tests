@@ -12,11 +12,17 @@ test "a turn or a gap starts another stroke" {
   expect kinds_in("\\=//") == [:single, :double, :double]
 }
 
-test "an end has a cell for each strand, and heads away from its stroke" {
-  expect strokes_in(" //\n//")[0].ends == [
-    End { cells: [Cell { x: 1, y: 0 }, Cell { x: 2, y: 0 }], heading: Cell { x: 1, y: -1 } },
-    End { cells: [Cell { x: 0, y: 1 }, Cell { x: 1, y: 1 }], heading: Cell { x: -1, y: 1 } },
-  ]
+test "an end has a cell and a tip for each strand, and heads away from its stroke" {
+  [upper, lower] = strokes_in(" //\n//")[0].ends
+  expect upper.cells == [Cell { x: 1, y: 0 }, Cell { x: 2, y: 0 }]
+  expect upper.tips == [Cell { x: 3, y: -1 }, Cell { x: 5, y: -1 }]
+  expect lower.cells == [Cell { x: 0, y: 1 }, Cell { x: 1, y: 1 }]
+  expect upper.heading == Cell { x: 1, y: -1 } and lower.heading == Cell { x: -1, y: 1 }
+}
+
+test "a diagonal is cut where another stroke lands on it" {
+  expect kinds_in(each(" /\n/\\", "\\/\n/", "_/\n/")).size == 3
+  expect kinds_in("\\/\n/\\").size == 4
 }
 
 test "uneven strands, and more than three, are refused" {

@@ -2,6 +2,7 @@
 import graph { UnionFind }
 import ./endpoints { Scene }
 import ./grid { Cell, Grid, right }
+import ./labels { Demand }
 import ./molecule { Atom, Molecule }
 import ./source { Line, Place, Problem, Unreadable, unreadable }
 import ./strokes { Stroke }
@@ -24,7 +25,11 @@ fn words(grid: Grid) -> List<Word> {
 }
 
 // A molecule that's being read, and what has been found wrong so far.
-type Reading { molecule: Molecule = Molecule(), problems: List<Problem> = [] }
+type Reading {
+  molecule: Molecule = Molecule(),
+  demands: List<Demand> = [],
+  problems: List<Problem> = [],
+}
 
 fn Reading.report(edit self, place: Place, message: Str) {
   @problems.push(Problem { place, message })
@@ -47,14 +52,13 @@ fn Reading.check_characters(edit self, grid: Grid) {
 fn Reading.add_labels(edit self, grid: Grid, valences: Valences) -> Map<Cell, Size> {
   var atom_at = Map<Cell, Size>()
   for word in words(grid) {
-    place = grid.place(word.start)
-    if not valences.has(word.text) {
-      @report(place, "{word.text} isn't a known element")
+    label = labels.add(edit @molecule, word.text, grid.place(word.start), valences) catch bad {
+      @problems.extend(bad.problems)
       continue
     }
 
-    atom = @molecule.add_atom(Atom { element: word.text, place })
-    for x in 0..word.text.size { atom_at[word.start.plus(Cell { x, y: 0 })] = atom }
+    @demands.extend(label.demands)
+    for x, atom in label.atom_at { atom_at[word.start.plus(Cell { x, y: 0 })] = atom }
   }
 
   atom_at
@@ -88,6 +92,16 @@ fn Reading.add_strokes(edit self, scene: Scene, found: [Stroke]) {
   }
 }
 
+fn Reading.check_demands(edit self, valences: Valences) {
+  loads = @molecule.loads()
+  for demand in @demands {
+    atom = @molecule.atoms[demand.atom]
+    if demand.complaint(atom, loads[demand.atom], valences) is some(message) {
+      @problems.push(Problem { place: atom.place, message })
+    }
+  }
+}
+
 // A piece that nothing joins to the rest is most likely stray text, or the sign of a lost stroke.
 fn Reading.check_in_one_piece(edit self) {
   var pieces = UnionFind()
@@ -114,6 +128,7 @@ pub fn read(lines: [Line], valences: Valences) -> Molecule {
   reading.end_stage()
   reading.add_strokes(Scene { grid, atom_at }, strokes.find(grid))
   reading.end_stage()
+  reading.check_demands(valences)
   reading.check_in_one_piece()
   reading.end_stage()
   reading.molecule

@@ -11,7 +11,8 @@ pub spec fn is_filled(normal: [u8], drawn: Int, filled: Int) -> Bool {
     and every valence in normal { valence < drawn or valence >= filled }
 }
 
-fn missing_hydrogens(normal: [u8], load: Int) -> Int {
+// Returns how many hydrogens an atom with `load` bonds needs.
+pub fn missing(normal: [u8], load: Int) -> Int {
   claim result >= 0 and is_filled(normal, load, load + result)
 
   valence = normal.filter(valence => valence >= load).min() else return 0
@@ -54,11 +55,9 @@ pub fn fill(drawn: Molecule, valences: Valences) -> Molecule {
   }
 
   loads = drawn.loads()
-  missing = List.filled_by(
-    loads.size,
-    at => missing_hydrogens(valences.normal(drawn.atoms[at].element), loads[at]),
-  )
-  add_hydrogens(drawn, missing)
+  counts =
+    List.filled_by(loads.size, at => missing(valences.normal(drawn.atoms[at].element), loads[at]))
+  add_hydrogens(drawn, counts)
 }
 
 fn add_hydrogens(drawn: Molecule, counts: [Int]) -> Molecule {

@@ -39,6 +39,14 @@ test "overloaded atoms are flagged after the list" with scenarios {
   })
 }
 
+test "a label that's short of hydrogens is filled, with a note" with scenarios {
+  with_tool(() => {
+    result = run_command("", input: "CH3-CH-C-H")
+    expect result.exit_code == 0 and result.stdout.starts_with("formula C3H8\n")
+    expect result.stdout.ends_with("end\nnote: C at 1:5 got 1 hydrogen more than its label shows\n")
+  })
+}
+
 test "an uncertain stroke is reported, and no formula is written" with scenarios {
   with_tool(() => {
     stderr = "stdin:1:4: this stroke's right endpoint is uncertain: it ends at no atom\n"

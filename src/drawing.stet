@@ -6,7 +6,10 @@ import ./labels { Demand }
 import ./molecule { Atom, Molecule }
 import ./source { Line, Place, Problem, Unreadable, unreadable }
 import ./strokes { Stroke }
-import ./valences { Valences }
+import ./vocabulary { Vocabulary }
+
+// The element that a `*` is given, in the definition of an abbreviation.
+pub const star = "*"
 
 // A run of letters and digits, which has one for each cell from `start` on.
 data Word { text: Text, start: Cell }
@@ -40,25 +43,32 @@ fn Reading.end_stage(self) {
   if not @problems.is_empty() { fail Unreadable { problems: @problems } }
 }
 
-fn Reading.check_characters(edit self, grid: Grid) {
+fn Reading.check_characters(edit self, grid: Grid, allows_stars: Bool) {
   for _, mark in grid.marks {
-    if not is_in_word(mark.char) and not strokes.is_stroke(mark.char) {
+    if is_in_word(mark.char) or strokes.is_stroke(mark.char) { continue }
+    if mark.char != '*' or not allows_stars {
       @report(mark.place, "'{mark.char}' is neither a stroke nor part of a label")
     }
   }
 }
 
 // Returns the atom that each character of a label stands for.
-fn Reading.add_labels(edit self, grid: Grid, valences: Valences) -> Map<Cell, Size> {
+fn Reading.add_labels(edit self, grid: Grid, vocabulary: Vocabulary) -> Map<Cell, Size> {
   var atom_at = Map<Cell, Size>()
   for word in words(grid) {
-    label = labels.add(edit @molecule, word.text, grid.place(word.start), valences) catch bad {
+    label = labels.add(edit @molecule, word.text, grid.place(word.start), vocabulary) catch bad {
       @problems.extend(bad.problems)
       continue
     }
 
     @demands.extend(label.demands)
     for x, atom in label.atom_at { atom_at[word.start.plus(Cell { x, y: 0 })] = atom }
+  }
+
+  for cell, mark in grid.marks {
+    if mark.char == '*' {
+      atom_at[cell] = @molecule.add_atom(Atom { element: star, place: mark.place })
+    }
   }
 
   atom_at
@@ -92,11 +102,11 @@ fn Reading.add_strokes(edit self, scene: Scene, found: [Stroke]) {
   }
 }
 
-fn Reading.check_demands(edit self, valences: Valences) {
+fn Reading.check_demands(edit self, vocabulary: Vocabulary) {
   loads = @molecule.loads()
   for demand in @demands {
     atom = @molecule.atoms[demand.atom]
-    if demand.complaint(atom, loads[demand.atom], valences) is some(message) {
+    if demand.rule.complaint(atom.element, loads[demand.atom], vocabulary) is some(message) {
       @problems.push(Problem { place: atom.place, message })
     }
   }
@@ -116,19 +126,19 @@ fn Reading.check_in_one_piece(edit self) {
   }
 }
 
-pub fn read(lines: [Line], valences: Valences) -> Molecule {
+pub fn read(lines: [Line], vocabulary: Vocabulary, allows_stars: Bool = false) -> Molecule {
   grid = Grid(lines)
   if grid.marks.is_empty() {
     fail unreadable(Place { line: lines.first()?.number else 1, column: 1 }, "there's no drawing")
   }
 
   var reading = Reading {}
-  reading.check_characters(grid)
-  atom_at = reading.add_labels(grid, valences)
+  reading.check_characters(grid, allows_stars)
+  atom_at = reading.add_labels(grid, vocabulary)
   reading.end_stage()
   reading.add_strokes(Scene { grid, atom_at }, strokes.find(grid))
   reading.end_stage()
-  reading.check_demands(valences)
+  reading.check_demands(vocabulary)
   reading.check_in_one_piece()
   reading.end_stage()
   reading.molecule

@@ -29,5 +29,5 @@ test "what isn't one molecule is reported" {
   expect outcome(" \n") == "1:1: there's no drawing"
   expect outcome("C-C  O") == "1:6: no stroke joins this to the piece at 1:1"
   expect outcome("Q-N+")
-    == "1:4: '+' is neither a stroke nor part of a label\n1:1: Q isn't made of known elements"
+    == "1:4: '+' is neither a stroke nor part of a label\n1:1: Q isn't made of known elements and abbreviations"
 }

@@ -1,38 +1,37 @@
 // Reads labels such as Cl, CH3, H3C and CH2OH.
 //
-// A label is a chain of one or more links. A link is an atom, with the pendants that are written
-// beside it, which are atoms that make just one bond.
+// A label is a chain of one or more links. A link is a center, with the pendants that are written
+// beside it, which make just one bond each. Both may be elements or abbreviations.
 import ./hydrogens
 import ./molecule { Atom, Molecule }
 import ./source { Place, unreadable }
-import ./valences { Valences }
+import ./vocabulary { Vocabulary }
 
 // A name in a label, with its count. It covers the label's bytes up to `end`.
 data Part { name: Text, count: Int, start: Size, end: Size }
 
 data Link { center: Part, pendants: List<Part> }
 
-// A chain leaves out its bonds, so CHO might be read as C-O as well as C=O. It's only trusted if
-// each of its atoms ends up with no room for a hydrogen.
-pub data Demand { label: Text, atom: Size }
+// Something that has to be true of an atom's bonds once all strokes are added.
+pub data Demand { atom: Size, rule: Rule }
+
+pub type Rule =
+  // A chain leaves out its bonds, so CHCH2 might be read with a single bond or a double one. It's
+  // only trusted if its atoms end up with no room for a hydrogen.
+  | saturated(label: Text)
+  // A second stroke on Ph mustn't quietly take the place of a hydrogen.
+  | as_defined(abbreviation: Text, inner_bonds: Int, open_bonds: Int)
 
 // `atom_at` has the atom that each of the label's characters stands for.
 pub data Label { atom_at: List<Size>, demands: List<Demand> }
 
-fn longest_name(text: Str, valences: Valences) -> Str? {
-  for size in reverse 1..text.size + 1 {
-    if valences.has(text[..size]) { return text[..size] }
-  }
-
-  none
-}
-
-fn parts_of(label: Str, valences: Valences) -> List<Part>? {
+fn parts_of(label: Str, vocabulary: Vocabulary) -> List<Part>? {
   var parts = List<Part>(), start: Size = 0
   while start < label.size {
-    name = try longest_name(label[start..], valences)
+    name = try vocabulary.name_at(label, start)
     var end = start + name.size, count = 1
     if label.get(end) is some(digit) and digit is '1'..='9' {
+      if label[end - 1].is_digit() { return none }
       count = Int(digit - '0')
       end += 1
     }
@@ -44,12 +43,10 @@ fn parts_of(label: Str, valences: Valences) -> List<Part>? {
   parts
 }
 
-fn is_pendant(part: Part, valences: Valences) -> Bool { valences.normal(part.name).min() == 1 }
-
 // A pendant belongs to the center before it, or to the first one if there's none before it. Returns
 // none if the label doesn't say how its atoms are joined, as with C2H6O.
-fn links_of(parts: [Part], valences: Valences) -> List<Link>? {
-  first = parts.find_where(part => not is_pendant(part, valences)) else {
+fn links_of(parts: [Part], vocabulary: Vocabulary) -> List<Link>? {
+  first = parts.find_where(part => not vocabulary.is_pendant(part.name)) else {
     // Pendants can only stand alone, or join each other in a pair, as in HCl or H2.
     if parts.sum(part => part.count) > 2 { return none }
     return parts.flat_map(part => List.filled(part.count, Link { center: part, pendants: [] }))
@@ -57,7 +54,7 @@ fn links_of(parts: [Part], valences: Valences) -> List<Link>? {
 
   var links: List<Link> = [Link { center: parts[first], pendants: parts[..first] }]
   for part in parts[first + 1..] {
-    if is_pendant(part, valences) {
+    if vocabulary.is_pendant(part.name) {
       links[links.size - 1].pendants.push(part)
     } else {
       links.push(Link { center: part, pendants: [] })
@@ -68,13 +65,39 @@ fn links_of(parts: [Part], valences: Valences) -> List<Link>? {
   links
 }
 
-// Returns the link's center.
-fn add_link(edit molecule: Molecule, link: Link, place: Place) -> Size {
-  center = molecule.add_atom(Atom { element: link.center.name, place })
+// Returns the atom at which the element or abbreviation is joined to others.
+fn Label.add_name(
+  edit self,
+  edit molecule: Molecule,
+  name: Str,
+  place: Place,
+  vocabulary: Vocabulary,
+) -> Size {
+  group = vocabulary.abbreviation(name) else return molecule.add_atom(Atom { element: name, place })
+  head = molecule.add_all(group.molecule, place) + group.head
+  rule = Rule.as_defined(name, group.molecule.loads()[group.head], group.open_bonds)
+  @demands.push(Demand { atom: head, rule })
+  head
+}
+
+// Returns the link's center. A stroke at a pendant normally means the center, as in -NMe-. But a
+// name such as CN looks like more of the chain, and OCN- isn't joined by its O. So that pendant
+// keeps the stroke, which then breaks its demand and is reported.
+fn Label.add_link(
+  edit self,
+  edit molecule: Molecule,
+  link: Link,
+  place: Place,
+  vocabulary: Vocabulary,
+) -> Size {
+  center = @add_name(edit molecule, link.center.name, place, vocabulary)
+  @atom_at.grow_to(max(link.center.end, link.pendants.last()?.end else 0), center)
   for pendant in link.pendants {
+    looks_like_chain = pendant.name.size > 1 and pendant.name == pendant.name.upper_ascii()
     for _ in 0..pendant.count {
-      atom = molecule.add_atom(Atom { element: pendant.name, place })
+      atom = @add_name(edit molecule, pendant.name, place, vocabulary)
       molecule.add_bond(center, atom, :single)
+      if looks_like_chain { @atom_at[pendant.start..pendant.end].fill(atom) }
     }
   }
 
@@ -82,27 +105,37 @@ fn add_link(edit molecule: Molecule, link: Link, place: Place) -> Size {
 }
 
 // Adds the atoms of a label that starts at `place`, and the bonds inside it.
-pub fn add(edit molecule: Molecule, text: Str, place: Place, valences: Valences) -> Label {
-  parts =
-    parts_of(text, valences) else fail unreadable(place, "{text} isn't made of known elements")
-  links = links_of(parts, valences)
+pub fn add(edit molecule: Molecule, text: Str, place: Place, vocabulary: Vocabulary) -> Label {
+  parts = parts_of(text, vocabulary)
+    else fail unreadable(place, "{text} isn't made of known elements and abbreviations")
+  links = links_of(parts, vocabulary)
     else fail unreadable(place, "{text} doesn't show how its atoms are joined")
 
   var label = Label { atom_at: [], demands: [] }, previous: Size? = none
   for link in links {
     center_place = Place { ..place, column: place.column + link.center.start }
-    center = add_link(edit molecule, link, center_place)
+    center = label.add_link(edit molecule, link, center_place, vocabulary)
     if previous is some(atom) { molecule.add_bond(atom, center, :single) }
     previous = center
-    label.atom_at.grow_to(max(link.center.end, link.pendants.last()?.end else 0), center)
-    if links.size > 1 { label.demands.push(Demand { label: text, atom: center }) }
+    if links.size > 1 and vocabulary.valences.has(link.center.name) {
+      label.demands.push(Demand { atom: center, rule: :saturated(text) })
+    }
   }
 
   label
 }
 
-// Returns what's wrong, once all strokes are added and the demand's atom has `load` bonds.
-pub fn Demand.complaint(self, atom: Atom, load: Int, valences: Valences) -> Text? {
-  if hydrogens.missing(valences.normal(atom.element), load) == 0 { return none }
-  "{@label} leaves this {atom.element} short of a bond, so draw the group with strokes"
+// Returns what's wrong with an atom of this element that makes `load` bonds in all.
+pub fn Rule.complaint(self, element: Str, load: Int, vocabulary: Vocabulary) -> Text? {
+  match self {
+    :saturated(label) => {
+      if hydrogens.missing(vocabulary.valences.normal(element), load) == 0 { return none }
+      "{label} leaves this {element} short of a bond, so draw the group with strokes"
+    }
+    :as_defined(name, inner_bonds, open_bonds) => {
+      made = load - inner_bonds
+      if made == open_bonds { return none }
+      "{name} is defined to make {open_bonds.with_noun("bond", "bonds")}, but makes {made} here"
+    }
+  }
 }

@@ -2,20 +2,23 @@
 import cli
 import io
 import printf
+import ./abbreviations
 import ./drawing
 import ./hydrogens
 import ./report { Outcome, Report }
 import ./source { Line, Problem }
-import ./valences { Valences }
 
 // Reads a molecule that's drawn with letters and strokes, from DRAWING or standard input. Writes
 // its formula and its atoms and bonds.
 data Options {
   drawing: cli.File?,
-  valences: cli.File?,  // add to the table of how many bonds each element makes
+  abbreviations: cli.File?,  // add to the abbreviations that labels can use
+  valences: cli.File?,       // add to the table of how many bonds each element makes
 }
 
-Options is cli.Cli { drawing as "DRAWING", valences as "--valences FILE" }
+Options is cli.Cli {
+  drawing as "DRAWING", abbreviations as "--abbreviations FILE", valences as "--valences FILE"
+}
 
 data BadFile { name: Text, problems: List<Problem> }
 
@@ -29,10 +32,14 @@ fn read_file<T: Owned>(file: cli.File?, parse: fn([Line]) -> T fails source.Unre
 }
 
 fn run(options: Options) -> Report {
-  var valences = Valences.standard()
-  if options.valences is some(file) { read_file(file, lines => valences.read(lines)) }
-  drawn = read_file(options.drawing, lines => drawing.read(lines, valences))
-  report.on(hydrogens.fill(drawn, valences), valences)
+  var vocabulary = abbreviations.standard()
+  if options.valences is some(file) { read_file(file, lines => vocabulary.valences.read(lines)) }
+  if options.abbreviations is some(file) {
+    read_file(file, lines => abbreviations.define(edit vocabulary, lines))
+  }
+
+  drawn = read_file(options.drawing, lines => drawing.read(lines, vocabulary))
+  report.on(hydrogens.fill(drawn, vocabulary.valences), vocabulary.valences)
 }
 
 fn print_problems(bad: BadFile) -> u8 {

@@ -64,6 +64,15 @@ test "the user's valences are used, and a problem in them names their file" with
   })
 }
 
+test "the user's abbreviations can use the user's elements, which come first" with scenarios {
+  with_tool(() => {
+    write_file("elements", "Te 2\nAc 3\n")
+    write_file("groups", "X: *-Te\n")
+    result = run_command("--abbreviations groups --valences elements", input: "X-AcCl2")
+    expect result.stdout.starts_with("formula AcCl2HTe\n")
+  })
+}
+
 test "a missing file or an unknown option exits with 2" with scenarios {
   with_tool(() => {
     expect run_command("x")

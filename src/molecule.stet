@@ -30,6 +30,14 @@ pub fn Molecule.add_bond(edit self, one: Size, other: Size, kind: BondKind) {
   @bonds.push(Bond.between(one, other, kind))
 }
 
+// Adds a copy of another molecule whose atoms are all at `place`, and returns where they start.
+pub fn Molecule.add_all(edit self, other: Molecule, place: Place) -> Size {
+  start = @atoms.size
+  @atoms.append(other.atoms.map(atom => Atom { ..atom, place }))
+  for bond in other.bonds { @add_bond(start + bond.low, start + bond.high, bond.kind) }
+  start
+}
+
 pub fn Bond.between(one: Size, other: Size, kind: BondKind) -> Bond {
   Bond { low: min(one, other), high: max(one, other), kind }
 }

@@ -35,6 +35,7 @@ pub fn Valences.read(edit self, lines: [Line]) {
   }
 }
 
+pub fn Valences.elements(self) -> List<Text> { @by_element.keys() }
 pub fn Valences.has(self, element: Str) -> Bool { @by_element.has(element) }
 
 // Returns the element's normal numbers of bonds, in no special order, or an empty list if it isn't

@@ -1,0 +1,33 @@
+// The names that a label can use.
+import ./molecule { Molecule }
+import ./valences { Valences }
+
+// What a name stands for. All its bonds to the rest of a molecule leave from the `head` atom.
+pub data Group { molecule: Molecule, head: Size, open_bonds: Int } where head < molecule.atoms.size
+
+pub data Vocabulary { valences: Valences, abbreviations: Map<Text, Group> }
+
+// An element comes first, so a user who adds actinium to the valences gets it in place of acetyl.
+pub fn Vocabulary.abbreviation(self, name: Str) -> read Group? {
+  if @valences.has(name) { none } else { @abbreviations.get(name) }
+}
+
+// Returns the longest name that's at a position in a label. A backward spelling such as H3CO or OHC
+// only counts at the start, since elsewhere it would steal from the atom before it, as in CH3CO.
+pub fn Vocabulary.name_at(self, label: Str, start: Size) -> Str? {
+  rest = label[start..]
+  names = @valences.elements()
+    + @abbreviations.keys().filter(name => start == 0 or not is_spelled_backward(name))
+  size = try names.filter(name => rest.starts_with(name)).map(name => name.size).max()
+  rest[..size]
+}
+
+fn is_spelled_backward(name: Str) -> Bool {
+  name.trim_prefix("O").strip_prefix("H") is some(rest) and rest.get(0) is not some('a'..='z')
+}
+
+// Whether a name normally makes just one bond, as H and Me do.
+pub fn Vocabulary.is_pendant(self, name: Str) -> Bool {
+  if @abbreviation(name) is some(group) { return group.open_bonds == 1 }
+  @valences.normal(name).min() == 1
+}

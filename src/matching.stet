@@ -1,0 +1,158 @@
+// Decides whether two molecules are the same, and says how they differ if they aren't.
+import ./formula { count_of_element }
+import ./molecule { Atom, Bond, BondKind, Molecule }
+import ./pairing { Edge, Graph }
+
+spec fn are_joined(molecule: Molecule, one: Int, other: Int, kind: BondKind) -> Bool {
+  any bond in molecule.bonds {
+    bond.kind == kind
+      and ((bond.low == one and bond.high == other) or (bond.low == other and bond.high == one))
+  }
+}
+
+// Whether each atom of `left` has a partner of its own in `right`, with none left over, such that
+// partners are of the same element, and are joined to each other by the same kinds of bond.
+pub spec fn is_match(left: Molecule, right: Molecule, partners: [Size]) -> Bool {
+  partners.size == left.atoms.size
+    and partners.size == right.atoms.size
+    and (every at, partner in partners {
+      partner < right.atoms.size and left.atoms[at].element == right.atoms[partner].element
+    })
+    and every one in 0..partners.size {
+      every other in 0..partners.size {
+        (one == other or partners[one] != partners[other]) and every kind: BondKind {
+          are_joined(left, one, other, kind)
+            == are_joined(right, partners[one], partners[other], kind)
+        }
+      }
+    }
+}
+
+// Whether every atom and bond of `from` is found in `to`, and `back` undoes `partners`.
+spec fn is_carried_over(from: Molecule, to: Molecule, partners: [Size], back: [Size]) -> Bool {
+  partners.size == from.atoms.size
+    and back.size == to.atoms.size
+    and (every at, partner in partners {
+      partner < back.size
+        and back[partner] == at
+        and from.atoms[at].element == to.atoms[partner].element
+    })
+    and every bond in from.bonds {
+      are_joined(to, partners[bond.low], partners[bond.high], bond.kind)
+    }
+}
+
+fn carries_over(from: Molecule, to: Molecule, partners: [Size], back: [Size]) -> Bool {
+  claim if result { is_carried_over(from, to, partners, back) }
+
+  if partners.size != from.atoms.size or back.size != to.atoms.size { return false }
+  for at, partner in partners {
+    if partner >= back.size or back[partner] != at { return false }
+    if from.atoms[at].element != to.atoms[partner].element { return false }
+  }
+
+  bonds = Set.of(to.bonds)
+  from.bonds.all(
+    bond => bonds.has(Bond.between(partners[bond.low], partners[bond.high], bond.kind))
+  )
+}
+
+fn confirms(left: Molecule, right: Molecule, partners: [Size]) -> Bool {
+  claim if result { is_match(left, right, partners) }
+
+  if partners.size != right.atoms.size { return false }
+  var back: List<Size> = List.filled(partners.size, 0)
+  for at, partner in partners {
+    if partner >= back.size { return false }
+    back[partner] = at
+  }
+
+  carries_over(left, right, partners, back) and carries_over(right, left, back, partners)
+}
+
+// What a comparison pays attention to.
+type Detail = everything | all_but_hydrogens | skeleton
+
+fn graph_of(molecule: Molecule, detail: Detail, edit palette: Map<Text, Int>) -> Graph {
+  var colors = List<Int>()
+  nodes = molecule.atoms.map(atom => {
+    if atom.element == "H" and detail != :everything { return none }
+    colors.push(palette.get_or_insert(atom.element, palette.size))
+    some(colors.size - 1)
+  })
+
+  var edges = List.filled(colors.size, List<Edge>())
+  for bond in molecule.bonds {
+    (some(one), some(other)) = (nodes[bond.low], nodes[bond.high]) else continue
+    kind = if detail == :skeleton { 0 } else { Int(bond.kind) }
+    edges[one].push(Edge { to: other, kind })
+    edges[other].push(Edge { to: one, kind })
+  }
+
+  Graph { colors, edges }
+}
+
+fn search(left: Molecule, right: Molecule, detail: Detail) -> List<Size>? {
+  var palette = Map<Text, Int>()
+  pairing.find(graph_of(left, detail, edit palette), graph_of(right, detail, edit palette))
+}
+
+pub table Difference | message: Str {
+  hydrogens          | "only the hydrogens differ"
+  bond_kinds         | "the skeleton is the same, but the kinds of bond differ"
+  arrangement        | "the same atoms are joined differently"
+  atoms              | "the atoms differ"
+}
+
+// A match holds each left atom's partner on the right.
+pub type Verdict = same(List<Size>) | different(Difference)
+
+pub fn compare(left: Molecule, right: Molecule) -> Verdict {
+  claim if result is :same(partners) { is_match(left, right, partners) }
+
+  partners = search(left, right, :everything) else return :different(difference(left, right))
+  if not confirms(left, right, partners) { panic("the search only pairs molecules that match") }
+  :same(partners)
+}
+
+fn difference(left: Molecule, right: Molecule) -> Difference {
+  if search(left, right, :all_but_hydrogens) is not none { return :hydrogens }
+  if search(left, right, :skeleton) is not none { return :bond_kinds }
+  if formula.of(left.atoms) == formula.of(right.atoms) { :arrangement } else { :atoms }
+}
+
+// A match never hides a gained or lost atom.
+pub proof fn matches_have_the_same_formula(
+  left: Molecule,
+  right: Molecule,
+  partners: [Size],
+  element: Text,
+) {
+  require is_match(left, right, partners)
+
+  claim count_of_element(left.atoms, element) == count_of_element(right.atoms, element)
+
+  paired_atoms_count_alike(left.atoms, right.atoms, partners.map(partner => Int(partner)), element)
+}
+
+// By induction, taking away the last atom on the left and its partner.
+proof fn paired_atoms_count_alike(left: [Atom], right: [Atom], partners: [Int], element: Text) {
+  require partners.size == left.size, partners.size == right.size
+  require every at, partner in partners {
+    0 <= partner < right.size and left[at].element == right[partner].element
+  }
+
+  require every one in 0..partners.size {
+    every other in 0..one { partners[one] != partners[other] }
+  }
+
+  decreases partners.size
+
+  claim count_of_element(left, element) == count_of_element(right, element)
+
+  if partners.last() is some(gone) {
+    last = partners.size - 1
+    rest = partners[..last].map(partner => if partner > gone { partner - 1 } else { partner })
+    paired_atoms_count_alike(left[..last], right.without(gone), rest, element)
+  }
+}

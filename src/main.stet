@@ -5,6 +5,7 @@ import printf
 import ./abbreviations
 import ./drawing
 import ./hydrogens
+import ./job
 import ./report { Outcome, Report }
 import ./source { Line, Problem }
 
@@ -12,12 +13,16 @@ import ./source { Line, Problem }
 // its formula and its atoms and bonds.
 data Options {
   drawing: cli.File?,
+  job: cli.File?,            // compare the drawing with the structure in this file
   abbreviations: cli.File?,  // add to the abbreviations that labels can use
   valences: cli.File?,       // add to the table of how many bonds each element makes
 }
 
 Options is cli.Cli {
-  drawing as "DRAWING", abbreviations as "--abbreviations FILE", valences as "--valences FILE"
+  drawing as "DRAWING",
+  job as "--job FILE",
+  abbreviations as "--abbreviations FILE",
+  valences as "--valences FILE"
 }
 
 data BadFile { name: Text, problems: List<Problem> }
@@ -39,7 +44,8 @@ fn run(options: Options) -> Report {
   }
 
   drawn = read_file(options.drawing, lines => drawing.read(lines, vocabulary))
-  report.on(hydrogens.fill(drawn, vocabulary.valences), vocabulary.valences)
+  expected = options.job.map(file => read_file(file, lines => job.read(lines, vocabulary)))
+  report.on(hydrogens.fill(drawn, vocabulary.valences), expected, vocabulary.valences)
 }
 
 fn print_problems(bad: BadFile) -> u8 {

@@ -25,6 +25,47 @@ test "it writes the formula and the list, from a file or standard input" with sc
   })
 }
 
+test "the drawing is compared with the job file" with scenarios {
+  with_tool(() => {
+    write_file("listed", formaldehyde_report)
+    write_file("drawn", "H2C\n||\nO")
+    stdout = formaldehyde_report + "job formula CH2O\nmatch: yes\n"
+    expect run_command("--job listed", input: "C=O") == CommandResult { stdout }
+    expect run_command("--job drawn", input: "C=O") == CommandResult { stdout }
+  })
+}
+
+test "a job that has lost a hydrogen doesn't match" with scenarios {
+  with_tool(() => {
+    write_file("job", "atom 1 C\natom 2 O\natom 3 H\nbond 1 2 double\nbond 1 3 single")
+    stdout = formaldehyde_report + "job formula CHO\nmatch: no, only the hydrogens differ\n"
+    expect run_command("--job job", input: "C=O") == CommandResult { exit_code: 1, stdout }
+  })
+}
+
+test "a match doesn't excuse an overloaded atom" with scenarios {
+  with_tool(() => {
+    write_file("job", "O#C")
+    result = run_command("--job job", input: "C#O")
+    expect result.exit_code == 4
+    expect result.stdout.ends_with("""
+      overloaded: O at 1:3 makes 3 bonds, more than 2
+      job formula CHO
+      overloaded in the job: O at 1:1 makes 3 bonds, more than 2
+      match: yes
+
+      """)
+  })
+}
+
+test "an uncertain stroke in the job file gives no verdict" with scenarios {
+  with_tool(() => {
+    write_file("job", "hours 2\nstructure\nC=\nend")
+    stderr = "job:3:2: this stroke's right endpoint is uncertain: it ends at no atom\n"
+    expect run_command("--job job", input: "C=C") == CommandResult { exit_code: 3, stderr }
+  })
+}
+
 test "overloaded atoms are flagged after the list" with scenarios {
   with_tool(() => {
     result = run_command("", input: "F=C#O")

@@ -2,11 +2,13 @@
 import ./formula
 import ./hydrogens
 import ./listing
+import ./matching
 import ./molecule { Molecule }
 import ./valences { Valences }
 
 pub table Outcome | exit_code: u8 {
   fine            | 0
+  mismatch        | 1
   cannot_run      | 2
   unreadable      | 3
   overloaded      | 4
@@ -42,10 +44,26 @@ fn short_label_notes(molecule: Molecule) -> List<Text> {
 }
 
 // `molecule` already has its hydrogens.
-pub fn on(molecule: Molecule, valences: Valences) -> Report {
+pub fn on(molecule: Molecule, job: Molecule?, valences: Valences) -> Report {
+  claim (result.outcome == :mismatch)
+    == (job is some(expected) and matching.compare(molecule, expected) is :different(_))
+  claim if result.outcome == :fine { hydrogens.overloaded(molecule, valences).is_empty() }
+
   var text = "formula {formula.of(molecule.atoms)}\nstructure\n{listing.write(molecule)}end\n"
   for note in short_label_notes(molecule) { text.add("note: {note}\n") }
   flags = overload_flags(molecule, valences)
   for flag in flags { text.add("overloaded: {flag}\n") }
+
+  if job is some(expected) {
+    text.add("job formula {formula.of(expected.atoms)}\n")
+    for note in short_label_notes(expected) { text.add("note on the job: {note}\n") }
+    for flag in overload_flags(expected, valences) { text.add("overloaded in the job: {flag}\n") }
+    if matching.compare(molecule, expected) is :different(difference) {
+      return Report { text: "{text}match: no, {difference.message}\n", outcome: :mismatch }
+    }
+
+    text.add("match: yes\n")
+  }
+
   Report { text, outcome: if flags.is_empty() { :fine } else { :overloaded } }
 }

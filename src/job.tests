@@ -1,0 +1,48 @@
+import ./abbreviations
+import ./formula
+import ./helpers { drawn }
+import ./report
+
+// Returns the formula of the job's structure, or else its first problem.
+fn outcome(text: Str) -> Text {
+  molecule = read(source.lines(text), abbreviations.standard()) catch bad {
+    return "{bad.problems[0].place.line}: {bad.problems[0].message}"
+  }
+
+  formula.of(molecule.atoms)
+}
+
+test "the structure is a list or a drawing, alone or among the job's other lines" {
+  structure = each("HCl", "bond h cl single  # acid\n\natom h H\natom cl Cl")
+  expect outcome(structure) == "ClH"
+  expect outcome("queue short\nstructure\n{structure}\nend\nhours 2\nend\n") == "ClH"
+}
+
+test "a list gets no hydrogens, and may have elements that aren't in the table" {
+  expect outcome("atom 1 C\natom 2 Xe") == "CXe"
+}
+
+test "the command's own output is a job file for the same molecule" {
+  molecule = drawn("Ph-C#C-CHO")
+  vocabulary = abbreviations.standard()
+  back = read(source.lines(report.on(molecule, none, vocabulary.valences).text), vocabulary)
+  expect back.atoms.map(atom => atom.element) == molecule.atoms.map(atom => atom.element)
+  expect Set.of(back.bonds) == Set.of(molecule.bonds)
+}
+
+test "a broken block is refused" {
+  expect outcome("x\nstructure\nC") == "2: this structure has no end line"
+  expect outcome("x\nstructure\nend") == "2: this structure is empty"
+  expect outcome("structure\nC\nend\nstructure\nN\nend") == "4: a job file has only one structure"
+  expect outcome("") == "1: there's no drawing"
+}
+
+test "no line of a list is passed over" {
+  start = "atom 1 C\natom 2 O\nbond 1 2 double\n"
+  expect outcome(start + "atom 2 N") == "4: atom 2 is listed twice"
+  expect outcome(start + "bond 2 1 single") == "4: those atoms are already joined"
+  expect outcome(start + "bond 1 3 single") == "4: there's no atom 3"
+  expect outcome(start + "bond 1 1 single") == "4: atom 1 can't be joined to itself"
+  line = each("bnod 1 2 single", "bond 1 2", "bond 1 2 aromatic", "atom 3 c", "atom 3 C H")
+  expect outcome(start + line).starts_with("4: expected a line")
+}

@@ -39,8 +39,8 @@ fn Reading.report(edit self, place: Place, message: Str) {
 }
 
 // Each stage relies on the one before, so it would only add false reports to that one's problems.
-fn Reading.end_stage(self) {
-  if not @problems.is_empty() { fail Unreadable { problems: @problems } }
+fn Reading.end_stage(self, may_be_prose: Bool = false) {
+  if not @problems.is_empty() { fail Unreadable { problems: @problems, may_be_prose } }
 }
 
 fn Reading.check_characters(edit self, grid: Grid, allows_stars: Bool) {
@@ -135,7 +135,7 @@ pub fn read(lines: [Line], vocabulary: Vocabulary, allows_stars: Bool = false) -
   var reading = Reading {}
   reading.check_characters(grid, allows_stars)
   atom_at = reading.add_labels(grid, vocabulary)
-  reading.end_stage()
+  reading.end_stage(may_be_prose: true)
   reading.add_strokes(Scene { grid, atom_at }, strokes.find(grid))
   reading.end_stage()
   reading.check_demands(vocabulary)

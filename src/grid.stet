@@ -21,13 +21,46 @@ pub data Mark { char: Char, place: Place }
 // The marks are in reading order, and blank cells have none.
 pub type Grid { pub readonly marks: Map<Cell, Mark> }
 
+const tab_width = 8
+
+// Undoes what mail programs and word processors do to typed characters.
+table plain(char: Char) -> Char {
+  '\u{a0}'          => ' '
+  '–' or '—' or '−' => '-'
+  '≡'               => '#'
+  '₀'..='₉'         => Char(u8(Int(char) - Int('₀') + Int('0')))
+  else              => char
+}
+
+// Returns the marks that quote a line in a reply, with the space after them.
+fn quoting(line: Str) -> Str {
+  size = line[..line.size - line.trim_start_chars(quote_bytes).size].find_last('>') else return ""
+  if line.get(size + 1) is some(next) and next != ' ' { return "" }
+  line.first_bytes(size + 2)
+}
+
+const quote_bytes = ascii_set("> ")
+
+// Lines that are quoted unevenly may not line up, so their marks are left in to be reported.
+fn is_quoted_evenly(lines: [Line]) -> Bool {
+  filled = lines.filter(line => not line.text[quoting(line.text).size..].is_blank())
+  filled.all(line => quoting(line.text) == quoting(filled[0].text))
+}
+
 pub fn Grid.new(lines: [Line]) -> Grid {
   var marks = Map<Cell, Mark>()
+  can_unquote = is_quoted_evenly(lines)
   for y, line in lines {
-    for x, char in line.text.char_list() {
-      if char != ' ' {
-        marks[Cell { x, y }] = Mark { char, place: Place { line: line.number, column: x + 1 } }
+    skipped = if can_unquote { quoting(line.text).size } else { 0 }
+    var x = 0
+    for at, typed in line.text[skipped..].char_list() {
+      char = plain(typed)
+      if char != ' ' and char != '\t' {
+        place = Place { line: line.number, column: skipped + at + 1 }
+        marks[Cell { x, y }] = Mark { char, place }
       }
+
+      x = if char == '\t' { (x + 1).round_up(tab_width) } else { x + 1 }
     }
   }
 

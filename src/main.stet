@@ -7,13 +7,14 @@ import ./drawing
 import ./hydrogens
 import ./job
 import ./report { Outcome, Report }
-import ./source { Line, Problem }
+import ./source { Line, LineRange, Problem, Unreadable }
 
 // Reads a molecule that's drawn with letters and strokes, from DRAWING or standard input. Writes
 // its formula and its atoms and bonds.
 data Options {
   drawing: cli.File?,
   job: cli.File?,            // compare the drawing with the structure in this file
+  lines: LineRange?,         // read only these lines of DRAWING, as in 5-9
   abbreviations: cli.File?,  // add to the abbreviations that labels can use
   valences: cli.File?,       // add to the table of how many bonds each element makes
 }
@@ -21,18 +22,24 @@ data Options {
 Options is cli.Cli {
   drawing as "DRAWING",
   job as "--job FILE",
+  lines as "--lines FIRST-LAST",
   abbreviations as "--abbreviations FILE",
   valences as "--valences FILE"
 }
 
-data BadFile { name: Text, problems: List<Problem> }
+data BadFile { name: Text, problems: List<Problem>, advice: Text }
 
 // Passes `parse` the lines of a file, or of standard input if there's none. Mail comes in many
 // encodings, so bytes that aren't UTF-8 are only refused where they're in the way.
-fn read_file<T: Owned>(file: cli.File?, parse: fn([Line]) -> T fails source.Unreadable) -> T {
+fn read_file<T: Owned>(
+  file: cli.File?,
+  if_prose: Str = "",
+  parse: fn([Line]) -> T fails Unreadable,
+) -> T {
   bytes = io.reader_or_stdin(file?.path()).read_all()
   parse(source.lines(bytes.utf8_lossy())) catch unreadable {
-    fail BadFile { name: file?.text() else "stdin", problems: unreadable.problems }
+    advice = if unreadable.may_be_prose { if_prose } else { "" }
+    fail BadFile { name: file?.text() else "stdin", problems: unreadable.problems, advice }
   }
 }
 
@@ -43,14 +50,25 @@ fn run(options: Options) -> Report {
     read_file(file, lines => abbreviations.define(edit vocabulary, lines))
   }
 
-  drawn = read_file(options.drawing, lines => drawing.read(lines, vocabulary))
-  expected = options.job.map(file => read_file(file, lines => job.read(lines, vocabulary)))
+  drawn = read_file(options.drawing, if_prose: "choose the drawing's lines with --lines", lines => {
+    drawing.read(if options.lines is some(range) { range.select(lines) } else { lines }, vocabulary)
+  })
+
+  expected = options.job.map(file => {
+    if_prose = "put the drawing between a `structure` line and an `end` line"
+    read_file(file, if_prose, lines => job.read(lines, vocabulary))
+  })
+
   report.on(hydrogens.fill(drawn, vocabulary.valences), expected, vocabulary.valences)
 }
 
 fn print_problems(bad: BadFile) -> u8 {
   for problem in bad.problems.sorted_by(problem => (problem.place.line, problem.place.column)) {
     io.print_error(printf.replace_control_chars("{bad.name}:{problem.place}: {problem.message}"))
+  }
+
+  if not bad.advice.is_empty() {
+    io.print_error("If some of that is other text, {bad.advice}.")
   }
 
   Outcome.unreadable.exit_code

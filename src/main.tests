@@ -25,6 +25,18 @@ test "it writes the formula and the list, from a file or standard input" with sc
   })
 }
 
+test "--lines picks the drawing out of a mail" with scenarios {
+  with_tool(() => {
+    write_file("mail", concat(["Hi\n\n> C=O\n>\nRen", [0xe9]]))
+    expect run_command("mail --lines {each("3", "2-4")}").stdout
+      == formaldehyde_report.replace("1:3", "3:5").replace("1:1", "3:3")
+    expect run_command("mail").stderr.ends_with("choose the drawing's lines with --lines.\n")
+    expect run_command("mail --lines 3-6")
+      == CommandResult { exit_code: 3, stderr: "mail:6:1: the file ends before this line\n" }
+    expect run_command("mail --lines {each("0-2", "4-3", "3-", "x")}").exit_code == 2
+  })
+}
+
 test "the drawing is compared with the job file" with scenarios {
   with_tool(() => {
     write_file("listed", formaldehyde_report)

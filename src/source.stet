@@ -12,7 +12,7 @@ pub Place is Shown {
 pub data Problem { place: Place, message: Text }
 
 // Every reader fails with this.
-pub data Unreadable { problems: List<Problem> }
+pub data Unreadable { problems: List<Problem>, may_be_prose: Bool = false }
 
 pub fn unreadable(place: Place, message: Str) -> Unreadable {
   Unreadable { problems: [Problem { place, message }] }
@@ -32,3 +32,26 @@ pub fn Line.start(self) -> Place { Place { line: @number, column: 1 } }
 // Returns the words that come before any `#`, which starts a comment. This doesn't suit a line of a
 // drawing, where `#` is a triple bond.
 pub fn Line.words(self) -> List<Str> { @text.cut('#').0.words().list() }
+
+// Some of a file's lines, written as in 5-9. Both ends are included.
+pub data LineRange { first: Int, last: Int } where 1 <= first <= last
+
+pub LineRange is Shown, FromText {
+  misfit = "must be the first and last line, as in 5-9"
+
+  fn text(self) -> Text { "{@first}-{@last}" }
+
+  fn read(text: Str) -> LineRange? {
+    (before, after) = text.cut('-')
+    (first, last) = (try before.to_int(), try (after else before).to_int())
+    if 1 <= first <= last { LineRange { first, last } } else { none }
+  }
+}
+
+pub fn LineRange.select(self, lines: [Line]) -> [Line] {
+  if @last > lines.size {
+    fail unreadable(Place { line: @last, column: 1 }, "the file ends before this line")
+  }
+
+  lines[@first - 1..@last]
+}

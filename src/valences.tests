@@ -18,5 +18,6 @@ test "a bad line is refused by its number" {
   line = each("C", "c 4", "CL 1", "C four", "C 4 -1", "C 256", "4 C", "H 2", "O 2")
   expect standard_with("O 2\n{line}") fails Unreadable {
     problems: [Problem { place: Place { line: 2, .. }, .. }],
+    ..,
   }
 }

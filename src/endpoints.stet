@@ -123,6 +123,10 @@ fn Layout.atom_of(self, junction: [Size]) -> Size? {
   atom
 }
 
+fn Layout.check_way_is_clear(self, junction: [Size]) {
+  if not @hold_only(junction.flat_map(end => @ends[end].ahead()), junction) { fail Doubt.hits_side }
+}
+
 fn Layout.check_corner(self, junction: [Size]) {
   heading = @ends[junction[0]].heading
   if junction.all(
@@ -131,7 +135,7 @@ fn Layout.check_corner(self, junction: [Size]) {
     fail Doubt.no_turn
   }
 
-  if not @hold_only(junction.flat_map(end => @ends[end].ahead()), junction) { fail Doubt.hits_side }
+  @check_way_is_clear(junction)
 }
 
 // In a skeleton such as `/\/`, a line's free end is a carbon. That's only certain if the line comes
@@ -151,7 +155,10 @@ fn Layout.endpoint(self, junction: [Size]) -> Endpoint {
   first = junction[0]
   if @pointed_at[first].size > 1 { fail Doubt.two_atoms }
   if @pointed_at[first] is [atom] { return :atom(atom) }
-  if @atom_of(junction) is some(atom) { return :atom(atom) }
+  if @atom_of(junction) is some(atom) {
+    @check_way_is_clear(junction)
+    return :atom(atom)
+  }
 
   if junction.size == 1 { @check_free_end(first) } else { @check_corner(junction) }
   :corner(first)

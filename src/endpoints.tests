@@ -91,6 +91,7 @@ test "a ring that doesn't quite close is reported, and isn't read as a chain" {
 
 test "a stroke that lands on the side of another is reported" {
   expect is_uncertain("C-----C\n   |\n   O", "it stops near")
+  expect is_uncertain("C=N\n  \\\n   O", "it runs into the side")
   expect is_uncertain("C------C\n   /\\", "it runs into the side")
 }
 

@@ -46,3 +46,35 @@ test "no line of a list is passed over" {
   line = each("bnod 1 2 single", "bond 1 2", "bond 1 2 aromatic", "atom 3 c", "atom 3 C H")
   expect outcome(start + line).starts_with("4: expected a line")
 }
+
+table Scrap  | text: Str {
+  blank      | " "
+  tab        | "\t"
+  newline    | "\n"
+  quote      | "> "
+  block      | "structure\n"
+  end        | "\nend"
+  atom       | "\natom 1 C"
+  bond       | "\nbond 1 "
+  carbon     | "C"
+  hydrogen   | "H"
+  group      | "Ph"
+  digit      | "2"
+  dash       | "-"
+  triple     | "#"
+  slash      | "/"
+  backslash  | "\\"
+  bar        | "|"
+  underscore | "_"
+  accent     | "é"
+  name       | "X:"
+  star       | "*"
+}
+
+test "no file makes a reader panic" (scraps: List<Scrap>, tail: Text?) {
+  lines = source.lines(scraps.map(scrap => scrap.text).join("") + (tail else ""))
+  var vocabulary = abbreviations.standard()
+  _ = read(lines, vocabulary) catch _ {}
+  abbreviations.define(edit vocabulary, lines) catch _ {}
+  vocabulary.valences.read(lines) catch _ {}
+}

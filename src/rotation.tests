@@ -1,0 +1,203 @@
+// Draws generated molecules in every orientation, and checks what's read against what was drawn.
+import random
+import ./helpers { drawn }
+import ./matching
+import ./molecule { Atom, BondKind, Molecule }
+import ./source { Place, Unreadable }
+
+type Point = (Int, Int)
+type Picture = Map<Point, Char>
+
+table Element | symbol: Char | valence: Int {
+  carbon      | 'C'          | 4
+  nitrogen    | 'N'          | 3
+  oxygen      | 'O'          | 2
+}
+
+data Stick { from: Point, to: Point, kind: BondKind }
+
+// A molecule whose atoms are on a square lattice, with bonds only between neighbors.
+data Plan { atoms: Map<Point, Element>, sticks: List<Stick> }
+
+fn Plan.sticks_at(self, point: Point) -> List<Stick> {
+  @sticks.filter(stick => stick.from == point or stick.to == point)
+}
+
+fn Plan.room_at(self, point: Point) -> Int {
+  @atoms[point].valence - @sticks_at(point).sum(stick => Int(stick.kind.order))
+}
+
+// Two sticks with the same middle would cross, or be the same.
+fn Stick.middle(self) -> Point { (@from.0 + @to.0, @from.1 + @to.1) }
+
+fn random_plan(edit rng: random.Rng) -> Plan {
+  var plan = Plan { atoms: Map.of_pairs([((0, 0), Element.carbon)]), sticks: [] }
+  for _ in 0..rng.below(30) {
+    from = plan.atoms.key_at(rng.below(plan.atoms.size))
+    to = (from.0 + rng.below(3) - 1, from.1 + rng.below(3) - 1)
+    stick = Stick { from, to, kind: BondKind.all[[0, 0, 0, 0, 1, 1, 2][rng.below(7)]] }
+    element = Element.all[[0, 0, 0, 1, 2][rng.below(5)]]
+    room =
+      min(plan.room_at(from), if plan.atoms.has(to) { plan.room_at(to) } else { element.valence })
+    if to == from or room < stick.kind.order { continue }
+    if plan.sticks.any(other => other.middle() == stick.middle()) { continue }
+    if not plan.atoms.has(to) { plan.atoms[to] = element }
+    plan.sticks.push(stick)
+  }
+
+  plan
+}
+
+fn Plan.molecule(self) -> Molecule {
+  var molecule = Molecule(), numbers = Map<Point, Size>()
+  place = Place { line: 1, column: 1 }
+  for point, element in @atoms {
+    numbers[point] = molecule.add_atom(Atom { element: "{element.symbol}", place })
+    for _ in 0..@room_at(point) {
+      hydrogen = molecule.add_atom(Atom { element: "H", place })
+      molecule.add_bond(numbers[point], hydrogen, :single)
+    }
+  }
+
+  for stick in @sticks {
+    molecule.add_bond(numbers[stick.from], numbers[stick.to], stick.kind)
+  }
+
+  molecule
+}
+
+// The eight turns are the four rotations, each with and without a mirror.
+fn turned(point: Point, turn: Int) -> Point {
+  (x, y) = if turn >= 4 { (point.1, point.0) } else { point }
+  (if turn % 2 == 1 { -x } else { x }, if turn % 4 >= 2 { -y } else { y })
+}
+
+fn Plan.has_corner_at(self, point: Point) -> Bool {
+  sticks = @sticks_at(point)
+  is_straight = sticks is [one, other]
+    and (one.middle().0 + other.middle().0, one.middle().1 + other.middle().1)
+      == (4 * point.0, 4 * point.1)
+  @atoms[point] == :carbon and sticks.size >= 2 and not is_straight
+}
+
+// Returns none if two strokes would need the same cell.
+fn Plan.picture(self, turn: Int, spacing: Int, leaves_corners: Bool) -> Picture? {
+  var picture = Picture()
+  for point, element in @atoms {
+    (x, y) = turned(point, turn)
+    is_bare = leaves_corners and @has_corner_at(point)
+    picture[(x * spacing, y * spacing)] = if is_bare { ' ' } else { element.symbol }
+  }
+
+  for stick in @sticks {
+    (from, to) = (turned(stick.from, turn), turned(stick.to, turn))
+    (dx, dy) = (to.0 - from.0, to.1 - from.1)
+    char: Char = if dy == 0 {
+      ['-', '=', '#'][Int(stick.kind)]
+    } else if dx == 0 {
+      '|'
+    } else if dx == dy {
+      '\\'
+    } else {
+      '/'
+    }
+
+    for strand in [0, 1, -1][..if dy == 0 { 1 } else { Int(stick.kind.order) }] {
+      for along in 1..spacing {
+        cell = (from.0 * spacing + along * dx + strand, from.1 * spacing + along * dy)
+        if picture.put(cell, char) is not none { return none }
+      }
+    }
+  }
+
+  picture
+}
+
+fn text_of(picture: Picture) -> Text {
+  (xs, ys) = (picture.keys().map(point => point.0), picture.keys().map(point => point.1))
+  var text = ""
+  for y in (ys.min() else 0)..=(ys.max() else 0) {
+    for x in (xs.min() else 0)..=(xs.max() else 0) { text.push_char(picture.get((x, y)) else ' ') }
+    text.add("\n")
+  }
+
+  text
+}
+
+// Returns false if the picture is reported. Otherwise it has to show the molecule.
+fn is_read(picture: Picture, expected: Molecule) -> Bool {
+  molecule = drawn(text_of(picture)) catch _ { return false }
+  if matching.compare(molecule, expected) is not :same(_) { panic("misread:\n{text_of(picture)}") }
+  true
+}
+
+test "a molecule reads the same however it's turned, stretched or labeled" (seed: u64) {
+  var rng = random.new(seed)
+  plan = random_plan(edit rng)
+  (spacing, leaves_corners) = (4 + rng.below(2), rng.below(2) == 1)
+  for turn in 0..8 {
+    picture = plan.picture(turn, spacing, leaves_corners) else continue
+    expect is_read(picture, plan.molecule())
+  }
+}
+
+test "a cramped drawing may be reported, but is never misread" {
+  set_time_limit(120s)
+  var rng = random.new(1), read = 0
+  for _ in 0..250 {
+    plan = random_plan(edit rng)
+    for turn in 0..8 {
+      picture = plan.picture(turn, 2 + rng.below(2), rng.below(4) > 0) else continue
+      read += Int(is_read(picture, plan.molecule()))
+    }
+  }
+
+  expect read > 1000
+}
+
+test "a stroke with a gap in it never gives another molecule" (seed: u64) {
+  var rng = random.new(seed)
+  plan = random_plan(edit rng)
+  var picture = plan.picture(rng.below(8), 4, false) else return
+  strokes = picture.filter((_, char) => char is not 'A'..='Z').keys()
+  picture[rng.choice(strokes) else return] = ' '
+  _ = is_read(picture, plan.molecule())
+}
+
+table mirrored(char: Char) -> Char {
+  '/'  => '\\'
+  '\\' => '/'
+  else => char
+}
+
+// Scribbles reach arrangements that no tidy drawing has.
+test "a scribble and its mirror image are both reported, or else they match" {
+  set_time_limit(120s)
+  var rng = random.new(1), read = 0
+  chars = `      //\\||--=#_CO`.char_list()
+  for _ in 0..6000 {
+    var picture = Picture()
+    for _ in 0..2 + rng.below(5) {
+      picture[(rng.below(4), rng.below(3))] = chars[rng.below(chars.size)]
+    }
+
+    // A word is spelled the same way in a mirror, and an underscore has no upside-down form.
+    if picture.any(
+      ((x, y), char) => char is 'A'..='Z' and picture.get((x + 1, y)) is some('A'..='Z')
+    ) {
+      continue
+    }
+
+    turn = if picture.values().has('_') { 1 } else { 1 + rng.below(2) }
+    image = Map.of_pairs(picture.map((point, char) => (turned(point, turn), mirrored(char))))
+    molecule = drawn(text_of(picture)) catch _ {
+      expect drawn(text_of(image)) fails Unreadable { .. }
+      continue
+    }
+
+    expect is_read(image, molecule)
+    read += 1
+  }
+
+  expect read > 200
+}

@@ -34,7 +34,7 @@ test "an abbreviation has to make just the bonds that it's defined with" {
 test "a backward spelling doesn't steal from the atom before it" {
   expect outcome("CH3CO-Cl") == "C2H3ClO"
   expect drawn("CH3CO-Cl").bonds.count(bond => bond.kind == :double) == 1
-  expect outcome("CH2OHCH2OH").starts_with("1:1: CH2OHCH2OH leaves this C short")
+  expect outcome("CH2OHCH2OH").starts_with("1:1: its label leaves this C short")
 }
 
 test "a stroke at a pendant goes to its center, unless the pendant looks like part of a chain" {

@@ -18,7 +18,7 @@ pub data Demand { atom: Size, rule: Rule }
 pub type Rule =
   // A chain leaves out its bonds, so CHCH2 might be read with a single bond or a double one. It's
   // only trusted if its atoms end up with no room for a hydrogen.
-  | saturated(label: Text)
+  | saturated
   // A second stroke on Ph mustn't quietly take the place of a hydrogen.
   | as_defined(abbreviation: Text, inner_bonds: Int, open_bonds: Int)
 
@@ -118,7 +118,7 @@ pub fn add(edit molecule: Molecule, text: Str, place: Place, vocabulary: Vocabul
     if previous is some(atom) { molecule.add_bond(atom, center, :single) }
     previous = center
     if links.size > 1 and vocabulary.valences.has(link.center.name) {
-      label.demands.push(Demand { atom: center, rule: :saturated(text) })
+      label.demands.push(Demand { atom: center, rule: :saturated })
     }
   }
 
@@ -128,9 +128,9 @@ pub fn add(edit molecule: Molecule, text: Str, place: Place, vocabulary: Vocabul
 // Returns what's wrong with an atom of this element that makes `load` bonds in all.
 pub fn Rule.complaint(self, element: Str, load: Int, vocabulary: Vocabulary) -> Text? {
   match self {
-    :saturated(label) => {
+    :saturated => {
       if hydrogens.missing(vocabulary.valences.normal(element), load) == 0 { return none }
-      "{label} leaves this {element} short of a bond, so draw the group with strokes"
+      "its label leaves this {element} short of a bond, so draw the group with strokes"
     }
     :as_defined(name, inner_bonds, open_bonds) => {
       made = load - inner_bonds

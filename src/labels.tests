@@ -25,10 +25,10 @@ test "a chain takes each stroke at the atom that it touches" {
 
 test "a chain that would need more hydrogens isn't guessed at" {
   expect outcome("CH3-CHCH2") == """
-    1:5: CHCH2 leaves this C short of a bond, so draw the group with strokes
-    1:7: CHCH2 leaves this C short of a bond, so draw the group with strokes
+    1:5: its label leaves this C short of a bond, so draw the group with strokes
+    1:7: its label leaves this C short of a bond, so draw the group with strokes
     """
-  expect outcome("CH3CHCH3\n|\nOH").starts_with("1:4: CH3CHCH3 leaves this C short")
+  expect outcome("CH3CHCH3\n|\nOH").starts_with("1:4: its label leaves this C short")
 }
 
 test "a bare formula or an unknown name is reported" {

@@ -1,0 +1,55 @@
+#!/bin/sh
+# Runs the built program, $PROGRAM, on molecules far larger than anyone would type.
+set -eu
+
+repeat() { awk -v count="$1" -v text="$2" 'BEGIN { while (count-- > 0) printf "%s", text }'; }
+
+expect_line() {
+  grep -qxF -- "$1" out || { echo "expected '$1', but got: $(head -1 out) ... $(tail -1 out)"; exit 1; }
+}
+
+# A long chain takes the most rounds to tell its atoms apart.
+{ repeat 3000 'C-'; echo O; } > across
+{ echo O; repeat 3000 '|\nC\n'; } > upright
+"$PROGRAM" across --job upright > out
+expect_line 'formula C3000H6002O'
+expect_line 'match: yes'
+
+repeat 50000 '/\\' > skeleton
+"$PROGRAM" skeleton > out
+expect_line 'formula C100001H200004'
+
+{ printf H; repeat 100000 CH2; echo H; } > label
+"$PROGRAM" label > out
+expect_line 'formula C100000H200002'
+
+# Each of sixty rings can be paired in two ways, and every atom of Fused has the same surroundings
+# as its counterpart in Spiro. A search that went back over the rings would never finish.
+cat > groups <<'END'
+Cy:
+       *
+       |
+      / \
+     |   |
+      \ /
+Fused:
+     C-C-C-----C-C
+     |   |\      |
+     |   | C-*   |
+     |   |/      |
+     C-C-C-----C-C
+Spiro:
+     C-C       C-C
+     |  \     /  |
+     |   C---C   |
+     |  / \ / \  |
+     C-C   C   C-C
+           |
+           *
+END
+{ printf Me-; repeat 60 'CHCy-'; echo Fused; } > fused
+sed 's/Fused/Spiro/' fused > spiro
+code=0
+"$PROGRAM" fused --job spiro --abbreviations groups > out || code=$?
+[ "$code" = 1 ]
+expect_line 'match: no, the same atoms are joined differently'

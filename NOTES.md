@@ -17,3 +17,29 @@
    I drew is changed.
 5. Every overloaded atom is flagged, and no other.
 6. The formula counts every atom in the list, once.
+
+## Other rules
+- A formula is in Hill order: C, H and then the rest by alphabet, or all by alphabet if there's no C.
+- A drawing is one molecule. A piece that no stroke joins to the rest is reported.
+- Diagonals that touch or cross make a corner there, so one bond never passes behind another.
+- A stroke that lands on the side of a level or upright one is reported. So are two that meet in a
+  straight line, as in `-=`, two between the same atoms, and strands of unequal length.
+- `=` and `#` only run level.
+- A label that shows too few hydrogens, such as the `CH` in `CH3-CH-CH3`, is filled, with a note.
+- A label with several centers, such as `CH2CH2OH`, is a straight chain of single bonds, and takes
+  each stroke at the atom that it touches. If that leaves an atom short of a bond, it's reported.
+- A label is split into the longest names that fit, from the left. A count is one digit. A backward
+  name such as `HOOC` or `OHC` only counts at the start of a label.
+- An abbreviation has to make just as many bonds as its definition does, all from one atom. It can
+  use those defined before it, and can't have the name of an element in the table.
+- A stroke at a group that's spelled in capitals inside a longer label, as in `OCN-`, is reported.
+- Hydrogen always makes one bond, and a valences file can't change that.
+- In a list or a valences file, `#` starts a comment. In an abbreviations file, it only does so at
+  the start of a line.
+- An atom in a job's list may have any word for a name. Its element needn't be in the table, and is
+  then never flagged.
+- Quoting is left out only if every line of the drawing has the same marks, followed by a space.
+- Tabs stop every eight columns. No-break spaces, long dashes and subscript digits count as plain
+  ones. A reported column counts the characters of the line as it is in the file.
+- Problems are reported in stages: labels, then strokes, then the whole. Mending one stage's may
+  bring up the next one's.

@@ -13,15 +13,7 @@ fn element_counts(atoms: [Atom]) -> Map<Text, Int> {
   claim every _, count in result { count > 0 }
 
   var counts = Map<Text, Int>()
-  for at, atom in atoms {
-    invariant every element: Text {
-      (counts.get(element) else 0) == count_of_element(atoms[..at], element)
-    }
-
-    invariant every _, count in counts { count > 0 }
-
-    counts.increment(atom.element)
-  }
+  for atom in atoms { counts.increment(atom.element) }
 
   counts
 }

@@ -70,14 +70,12 @@ fn add_hydrogens(drawn: Molecule, counts: [Int]) -> Molecule {
 
   var filled = drawn
   for host, count in counts {
-    invariant only_adds_hydrogens(drawn, filled)
     invariant every at in 0..counts.size {
       load_of(filled.bonds, at) == load_of(drawn.bonds, at) + if at < host { counts[at] } else { 0 }
     }
 
     spec before = filled
     for added in 0..count {
-      invariant only_adds_hydrogens(drawn, filled)
       invariant every at in 0..counts.size {
         load_of(filled.bonds, at) == load_of(before.bonds, at) + if at == host { added } else { 0 }
       }

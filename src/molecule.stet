@@ -52,10 +52,7 @@ pub fn Molecule.loads(self) -> List<Int> {
   claim every atom, load in result { load == load_of(@bonds, atom) }
 
   var loads = List.filled(@atoms.size, 0)
-  for at, bond in @bonds {
-    invariant loads.size == @atoms.size
-    invariant every atom, load in loads { load == load_of(@bonds[..at], atom) }
-
+  for bond in @bonds {
     loads[bond.low] += bond.kind.order
     loads[bond.high] += bond.kind.order
   }

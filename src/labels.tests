@@ -36,3 +36,29 @@ test "a bare formula or an unknown name is reported" {
   expect outcome(label) == "1:1: {label} doesn't show how its atoms are joined"
   expect outcome(each("Hello", "CH0", "CH12", "2C", "ch3")).contains("isn't made of known")
 }
+
+test "a label with an abbreviation in capitals gets no more hydrogens" {
+  short = "its label leaves this C short of a bond, so draw the group with strokes"
+  expect outcome("H3COC-CH3") == "1:5: {short}"
+  expect outcome("CH3-CHCN") == "1:5: {short}"
+  expect outcome("CH3-CHR1", "R1: *-CH3") == "1:5: {short}"
+  expect outcome("C", "X: *-CHCN") == "1:6: {short}"
+}
+
+test "an abbreviation in capitals takes no count" {
+  expect outcome("H3CO2C-CH3")
+    == "1:1: H3CO2C has a count after H3CO, so draw the group with strokes"
+  expect outcome(each("CH2CN2", "CN2", "CH3CN1")).contains("has a count after CN")
+  expect outcome("CH2TMS2", "TMS: *-SiMe3").contains("has a count after TMS")
+  expect outcome("C", "X: *-CHCN2").starts_with("1:6: CHCN2 has a count after CN")
+}
+
+test "a name with a small letter takes a count, and its center is filled" {
+  expect outcome("CH2Ph2") == "C13H12"
+  expect outcome("MeC-CH3") == "C3H8"
+}
+
+test "an abbreviation keeps the hydrogens that its definition implies" {
+  expect outcome("C6H5CH3") == "C7H8"
+  expect outcome("CH3VI", "VI: *-C=C") == "C3H6"
+}

@@ -133,3 +133,15 @@ test "a missing file or an unknown option exits with 2" with scenarios {
     expect run_command("--what").exit_code == 2
   })
 }
+
+test "a backward acetyl or ester is reported, in a drawing or a job" with scenarios {
+  with_tool(() => {
+    text = each("H3COC-CH3\n", "H3CO2C-CH3\n")
+    result = run_command("", input: text)
+    expect result.exit_code == 3 and result.stdout == "" and result.stderr.starts_with("stdin:1:")
+    write_file("job", text)
+    compared = run_command("--job job", input: "C")
+    expect compared.exit_code == 3 and compared.stdout == ""
+    expect compared.stderr.starts_with("job:1:")
+  })
+}

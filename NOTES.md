@@ -1,13 +1,7 @@
 # Notes
 
 ## Open questions
-- **What does a job file look like?** The spec doesn't say. Here its structure is an atom-and-bond
-  list or a second drawing. No chemistry package's own input format is read.
-- **Is the free end of a stroke a carbon, or an uncertain endpoint?** Here it's a carbon only if the
-  stroke starts at an unlabeled corner and nothing lies near its end, as in `/\OH`. The dash in
-  `CH3-O-` could mean a carbon, a hydrogen, a charge or a lost label, so it's reported.
-- **Are the two ways to place a benzene ring's double bonds the same kinds of bond?** Here they
-  aren't, so the two drawings of ortho-xylene don't match.
+None.
 
 ## Rules that must always hold
 1. I'm told "match" only if both have the same atoms, joined by the same kinds of bond.
@@ -19,6 +13,11 @@
 6. The formula counts every atom in the list, once.
 
 ## Other rules
+- No chemistry package's own input format is read as a job.
+- A stroke's free end is a carbon only if the stroke starts at an unlabeled corner and nothing lies
+  near its end, as in `/\OH`. The dash in `CH3-O-` is reported.
+- The two ways to place a ring's double bonds are different bonds, so the two drawings of
+  ortho-xylene don't match.
 - A formula is in Hill order: C, H and then the rest by alphabet, or all by alphabet if there's no C.
 - A drawing is one molecule. A piece that no stroke joins to the rest is reported.
 - Diagonals that touch or cross make a corner there, so one bond never passes behind another.

@@ -72,6 +72,10 @@ stdin:1:6: this stroke's right endpoint is uncertain: it ends at no atom
            \__/      \\/
   ```
 - A label is an element, an abbreviation, or a group such as `CH3`, `H2N`, `NMe2` or `CH2CH2OH`.
+- An abbreviation that's spelled only in capitals and digits, such as `CN` or `H3CO`, has two limits
+  inside a longer label. It takes no count, so `CH2CN2` is reported. And the label gets no hydrogens
+  beyond those that it shows, so `H3COC-CH3` is reported as short of a bond. Names such as `Me` and
+  `Ph` have neither limit.
 - Parentheses, charges and a circle inside a ring aren't read, and are reported.
 
 ## Job files

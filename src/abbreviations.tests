@@ -39,7 +39,10 @@ test "a backward spelling doesn't steal from the atom before it" {
 
 test "a stroke at a pendant goes to its center, unless the pendant looks like part of a chain" {
   expect outcome("Me-NMe-Me") == "C3H9N"
-  expect outcome("OCN-Ph") == "1:1: CN is defined to make 1 bond, but makes 2 here"
+  expect outcome("OCN-Ph") == """
+    1:1: CN is defined to make 1 bond, but makes 2 here
+    1:1: its label leaves this O short of a bond, so draw the group with strokes
+    """
 }
 
 test "a digit after a name that ends in one isn't taken for a count" {

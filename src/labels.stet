@@ -10,6 +10,8 @@ import ./vocabulary { Vocabulary }
 // A name in a label, with its count. It covers the label's bytes up to `end`.
 data Part { name: Text, count: Int, start: Size, end: Size }
 
+fn Part.has_count(self) -> Bool { @end > @start + @name.size }
+
 data Link { center: Part, pendants: List<Part> }
 
 // Something that has to be true of an atom's bonds once all strokes are added.
@@ -17,7 +19,8 @@ pub data Demand { atom: Size, rule: Rule }
 
 pub type Rule =
   // A chain leaves out its bonds, so CHCH2 might be read with a single bond or a double one. It's
-  // only trusted if its atoms end up with no room for a hydrogen.
+  // only trusted if its atoms end up with no room for a hydrogen. A label such as H3COC may be a
+  // chain too.
   | saturated
   // A second stroke on Ph mustn't quietly take the place of a hydrogen.
   | as_defined(abbreviation: Text, inner_bonds: Int, open_bonds: Int)
@@ -93,7 +96,7 @@ fn Label.add_link(
   center = @add_name(edit molecule, link.center.name, place, vocabulary)
   @atom_at.grow_to(max(link.center.end, link.pendants.last()?.end else 0), center)
   for pendant in link.pendants {
-    looks_like_chain = pendant.name.size > 1 and pendant.name == pendant.name.upper_ascii()
+    looks_like_chain = pendant.name.size > 1 and vocabulary.is_in_capitals(pendant.name)
     for _ in 0..pendant.count {
       atom = @add_name(edit molecule, pendant.name, place, vocabulary)
       molecule.add_bond(center, atom, :single)
@@ -110,14 +113,19 @@ pub fn add(edit molecule: Molecule, text: Str, place: Place, vocabulary: Vocabul
     else fail unreadable(place, "{text} isn't made of known elements and abbreviations")
   links = links_of(parts, vocabulary)
     else fail unreadable(place, "{text} doesn't show how its atoms are joined")
+  in_capitals = parts.filter(part => vocabulary.is_in_capitals(part.name))
+  if in_capitals.first_where(part => part.has_count()) is some(part) {
+    fail unreadable(place, "{text} has a count after {part.name}, so draw the group with strokes")
+  }
 
+  may_be_chain = links.size > 1 or not in_capitals.is_empty()
   var label = Label { atom_at: [], demands: [] }, previous: Size? = none
   for link in links {
     center_place = Place { ..place, column: place.column + link.center.start }
     center = label.add_link(edit molecule, link, center_place, vocabulary)
     if previous is some(atom) { molecule.add_bond(atom, center, :single) }
     previous = center
-    if links.size > 1 and vocabulary.valences.has(link.center.name) {
+    if may_be_chain and vocabulary.valences.has(link.center.name) {
       label.demands.push(Demand { atom: center, rule: :saturated })
     }
   }

@@ -12,6 +12,12 @@ pub fn Vocabulary.abbreviation(self, name: Str) -> read Group? {
   if @valences.has(name) { none } else { @abbreviations.get(name) }
 }
 
+// Whether a name is an abbreviation that's spelled only in capitals and digits. Such a name looks
+// like a run of elements, so whoever typed it may not have meant the group.
+pub fn Vocabulary.is_in_capitals(self, name: Str) -> Bool {
+  @abbreviation(name) is not none and name == name.upper_ascii()
+}
+
 // Returns the longest name that's at a position in a label. A backward spelling such as H3CO or OHC
 // only counts at the start, since elsewhere it would steal from the atom before it, as in CH3CO.
 pub fn Vocabulary.name_at(self, label: Str, start: Size) -> Str? {

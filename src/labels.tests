@@ -1,4 +1,6 @@
 import ./helpers { drawn, outcome }
+import ./matching
+import ./molecule { Molecule }
 
 test "a label holds an atom with its pendants on either side" {
   expect outcome(each("CH3-CH2-OH", "HO-CH2-CH3", "H3C-H2C-HO", "/\\OH")) == "C2H6O"
@@ -61,4 +63,50 @@ test "a name with a small letter takes a count, and its center is filled" {
 test "an abbreviation keeps the hydrogens that its definition implies" {
   expect outcome("C6H5CH3") == "C7H8"
   expect outcome("CH3VI", "VI: *-C=C") == "C3H6"
+}
+
+table Chain | label: Str       | with_dashes: Str {
+  amine     | "H3CNHCH3"       | "CH3-NH-CH3"
+  primary   | "H3CNH2"         | "CH3-NH2"
+  dichloro  | "Cl2CHOCH3"      | "Cl2CH-O-CH3"
+  isopropyl | "Me2CHOCH3"      | "iPr-O-CH3"
+  glycol    | "OHCH2CH2OH"     | "HO-CH2-CH2-OH"
+  glycerol  | "OHCH2CHOHCH2OH" | "HO-CH2-CHOH-CH2-OH"
+  butanol   | "Me3COH"         | "tBu-OH"
+  alkoxide  | "Me3CNa"         | "tBu-Na"
+  fluoro    | "F3CO-CH3"       | "F3C-O-CH3"
+  hydroxy   | "OHCH2-Cl"       | "HO-CH2-Cl"
+  nitrile   | "Me3CNHCH2CN"    | "tBu-NH-CH2-C#N"
+  sulfoxide | "CH3SOCH3"       | "Me2S=O"
+  formate   | "OHCOCH3"        | "O=CH-O-CH3"
+}
+
+fn is_same(one: Molecule, other: Molecule) -> Bool { matching.compare(one, other) is :same(_) }
+
+test "capitals are the longest abbreviations that leave the label sound, or else elements" {
+  chain = each(Chain.all)
+  expect is_same(drawn(chain.label), drawn(chain.with_dashes))
+}
+
+test "a label's strokes decide how it's read" {
+  expect is_same(drawn("CH3CHOCH3\n   |\n   CH3"), drawn("iPr-O-CH3"))
+  expect is_same(drawn("Cl\n  \\\n   CH2-CH=CHOCH3"), drawn("Cl-CH2-CH=CH-O-CH3"))
+  expect is_same(drawn("/\\CHOCH3\n  |\n  F"), drawn("Et-CHF-O-CH3"))
+  expect is_same(drawn("N#CO-CH3"), drawn("N#C-O-CH3"))
+}
+
+test "supplied capitals can be elements or a shorter abbreviation, and so can those in a definition" {
+  expect is_same(drawn("CH3NH2", "NH: *-NH-*"), drawn("CH3-NH2"))
+  expect is_same(drawn("CH3CONH2", "CONH: *-CO-NH2"), drawn("Ac-NH2"))
+  expect is_same(drawn("X-Cl", "X: F3CO-*"), drawn("F3C-O-Cl"))
+}
+
+test "vinyl alcohol without its double bond isn't taken for an aldehyde" {
+  expect outcome("CH2CHOH").starts_with("1:1: its label leaves this C short")
+}
+
+test "a stroke that's uncertain is reported, and the label that it's near isn't" {
+  expect outcome("OHCH2-") == "1:6: this stroke's right endpoint is uncertain: it ends at no atom"
+  expect outcome("OHCH2-C\n      ||\n      |")
+    == "2:7: strokes that lie side by side have to start and end together"
 }

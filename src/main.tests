@@ -145,3 +145,187 @@ test "a backward acetyl or ester is reported, in a drawing or a job" with scenar
     expect compared.stderr.starts_with("job:1:")
   })
 }
+
+test "a chain whose capitals spell an abbreviation matches the same chain with dashes"
+    with scenarios {
+  with_tool(() => {
+    stdout = """
+      formula C2H7N
+      structure
+        atom 1 C   # at 1:3
+        atom 2 H   # at 1:3
+        atom 3 H   # at 1:3
+        atom 4 H   # at 1:3
+        atom 5 N   # at 1:4
+        atom 6 H   # at 1:4
+        atom 7 C   # at 1:6
+        atom 8 H   # at 1:6
+        atom 9 H   # at 1:6
+        atom 10 H   # at 1:6
+        bond 1 2 single
+        bond 1 3 single
+        bond 1 4 single
+        bond 1 5 single
+        bond 5 6 single
+        bond 5 7 single
+        bond 7 8 single
+        bond 7 9 single
+        bond 7 10 single
+      end
+      job formula C2H7N
+      match: yes
+
+      """
+    write_file("job", each("CH3-NH-CH3\n", "H3CNHCH3\n"))
+    expect run_command("--job job", input: "H3CNHCH3\n") == CommandResult { stdout }
+  })
+}
+
+test "capitals that are read as elements have those elements' places" with scenarios {
+  with_tool(() => {
+    stdout = """
+      formula C2H4Cl2O
+      structure
+        atom 1 C   # at 1:4
+        atom 2 Cl  # at 1:4
+        atom 3 Cl  # at 1:4
+        atom 4 H   # at 1:4
+        atom 5 O   # at 1:6
+        atom 6 C   # at 1:7
+        atom 7 H   # at 1:7
+        atom 8 H   # at 1:7
+        atom 9 H   # at 1:7
+        bond 1 2 single
+        bond 1 3 single
+        bond 1 4 single
+        bond 1 5 single
+        bond 5 6 single
+        bond 6 7 single
+        bond 6 8 single
+        bond 6 9 single
+      end
+
+      """
+    expect run_command("", input: "Cl2CHOCH3\n") == CommandResult { stdout }
+  })
+}
+
+test "a stroke counts toward the reading of its label" with scenarios {
+  with_tool(() => {
+    stdout = """
+      formula C2H3F3O
+      structure
+        atom 1 C   # at 1:3
+        atom 2 F   # at 1:3
+        atom 3 F   # at 1:3
+        atom 4 F   # at 1:3
+        atom 5 O   # at 1:4
+        atom 6 C   # at 1:6
+        atom 7 H   # at 1:6
+        atom 8 H   # at 1:6
+        atom 9 H   # at 1:6
+        bond 1 2 single
+        bond 1 3 single
+        bond 1 4 single
+        bond 1 5 single
+        bond 5 6 single
+        bond 6 7 single
+        bond 6 8 single
+        bond 6 9 single
+      end
+
+      """
+    expect run_command("", input: "F3CO-CH3\n") == CommandResult { stdout }
+  })
+}
+
+test "one label can have the same capitals as elements and as a group" with scenarios {
+  with_tool(() => {
+    stdout = """
+      formula C6H12N2
+      structure
+        atom 1 C   # at 1:4
+        atom 2 C   # at 1:4
+        atom 3 H   # at 1:4
+        atom 4 H   # at 1:4
+        atom 5 H   # at 1:4
+        atom 6 C   # at 1:4
+        atom 7 H   # at 1:4
+        atom 8 H   # at 1:4
+        atom 9 H   # at 1:4
+        atom 10 C   # at 1:4
+        atom 11 H   # at 1:4
+        atom 12 H   # at 1:4
+        atom 13 H   # at 1:4
+        atom 14 N   # at 1:5
+        atom 15 H   # at 1:5
+        atom 16 C   # at 1:7
+        atom 17 H   # at 1:7
+        atom 18 H   # at 1:7
+        atom 19 C   # at 1:7
+        atom 20 N   # at 1:7
+        bond 1 2 single
+        bond 1 6 single
+        bond 1 10 single
+        bond 1 14 single
+        bond 2 3 single
+        bond 2 4 single
+        bond 2 5 single
+        bond 6 7 single
+        bond 6 8 single
+        bond 6 9 single
+        bond 10 11 single
+        bond 10 12 single
+        bond 10 13 single
+        bond 14 15 single
+        bond 14 16 single
+        bond 16 17 single
+        bond 16 18 single
+        bond 16 19 single
+        bond 19 20 triple
+      end
+
+      """
+    expect run_command("", input: "Me3CNHCH2CN\n") == CommandResult { stdout }
+  })
+}
+
+test "a label with no sound reading is flagged as its longest names read" with scenarios {
+  with_tool(() => {
+    stdout = """
+      formula C4H9O
+      structure
+        atom 1 C   # at 1:1
+        atom 2 H   # at 1:1
+        atom 3 H   # at 1:1
+        atom 4 H   # at 1:1
+        atom 5 C   # at 1:4
+        atom 6 H   # at 1:4
+        atom 7 H   # at 1:4
+        atom 8 H   # at 1:4
+        atom 9 O   # at 1:7
+        atom 10 C   # at 1:7
+        atom 11 C   # at 1:9
+        atom 12 H   # at 1:9
+        atom 13 H   # at 1:9
+        atom 14 H   # at 1:9
+        bond 1 2 single
+        bond 1 3 single
+        bond 1 4 single
+        bond 1 5 single
+        bond 5 6 single
+        bond 5 7 single
+        bond 5 8 single
+        bond 5 10 single
+        bond 9 10 double
+        bond 10 11 single
+        bond 11 12 single
+        bond 11 13 single
+        bond 11 14 single
+      end
+      overloaded: C at 1:4 makes 5 bonds, more than 4
+
+      """
+    expect run_command("", input: "CH3CH3COCH3\n") == CommandResult { exit_code: 4, stdout }
+  })
+}

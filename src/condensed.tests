@@ -1,7 +1,9 @@
 // Builds condensed labels from pieces, and checks what's read against what the letters say.
+import random
 import ./abbreviations
 import ./drawing
 import ./hydrogens
+import ./matching
 import ./molecule { Molecule }
 import ./source
 import ./vocabulary { Vocabulary }
@@ -54,4 +56,60 @@ test "a longer label with an abbreviation in capitals has just the atoms that it
   }
 
   expect read_count > 200
+}
+
+// Groups that make one bond at the left of a chain, two in its middle, and one at its right.
+const first_groups = "H Cl CH3 H3C HO OH H2N HS Cl2CH Me2CH Me3C F3C Ph C2H5 H3CO OHC HOOC CHO CN"
+const middle_groups = "CH2 O NH S CO SO SO2 CHOH CHCl CMe2 NMe"
+const last_groups = "H Na CH3 OH NH2 SH CN CHO COOH SO3H Ph"
+
+// SO is a sulfoxide or S-O, and a leading OHCO is a formate or HO-CO.
+fn has_two_meanings(text: Str) -> Bool { text.contains("SO") or text.starts_with("OHCO") }
+
+// `text` has the same groups, with some or all of the dashes between them left out.
+fn check_chain(text: Str, groups: [Str], vocabulary: Vocabulary) {
+  expected = read(groups.join("-"), vocabulary) else panic("refused with dashes: {text}")
+  molecule = read(text, vocabulary) else panic("refused: {text}")
+  is_right = if has_two_meanings(text) {
+    elements_of(molecule) == elements_of(expected)
+      and hydrogens.overloaded(molecule, vocabulary.valences).is_empty()
+  } else {
+    matching.compare(molecule, expected) is :same(_)
+  }
+
+  if not is_right { panic("misread: {text}") }
+}
+
+test "every sound chain of three groups is the same with dashes or without" {
+  set_time_limit(120s)
+  vocabulary = abbreviations.standard()
+  for first in first_groups.words() {
+    for middle in middle_groups.words() {
+      for last in last_groups.words() {
+        check_chain(first + middle + last, [first, middle, last], vocabulary)
+      }
+    }
+  }
+}
+
+fn pick(words: Str, edit rng: random.Rng) -> Str {
+  choices = words.words().list()
+  choices[rng.below(choices.size)]
+}
+
+test "a longer sound chain is the same whichever of its dashes are left out" (seed: u64) {
+  var rng = random.new(seed)
+  vocabulary = abbreviations.standard()
+  for _ in 0..10 {
+    var groups: List<Str> = [pick(first_groups, edit rng)]
+    for _ in 0..1 + rng.below(6) { groups.push(pick(middle_groups, edit rng)) }
+    groups.push(pick(last_groups, edit rng))
+
+    var text = "{groups[0]}"
+    for group in groups[1..] {
+      text.add(if rng.below(4) == 0 { "-{group}" } else { "{group}" })
+    }
+
+    check_chain(text, groups, vocabulary)
+  }
 }

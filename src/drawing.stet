@@ -1,11 +1,11 @@
 // Reads a drawing into the molecule that it shows, before any hydrogens are filled in.
 import graph { UnionFind }
-import ./endpoints { Scene }
+import ./endpoints { Layout }
 import ./grid { Cell, Grid, right }
 import ./labels { Demand }
 import ./molecule { Atom, Molecule }
 import ./source { Line, Place, Problem, Unreadable, unreadable }
-import ./strokes { Stroke }
+import ./strokes
 import ./vocabulary { Vocabulary }
 
 // The element that a `*` is given, in the definition of an abbreviation.
@@ -75,23 +75,23 @@ fn Reading.add_labels(edit self, grid: Grid, vocabulary: Vocabulary) -> Map<Cell
 }
 
 // Returns two atoms for each stroke, in order.
-fn Reading.add_corners(edit self, scene: Scene, found: [Stroke]) -> List<Size> {
+fn Reading.add_corners(edit self, layout: Layout, atom_at: Map<Cell, Size>) -> List<Size> {
   var carbons = Map<Size, Size>()
-  endpoints.resolve(scene, found).map(endpoint => match endpoint {
+  layout.resolve(atom_at).map(endpoint => match endpoint {
     :atom(atom) => atom
     :corner(end) => carbons.get_or_insert_by(end, () => {
-      place = scene.grid.place(found[end / 2].ends[end % 2].cells[0])
+      place = layout.grid.place(layout.strokes[end / 2].ends[end % 2].cells[0])
       @molecule.add_atom(Atom { element: "C", place })
     })
   })
 }
 
-fn Reading.add_strokes(edit self, scene: Scene, found: [Stroke]) {
-  atoms = @add_corners(scene, found)
+fn Reading.add_strokes(edit self, layout: Layout, atom_at: Map<Cell, Size>) {
+  atoms = @add_corners(layout, atom_at)
   var joined = Set.of(@molecule.bonds.map(bond => (bond.low, bond.high)))
-  for at, stroke in found {
+  for at, stroke in layout.strokes {
     (one, other) = (atoms[2 * at], atoms[2 * at + 1])
-    place = scene.grid.place(stroke.cells[0])
+    place = layout.grid.place(stroke.cells[0])
     if one == other {
       @report(place, "this stroke's endpoints are uncertain: both are at the same atom")
     } else if not joined.add((min(one, other), max(one, other))) {
@@ -132,11 +132,15 @@ pub fn read(lines: [Line], vocabulary: Vocabulary, allows_stars: Bool = false) -
     fail unreadable(Place { line: lines.first()?.number else 1, column: 1 }, "there's no drawing")
   }
 
+  found = strokes.find(grid)
+  layout = Layout(grid, found.strokes)
   var reading = Reading {}
   reading.check_characters(grid, allows_stars)
   atom_at = reading.add_labels(grid, vocabulary)
   reading.end_stage(may_be_prose: true)
-  reading.add_strokes(Scene { grid, atom_at }, strokes.find(grid))
+  reading.problems.extend(found.problems)
+  reading.end_stage()
+  reading.add_strokes(layout, atom_at)
   reading.end_stage()
   reading.check_demands(vocabulary)
   reading.check_in_one_piece()

@@ -5,7 +5,7 @@
 import graph { UnionFind }
 import ./grid { Cell, Grid }
 import ./source { Problem, Unreadable }
-import ./strokes { End, Stroke }
+import ./strokes { End, Stroke, is_stroke }
 
 // A corner is an unlabeled carbon, and is known by the number of the first end that's there.
 pub type Endpoint = atom(Size) | corner(Size)
@@ -18,24 +18,19 @@ table Doubt | message: Str {
   hits_side | "it runs into the side of another stroke"
 }
 
-// A drawing's grid, and the atom that each character of a label stands for.
-pub data Scene { grid: Grid, atom_at: Map<Cell, Size> }
-
-fn Scene.atoms_in(self, cells: [Cell]) -> List<Size> {
-  var atoms = cells.filter_map(cell => @atom_at.get(cell)).sorted()
-  atoms.dedup()
-  atoms
+fn label_cells(grid: Grid, cells: [Cell]) -> List<Cell> {
+  cells.filter(cell => not grid.is_blank(cell) and not is_stroke(grid.at(cell)))
 }
 
-// Returns the atoms whose labels an end touches without pointing at them, as in `/\OH`. People put
-// spaces around a dash, as in `C - O`, so a level stroke also reaches over one blank.
-fn Scene.atoms_in_reach(self, end: End) -> List<Size> {
+// Returns the cells of labels that an end touches without pointing at them, as in `/\OH`. People
+// put spaces around a dash, as in `C - O`, so a level stroke also reaches over one blank.
+fn in_reach(grid: Grid, end: End) -> List<Cell> {
   centers = end.tips
     .flat_map(tip => tip.surroundings())
     .filter(point => point.x % 2 == 0 and point.y % 2 == 0)
   touched = centers.map(center => Cell { x: center.x / 2, y: center.y / 2 })
-  gaps = end.ahead().filter(cell => end.heading.y == 0 and @grid.is_blank(cell))
-  @atoms_in(touched + gaps.map(cell => cell.plus(end.heading)))
+  gaps = end.ahead().filter(cell => end.heading.y == 0 and grid.is_blank(cell))
+  label_cells(grid, touched + gaps.map(cell => cell.plus(end.heading)))
 }
 
 // Whether two ends that point at the same blank cell have a clear way there. The slashes in `\ /`
@@ -71,21 +66,23 @@ fn meetings(grid: Grid, ends: [End]) -> List<List<Size>> {
   })
 }
 
+// Where the strokes lie, which doesn't depend on how the labels are read.
+//
 // Stroke n has ends 2n and 2n + 1. The lists but `strokes` have an item for each end.
-type Layout {
-  scene: read Scene,
-  strokes: [Stroke],
+pub type Layout {
+  pub readonly grid: read Grid,
+  pub readonly strokes: [Stroke],
   ends: List<End>,
-  pointed_at: List<List<Size>>,
+  pointed_at: List<List<Cell>>,
   meets: List<List<Size>>,
   first_in_junction: List<Size>,
   junctions: Map<Size, List<Size>>,
 }
 
-fn Layout.new(scene: Scene, strokes: [Stroke]) -> Layout {
+pub fn Layout.new(grid: Grid, strokes: [Stroke]) -> Layout {
   ends = strokes.flat_map(stroke => stroke.ends.list())
-  pointed_at = ends.map(end => scene.atoms_in(end.ahead()))
-  meets = meetings(scene.grid, ends)
+  pointed_at = ends.map(end => label_cells(grid, end.ahead()))
+  meets = meetings(grid, ends)
   var sets = UnionFind()
   for at, met in meets {
     for other in met {
@@ -96,7 +93,7 @@ fn Layout.new(scene: Scene, strokes: [Stroke]) -> Layout {
   first_in_junction = sets.labels(ends.size)
   var junctions = Map<Size, List<Size>>()
   for at, first in first_in_junction { junctions.get_or_insert(first, []).push(at) }
-  Layout { scene, strokes, ends, pointed_at, meets, first_in_junction, junctions }
+  Layout { grid, strokes, ends, pointed_at, meets, first_in_junction, junctions }
 }
 
 fn Layout.junction_of(self, end: Size) -> [Size] { @junctions[@first_in_junction[end]] }
@@ -104,23 +101,17 @@ fn Layout.junction_of(self, end: Size) -> [Size] { @junctions[@first_in_junction
 // Whether some cells hold nothing but the strokes of a junction.
 fn Layout.hold_only(self, cells: [Cell], junction: [Size]) -> Bool {
   cells.all(cell => {
-    @scene.grid.is_blank(cell) or junction.any(end => @strokes[end / 2].cells.has(cell))
+    @grid.is_blank(cell) or junction.any(end => @strokes[end / 2].cells.has(cell))
   })
 }
 
-// Returns the atom that a junction is at, or none if it's away from every label. Its own ends, and
-// the settled ones that they meet, all have to agree.
-fn Layout.atom_of(self, junction: [Size]) -> Size? {
-  var atoms = Set<Size>()
-  for end in junction {
-    atoms.extend(@scene.atoms_in_reach(@ends[end]))
-    for other in @meets[end] { atoms.extend(@pointed_at[other]) }
-  }
-
-  if atoms.size > 1 { fail Doubt.two_atoms }
-  atom = try atoms.keys().first()
-  if junction.any(end => @scene.atoms_in_reach(@ends[end]).is_empty()) { fail Doubt.near_miss }
-  atom
+// Returns the cells of labels that a junction is at. Those of its own ends, and of the settled ones
+// that they meet, all have to stand for the same atom.
+fn Layout.cells_at(self, junction: [Size]) -> List<Cell> {
+  if not @pointed_at[junction[0]].is_empty() { return @pointed_at[junction[0]] }
+  junction.flat_map(end => {
+    in_reach(@grid, @ends[end]) + @meets[end].flat_map(other => @pointed_at[other])
+  })
 }
 
 fn Layout.check_way_is_clear(self, junction: [Size]) {
@@ -146,16 +137,17 @@ fn Layout.check_free_end(self, end: Size) {
     fail Doubt.near_miss
   }
 
-  is_from_corner =
-    origin.size > 1 and origin.all(other => @scene.atoms_in_reach(@ends[other]).is_empty())
+  is_from_corner = origin.size > 1 and origin.all(other => in_reach(@grid, @ends[other]).is_empty())
   if not is_from_corner { fail Doubt.loose }
 }
 
-fn Layout.endpoint(self, junction: [Size]) -> Endpoint {
+fn Layout.endpoint(self, junction: [Size], atom_at: Map<Cell, Size>) -> Endpoint {
   first = junction[0]
-  if @pointed_at[first].size > 1 { fail Doubt.two_atoms }
-  if @pointed_at[first] is [atom] { return :atom(atom) }
-  if @atom_of(junction) is some(atom) {
+  atoms = @cells_at(junction).map(cell => atom_at[cell])
+  if atoms.first() is some(atom) {
+    if atoms.any(other => other != atom) { fail Doubt.two_atoms }
+    if not @pointed_at[first].is_empty() { return :atom(atom) }
+    if junction.any(end => in_reach(@grid, @ends[end]).is_empty()) { fail Doubt.near_miss }
     @check_way_is_clear(junction)
     return :atom(atom)
   }
@@ -164,19 +156,19 @@ fn Layout.endpoint(self, junction: [Size]) -> Endpoint {
   :corner(first)
 }
 
-// Returns two endpoints for each stroke, in order.
-pub fn resolve(scene: Scene, strokes: [Stroke]) -> List<Endpoint> {
-  layout = Layout(scene, strokes)
+// Returns two endpoints for each stroke, in order. `atom_at` has the atom that each character of a
+// label stands for.
+pub fn Layout.resolve(self, atom_at: Map<Cell, Size>) -> List<Endpoint> {
   var endpoints = Map<Size, Endpoint>(), problems = List<Problem>()
-  for first, junction in layout.junctions {
-    endpoints[first] = layout.endpoint(junction) catch doubt {
-      problems.push(uncertain(scene.grid, layout.ends[first], doubt))
+  for first, junction in @junctions {
+    endpoints[first] = @endpoint(junction, atom_at) catch doubt {
+      problems.push(uncertain(@grid, @ends[first], doubt))
       continue
     }
   }
 
   if not problems.is_empty() { fail Unreadable { problems } }
-  layout.first_in_junction.map(first => endpoints[first])
+  @first_in_junction.map(first => endpoints[first])
 }
 
 table side_name(x: Int, y: Int) -> Str {

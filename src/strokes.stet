@@ -1,7 +1,7 @@
 // Gathers a grid's bond characters into strokes, without deciding what they join.
 import ./grid { Cell, Grid, down, right }
 import ./molecule { BondKind }
-import ./source { Problem, Unreadable }
+import ./source { Problem }
 
 // One end of a stroke. It has a cell and a tip for each strand, so `||` has two. A tip is the point
 // where the ink stops. It's measured in half cells, so a cell's center is at twice its x and y.
@@ -87,7 +87,10 @@ fn are_even(grid: Grid, strands: [List<Cell>]) -> Bool {
     and strands[strands.size - 1].all(cell => grid.at(cell.plus(right)) != char)
 }
 
-pub fn find(grid: Grid) -> List<Stroke> {
+// What doesn't make a stroke has a problem in its place.
+pub data Found { strokes: List<Stroke>, problems: List<Problem> }
+
+pub fn find(grid: Grid) -> Found {
   var strokes = List<Stroke>(), problems = List<Problem>(), used = Set<Cell>()
   for start, mark in grid.marks {
     step = step_along(mark.char) else continue
@@ -108,6 +111,5 @@ pub fn find(grid: Grid) -> List<Stroke> {
     }
   }
 
-  if not problems.is_empty() { fail Unreadable { problems } }
-  strokes
+  Found { strokes, problems }
 }

@@ -1,4 +1,11 @@
-fn strokes_in(text: Str) -> List<Stroke> { find(Grid(source.lines(text))) }
+import ./source { Unreadable }
+
+fn strokes_in(text: Str) -> List<Stroke> {
+  found = find(Grid(source.lines(text)))
+  if not found.problems.is_empty() { fail Unreadable { problems: found.problems } }
+  found.strokes
+}
+
 fn kinds_in(text: Str) -> List<BondKind> { strokes_in(text).map(stroke => stroke.kind) }
 
 test "a line is one stroke, however long" {

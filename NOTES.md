@@ -1,7 +1,13 @@
 # Notes
 
 ## Open questions
-None.
+- **Should a label with two sound readings be reported?** Here the longest name wins, from the left,
+  as the owner asked. That isn't always what a chemist means. `Me2CHOCOCH3` is read with a `CHO`
+  group and not as isopropyl acetate, `OHCH2COCH3` with an `OHC` and not as hydroxyacetone, and
+  `H3CNHSH` as a `CN` and five hydrogens on one sulfur. The formula is the same either way.
+- **May `CHOH` be read as `CHO` and an `H`?** Here it may not, since that's neither the abbreviation
+  nor just its elements, and `CH2CHOH`, which is vinyl alcohol, would become acetaldehyde. So that
+  label is reported. The same goes for any supplied name that's a one-bond group and an `H`.
 
 ## Rules that must always hold
 1. I'm told "match" only if both have the same atoms, joined by the same kinds of bond.
@@ -11,6 +17,9 @@ None.
    I drew is changed.
 5. Every overloaded atom is flagged, and no other.
 6. The formula counts every atom in the list, once.
+7. A sound straight chain gives the same molecule whether I type it as one label or with dashes
+   between its groups, or else it's reported. The one exception is where its letters also spell
+   another sound molecule, as in `CH3SOCH3`.
 
 ## Other rules
 - No chemistry package's own input format is read as a job.
@@ -27,11 +36,14 @@ None.
 - A label that shows too few hydrogens, such as the `CH` in `CH3-CH-CH3`, is filled, with a note.
 - A label with several centers, such as `CH2CH2OH`, is a straight chain of single bonds, and takes
   each stroke at the atom that it touches. If that leaves an atom short of a bond, it's reported.
-- A label is split into the longest names that fit, from the left. A count is one digit. A backward
-  name such as `HOOC` or `OHC` only counts at the start of a label.
+- A count is one digit. A backward name such as `HOOC` or `OHC` only counts at the start of a label.
+- An abbreviation in capitals can give way to a shorter one, as a supplied `CONH` does to `CO` in
+  `CH3CONH2`. A name with a small letter never gives way.
+- A reading isn't sound if it would leave a stroke between two of the label's atoms.
 - An abbreviation has to make just as many bonds as its definition does, all from one atom. It can
   use those defined before it, and can't have the name of an element in the table.
-- A stroke at a group that's spelled in capitals inside a longer label, as in `OCN-`, is reported.
+- A stroke at a one-bond group in capitals inside a longer label, as in `OCN-`, is reported, unless
+  the label is sound with those capitals as elements.
 - Hydrogen always makes one bond, and a valences file can't change that.
 - In a list or a valences file, `#` starts a comment. In an abbreviations file, it only does so at
   the start of a line.

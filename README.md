@@ -72,6 +72,11 @@ stdin:1:6: this stroke's right endpoint is uncertain: it ends at no atom
            \__/      \\/
   ```
 - A label is an element, an abbreviation, or a group such as `CH3`, `H2N`, `NMe2` or `CH2CH2OH`.
+- Capitals that spell an abbreviation can also be just those elements. A label is read so that,
+  counting its strokes, each atom makes a normal number of bonds and each abbreviation those that
+  it's defined with. So `H3CNHCH3` is dimethylamine, and has no `CN` group. If several readings do
+  that, the longest name wins, from the left: `CH3SOCH3` is the sulfoxide, and `CH3-S-O-CH3` needs
+  its dashes. If none does, the longest names are taken, and the label is filled, flagged or reported.
 - An abbreviation that's spelled only in capitals and digits, such as `CN` or `H3CO`, has two limits
   inside a longer label. It takes no count, so `CH2CN2` is reported. And the label gets no hydrogens
   beyond those that it shows, so `H3COC-CH3` is reported as short of a bond. Names such as `Me` and

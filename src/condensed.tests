@@ -4,6 +4,7 @@ import ./abbreviations
 import ./drawing
 import ./hydrogens
 import ./matching
+import ./model
 import ./molecule { Molecule }
 import ./source
 import ./vocabulary { Vocabulary }
@@ -63,21 +64,28 @@ const first_groups = "H Cl CH3 H3C HO OH H2N HS Cl2CH Me2CH Me3C F3C Ph C2H5 H3C
 const middle_groups = "CH2 O NH S CO SO SO2 CHOH CHCl CMe2 NMe"
 const last_groups = "H Na CH3 OH NH2 SH CN CHO COOH SO3H Ph"
 
-// SO is a sulfoxide or S-O, and a leading OHCO is a formate or HO-CO.
-fn has_two_meanings(text: Str) -> Bool { text.contains("SO") or text.starts_with("OHCO") }
-
-// `text` has the same groups, with some or all of the dashes between them left out.
-fn check_chain(text: Str, groups: [Str], vocabulary: Vocabulary) {
-  expected = read(groups.join("-"), vocabulary) else panic("refused with dashes: {text}")
-  molecule = read(text, vocabulary) else panic("refused: {text}")
-  is_right = if has_two_meanings(text) {
-    elements_of(molecule) == elements_of(expected)
-      and hydrogens.overloaded(molecule, vocabulary.valences).is_empty()
-  } else {
-    matching.compare(molecule, expected) is :same(_)
+// Whether a label in a chain can be read as sound in more than one way, as CH3SOCH3 can.
+fn has_several_readings(text: Str, vocabulary: Vocabulary) -> Bool {
+  labels = text.split('-').list()
+  for at, label in labels {
+    var strokes = List.filled(label.size, 0)
+    strokes[0] += Int(at > 0)
+    strokes[label.size - 1] += Int(at < labels.size - 1)
+    if model.sound_readings(label, strokes, vocabulary).size > 1 { return true }
   }
 
-  if not is_right { panic("misread: {text}") }
+  false
+}
+
+// `text` has the same groups, with some or all of the dashes between them left out.
+fn is_read_as_chain(text: Str, groups: [Str], vocabulary: Vocabulary) -> Bool {
+  expected = read(groups.join("-"), vocabulary) else panic("refused with dashes: {text}")
+  molecule = read(text, vocabulary) else return false
+  if matching.compare(molecule, expected) is :same(_) { return true }
+
+  has_several_readings(text, vocabulary)
+    and elements_of(molecule) == elements_of(expected)
+    and hydrogens.overloaded(molecule, vocabulary.valences).is_empty()
 }
 
 test "every sound chain of three groups is the same with dashes or without" {
@@ -86,7 +94,7 @@ test "every sound chain of three groups is the same with dashes or without" {
   for first in first_groups.words() {
     for middle in middle_groups.words() {
       for last in last_groups.words() {
-        check_chain(first + middle + last, [first, middle, last], vocabulary)
+        expect is_read_as_chain(first + middle + last, [first, middle, last], vocabulary)
       }
     }
   }
@@ -110,6 +118,6 @@ test "a longer sound chain is the same whichever of its dashes are left out" (se
       text.add(if rng.below(4) == 0 { "-{group}" } else { "{group}" })
     }
 
-    check_chain(text, groups, vocabulary)
+    expect is_read_as_chain(text, groups, vocabulary)
   }
 }

@@ -1,6 +1,6 @@
 // Reads a drawing into the molecule that it shows, before any hydrogens are filled in.
 import graph { UnionFind }
-import ./endpoints { Layout }
+import ./endpoints { Contact, Layout }
 import ./grid { Cell, Grid, right }
 import ./labels { Demand }
 import ./molecule { Atom, Molecule }
@@ -13,6 +13,8 @@ pub const star = "*"
 
 // A run of letters and digits, which has one for each cell from `start` on.
 data Word { text: Text, start: Cell }
+
+fn Word.cell(self, x: Int) -> Cell { @start.plus(Cell { x, y: 0 }) }
 
 fn is_in_word(char: Char) -> Bool { char is 'A'..='Z' | 'a'..='z' | '0'..='9' }
 
@@ -53,16 +55,20 @@ fn Reading.check_characters(edit self, grid: Grid, allows_stars: Bool) {
 }
 
 // Returns the atom that each character of a label stands for.
-fn Reading.add_labels(edit self, grid: Grid, vocabulary: Vocabulary) -> Map<Cell, Size> {
+fn Reading.add_labels(edit self, layout: Layout, vocabulary: Vocabulary) -> Map<Cell, Size> {
+  grid = layout.grid
+  contact_at = layout.contacts()
   var atom_at = Map<Cell, Size>()
   for word in words(grid) {
-    label = labels.add(edit @molecule, word.text, grid.place(word.start), vocabulary) catch bad {
+    contacts = List.filled_by(word.text.size, x => contact_at.get(word.cell(x)) else Contact {})
+    place = grid.place(word.start)
+    label = labels.add(edit @molecule, word.text, contacts, place, vocabulary) catch bad {
       @problems.extend(bad.problems)
       continue
     }
 
     @demands.extend(label.demands)
-    for x, atom in label.atom_at { atom_at[word.start.plus(Cell { x, y: 0 })] = atom }
+    for x, atom in label.atom_at { atom_at[word.cell(x)] = atom }
   }
 
   for cell, mark in grid.marks {
@@ -136,7 +142,7 @@ pub fn read(lines: [Line], vocabulary: Vocabulary, allows_stars: Bool = false) -
   layout = Layout(grid, found.strokes)
   var reading = Reading {}
   reading.check_characters(grid, allows_stars)
-  atom_at = reading.add_labels(grid, vocabulary)
+  atom_at = reading.add_labels(layout, vocabulary)
   reading.end_stage(may_be_prose: true)
   reading.problems.extend(found.problems)
   reading.end_stage()

@@ -10,6 +10,10 @@ import ./strokes { End, Stroke, is_stroke }
 // A corner is an unlabeled carbon, and is known by the number of the first end that's there.
 pub type Endpoint = atom(Size) | corner(Size)
 
+// The strokes at one character of a label. A stroke that touches several characters has its bonds
+// counted at the first, and the others are marked as shared.
+pub data Contact { bonds: Int = 0, is_shared: Bool = false }
+
 table Doubt | message: Str {
   loose     | "it ends at no atom"
   two_atoms | "it could end at either of two atoms"
@@ -112,6 +116,22 @@ fn Layout.cells_at(self, junction: [Size]) -> List<Cell> {
   junction.flat_map(end => {
     in_reach(@grid, @ends[end]) + @meets[end].flat_map(other => @pointed_at[other])
   })
+}
+
+// Has the characters that strokes touch, even where a stroke will turn out to be uncertain.
+pub fn Layout.contacts(self) -> Map<Cell, Contact> {
+  var contacts = Map<Cell, Contact>()
+  for _, junction in @junctions {
+    cells = @cells_at(junction)
+    first = cells.min_by(cell => (cell.y, cell.x)) else continue
+    bonds = junction.sum(end => Int(@strokes[end / 2].kind.order))
+    contacts.get_or_insert(first, Contact {}).bonds += bonds
+    for cell in cells {
+      if cell != first { contacts.get_or_insert(cell, Contact {}).is_shared = true }
+    }
+  }
+
+  contacts
 }
 
 fn Layout.check_way_is_clear(self, junction: [Size]) {

@@ -2,15 +2,12 @@
 //
 // A label is a chain of one or more links. A link is a center, with the pendants that are written
 // beside it, which make just one bond each. Both may be elements or abbreviations.
+import ./endpoints { Contact }
 import ./hydrogens
 import ./molecule { Atom, Molecule }
 import ./source { Place, unreadable }
+import ./spelling { Part }
 import ./vocabulary { Vocabulary }
-
-// A name in a label, with its count. It covers the label's bytes up to `end`.
-data Part { name: Text, count: Int, start: Size, end: Size }
-
-fn Part.has_count(self) -> Bool { @end > @start + @name.size }
 
 data Link { center: Part, pendants: List<Part> }
 
@@ -27,24 +24,6 @@ pub type Rule =
 
 // `atom_at` has the atom that each of the label's characters stands for.
 pub data Label { atom_at: List<Size>, demands: List<Demand> }
-
-fn parts_of(label: Str, vocabulary: Vocabulary) -> List<Part>? {
-  var parts = List<Part>(), start: Size = 0
-  while start < label.size {
-    name = try vocabulary.name_at(label, start)
-    var end = start + name.size, count = 1
-    if label.get(end) is some(digit) and digit is '1'..='9' {
-      if label[end - 1].is_digit() { return none }
-      count = Int(digit - '0')
-      end += 1
-    }
-
-    parts.push(Part { name, count, start, end })
-    start = end
-  }
-
-  parts
-}
 
 // A pendant belongs to the center before it, or to the first one if there's none before it. Returns
 // none if the label doesn't say how its atoms are joined, as with C2H6O.
@@ -83,9 +62,7 @@ fn Label.add_name(
   head
 }
 
-// Returns the link's center. A stroke at a pendant normally means the center, as in -NMe-. But a
-// name such as CN looks like more of the chain, and OCN- isn't joined by its O. So that pendant
-// keeps the stroke, which then breaks its demand and is reported.
+// Returns the link's center. A pendant that keeps a stroke breaks its demand, and is reported.
 fn Label.add_link(
   edit self,
   edit molecule: Molecule,
@@ -96,29 +73,35 @@ fn Label.add_link(
   center = @add_name(edit molecule, link.center.name, place, vocabulary)
   @atom_at.grow_to(max(link.center.end, link.pendants.last()?.end else 0), center)
   for pendant in link.pendants {
-    looks_like_chain = pendant.name.size > 1 and vocabulary.is_in_capitals(pendant.name)
     for _ in 0..pendant.count {
       atom = @add_name(edit molecule, pendant.name, place, vocabulary)
       molecule.add_bond(center, atom, :single)
-      if looks_like_chain { @atom_at[pendant.start..pendant.end].fill(atom) }
+      if pendant.keeps_strokes(vocabulary) { @atom_at[pendant.start..pendant.end].fill(atom) }
     }
   }
 
   center
 }
 
-// Adds the atoms of a label that starts at `place`, and the bonds inside it.
-pub fn add(edit molecule: Molecule, text: Str, place: Place, vocabulary: Vocabulary) -> Label {
-  parts = parts_of(text, vocabulary)
+// Adds the atoms of a label that starts at `place`, and the bonds inside it. `contacts` has the
+// strokes at each of its characters.
+pub fn add(
+  edit molecule: Molecule,
+  text: Str,
+  contacts: [Contact],
+  place: Place,
+  vocabulary: Vocabulary,
+) -> Label {
+  parts = spelling.sound_parts(text, contacts, vocabulary)
+    else spelling.longest_parts(text, vocabulary)
     else fail unreadable(place, "{text} isn't made of known elements and abbreviations")
   links = links_of(parts, vocabulary)
     else fail unreadable(place, "{text} doesn't show how its atoms are joined")
-  in_capitals = parts.filter(part => vocabulary.is_in_capitals(part.name))
-  if in_capitals.first_where(part => part.has_count()) is some(part) {
+  if parts.first_where(part => part.has_unclear_count(vocabulary)) is some(part) {
     fail unreadable(place, "{text} has a count after {part.name}, so draw the group with strokes")
   }
 
-  may_be_chain = links.size > 1 or not in_capitals.is_empty()
+  may_be_chain = links.size > 1 or parts.any(part => vocabulary.is_in_capitals(part.name))
   var label = Label { atom_at: [], demands: [] }, previous: Size? = none
   for link in links {
     center_place = Place { ..place, column: place.column + link.center.start }

@@ -91,8 +91,14 @@ test "capitals are the longest abbreviations that leave the label sound, or else
 test "a label's strokes decide how it's read" {
   expect is_same(drawn("CH3CHOCH3\n   |\n   CH3"), drawn("iPr-O-CH3"))
   expect is_same(drawn("Cl\n  \\\n   CH2-CH=CHOCH3"), drawn("Cl-CH2-CH=CH-O-CH3"))
-  expect is_same(drawn("/\\CHOCH3\n  |\n  F"), drawn("Et-CHF-O-CH3"))
+  expect is_same(drawn("  F\n  |\n/\\CHOCH3"), drawn("Et-CHF-O-CH3"))
   expect is_same(drawn("N#CO-CH3"), drawn("N#C-O-CH3"))
+}
+
+test "a reading isn't taken if it would leave a stroke between two atoms" {
+  expect outcome("Me2COH\n   |\n   F") == "C3H7FO"
+  expect outcome("MeCOH\n  ||\n  O") == "1:3: CO is defined to make 2 bonds, but makes 4 here"
+  expect outcome("MeCOH\n ||\n O") == "C2H4O2"
 }
 
 test "supplied capitals can be elements or a shorter abbreviation, and so can those in a definition" {

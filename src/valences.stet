@@ -41,3 +41,13 @@ pub fn Valences.has(self, element: Str) -> Bool { @by_element.has(element) }
 // Returns the element's normal numbers of bonds, in no special order, or an empty list if it isn't
 // in the table.
 pub fn Valences.normal(self, element: Str) -> List<u8> { @by_element.get(element) else [] }
+
+// Returns the most bonds that any element normally makes.
+pub fn Valences.most(self) -> Int {
+  var most = 0
+  for _, normal in @by_element {
+    for valence in normal { most = max(most, Int(valence)) }
+  }
+
+  most
+}

@@ -18,14 +18,26 @@ pub fn Vocabulary.is_in_capitals(self, name: Str) -> Bool {
   @abbreviation(name) is not none and name == name.upper_ascii()
 }
 
-// Returns the longest name that's at a position in a label. A backward spelling such as H3CO or OHC
-// only counts at the start, since elsewhere it would steal from the atom before it, as in CH3CO.
-pub fn Vocabulary.name_at(self, label: Str, start: Size) -> Str? {
+// Returns the names that can be read at a position in a label, with the longest first. Only an
+// abbreviation in capitals gives way to shorter ones.
+//
+// A backward spelling such as H3CO or OHC only counts at the start, since elsewhere it would steal
+// from the atom before it, as in CH3CO.
+pub fn Vocabulary.names_at(self, label: Str, start: Size) -> List<Text> {
   rest = label[start..]
-  names = @valences.elements()
-    + @abbreviations.keys().filter(name => start == 0 or not is_spelled_backward(name))
-  size = try names.filter(name => rest.starts_with(name)).map(name => name.size).max()
-  rest[..size]
+  var names = @valences.elements().filter(name => rest.starts_with(name))
+  for name, _ in @abbreviations {
+    if rest.starts_with(name) and (start == 0 or not is_spelled_backward(name)) {
+      names.push_unique(name)
+    }
+  }
+
+  names.sort_by(name => -name.size)
+  longest = names.first() else return []
+  if not @is_in_capitals(longest) { return [longest] }
+
+  // CHOH isn't CHO with an H for the atom before it, or the enol CH2CHOH would be an aldehyde.
+  names.filter(name => not (@is_in_capitals(name) and @is_pendant(name) and longest == "{name}H"))
 }
 
 fn is_spelled_backward(name: Str) -> Bool {
@@ -36,4 +48,17 @@ fn is_spelled_backward(name: Str) -> Bool {
 pub fn Vocabulary.is_pendant(self, name: Str) -> Bool {
   if @abbreviation(name) is some(group) { return group.open_bonds == 1 }
   @valences.normal(name).min() == 1
+}
+
+// Whether an element normally makes this many bonds, or an abbreviation is defined to.
+pub fn Vocabulary.is_normal(self, name: Str, bonds: Int) -> Bool {
+  if @abbreviation(name) is some(group) { return group.open_bonds == bonds }
+  @valences.normal(name).any(valence => valence == bonds)
+}
+
+// No name normally makes more bonds than this.
+pub fn Vocabulary.most_bonds(self) -> Int {
+  var most = @valences.most()
+  for _, group in @abbreviations { most = max(most, group.open_bonds) }
+  most
 }

@@ -42,5 +42,5 @@ COOH, CO2H, HOOC, HO2C: *-CO-OH
 CN: *-C#N
 SO3H, HO3S: *-SO2-OH
 
-# Without this, H3CO would be read as three hydrogens on a CO.
+# With this, H3CO is never taken for three hydrogens on a CO, even in a label that isn't sound.
 H3CO: *-O-CH3

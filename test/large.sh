@@ -23,6 +23,18 @@ expect_line 'formula C100001H200004'
 "$PROGRAM" label > out
 expect_line 'formula C100000H200002'
 
+# Each SO can be read in two ways, and no reading is sound with CH4 at the end. A search that tried
+# each combination would never finish.
+{ printf H3CNHCH2; repeat 100000 SO; echo CH3; } > choices
+"$PROGRAM" choices > out
+expect_line 'formula C3H9NO100000S100000'
+
+{ printf CH3; repeat 100000 SO; echo CH4; } > unsound
+code=0
+"$PROGRAM" unsound > out || code=$?
+[ "$code" = 4 ]
+expect_line 'overloaded: C at 1:200004 makes 5 bonds, more than 4'
+
 # Each of sixty rings can be paired in two ways, and every atom of Fused has the same surroundings
 # as its counterpart in Spiro. A search that went back over the rings would never finish.
 cat > groups <<'END'

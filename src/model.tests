@@ -1,0 +1,59 @@
+// A slow model of how a label with the standard names is read. It tries every way to split it.
+import ./spelling { Part }
+import ./vocabulary { Vocabulary }
+
+fn normal(name: Str, vocabulary: Vocabulary) -> List<Int> {
+  if vocabulary.abbreviations.get(name) is some(group) { return [group.open_bonds] }
+  vocabulary.valences.normal(name).map(valence => Int(valence))
+}
+
+fn is_capital_group(name: Str) -> Bool { name.size > 1 and name == name.upper_ascii() }
+
+// Those with longer names come first.
+fn splits(label: Str, start: Size, vocabulary: Vocabulary) -> List<List<Part>> {
+  if start == label.size { return [[]] }
+
+  var found = List<List<Part>>()
+  for end in reverse start + 1..=min(start + 4, label.size) {
+    name = label[start..end]
+    if normal(name, vocabulary).is_empty() { continue }
+    if start > 0 and name != "H" and (name.starts_with("H") or name == "OHC") { continue }
+    if name == "CHO" and label.get(end) == 'H' { continue }
+
+    count = label.get(end)?.to_digit(10)
+    if count is not none and is_capital_group(name) { continue }
+    part = Part { name, count: count else 1, start, end: end + Int(count is not none) }
+    for rest in splits(label, part.end, vocabulary) { found.push([part] + rest) }
+  }
+
+  found
+}
+
+fn is_sound(parts: [Part], strokes: [Int], vocabulary: Vocabulary) -> Bool {
+  own = parts.map(part => strokes[part.start..part.end].sum())
+  centers =
+    List.filled_by(parts.size, at => at).filter(at => normal(parts[at].name, vocabulary) != [1])
+  if centers.is_empty() {
+    size = parts.sum(part => part.count)
+    return (size == 1 and own.sum() == 1) or (size == 2 and own.sum() == 0)
+  }
+
+  var bonds = List.filled(parts.size, 0)
+  for at, part in parts {
+    center = centers.last_where(center => center <= at) else centers[0]
+    if center == at {
+      if part.count > 1 { return false }
+      bonds[at] += own[at] + Int(at != centers[0]) + Int(at != centers[centers.size - 1])
+    } else {
+      if own[at] > 0 and is_capital_group(part.name) { return false }
+      bonds[center] += own[at] + part.count
+    }
+  }
+
+  centers.all(at => normal(parts[at].name, vocabulary).has(bonds[at]))
+}
+
+// `strokes` has the bonds that are drawn at each character. The reading that wins comes first.
+pub fn sound_readings(label: Str, strokes: [Int], vocabulary: Vocabulary) -> List<List<Part>> {
+  splits(label, 0, vocabulary).filter(parts => is_sound(parts, strokes, vocabulary))
+}

@@ -1,0 +1,120 @@
+// Splits a label into its names. CNH can be CN and H, or C, N and H, so there may be a choice.
+import ./endpoints { Contact }
+import ./vocabulary { Vocabulary }
+
+// A name in a label, with its count. It covers the label's bytes up to `end`.
+pub data Part { name: Text, count: Int, start: Size, end: Size }
+
+// The 2 in CN2 could count the whole group, or just its N.
+pub fn Part.has_unclear_count(self, vocabulary: Vocabulary) -> Bool {
+  @end > @start + @name.size and vocabulary.is_in_capitals(@name)
+}
+
+// A stroke at a pendant normally means its center, as in -NMe-. But a name such as CN looks like
+// more of the chain, and OCN- isn't joined by its O.
+pub fn Part.keeps_strokes(self, vocabulary: Vocabulary) -> Bool {
+  @name.size > 1 and vocabulary.is_in_capitals(@name)
+}
+
+// Returns none if a digit follows a name that ends in one.
+fn part_at(label: Str, start: Size, name: Str) -> Part? {
+  end = start + name.size
+  if label.get(end) is some(digit) and digit is '1'..='9' {
+    if label[end - 1].is_digit() { return none }
+    return Part { name, count: Int(digit - '0'), start, end: end + 1 }
+  }
+
+  Part { name, count: 1, start, end }
+}
+
+// Takes the longest name at each step, whether or not that makes a sound molecule.
+pub fn longest_parts(label: Str, vocabulary: Vocabulary) -> List<Part>? {
+  var parts = List<Part>(), start: Size = 0
+  while start < label.size {
+    part = try part_at(label, start, try vocabulary.names_at(label, start).first())
+    start = part.end
+    parts.push(part)
+  }
+
+  parts
+}
+
+// How far a reading has come: its latest center, if it has reached one, and that center's bonds so
+// far. Nothing else about the earlier parts matters to the later ones.
+data Progress { end: Size, center: Text?, bonds: Int }
+
+// A part that's yet to be tried, after the first `depth` parts of the current reading.
+data Choice { part: Part, depth: Size, before: Progress }
+
+// `contacts` has an item for each of the label's characters.
+type Search { label: Str, contacts: [Contact], vocabulary: read Vocabulary }
+
+fn Search.stroke_bonds(self, part: Part) -> Int {
+  @contacts[part.start..part.end].sum(contact => contact.bonds)
+}
+
+// Whether a stroke would be uncertain if this part stood for another atom than the one before it.
+fn Search.splits_stroke(self, part: Part) -> Bool { @contacts[part.start].is_shared }
+
+// Returns the choices with the longest name last.
+fn Search.choices(self, before: Progress, depth: Size) -> List<Choice> {
+  @vocabulary.names_at(@label, before.end).reversed().filter_map(name => {
+    part = try part_at(@label, before.end, name)
+    if part.has_unclear_count(@vocabulary) { none } else { some(Choice { part, depth, before }) }
+  })
+}
+
+// Returns none if the part rules out a sound reading.
+fn Search.advance(self, before: Progress, part: Part) -> Progress? {
+  strokes = @stroke_bonds(part)
+  if @vocabulary.is_pendant(part.name) {
+    if part.keeps_strokes(@vocabulary) and (strokes > 0 or @splits_stroke(part)) { return none }
+    return Progress { ..before, end: part.end, bonds: before.bonds + part.count + strokes }
+  }
+
+  if part.count > 1 { return none }
+  previous = before.center
+    else return Progress { end: part.end, center: part.name, bonds: before.bonds + strokes }
+  if @splits_stroke(part) or not @vocabulary.is_normal(previous, before.bonds + 1) { return none }
+  Progress { end: part.end, center: part.name, bonds: 1 + strokes }
+}
+
+// Whether a whole label is one pendant or a pair of them, as in CN or HCl, and is sound.
+fn Search.is_sound_without_center(self, parts: [Part]) -> Bool {
+  if parts.size > 2 { return false }
+  partners = parts.sum(part => part.count) - 1
+  partners <= 1 and parts.all(part => {
+    @vocabulary.is_pendant(part.name)
+      and not @splits_stroke(part)
+      and @vocabulary.is_normal(part.name, partners + @stroke_bonds(part))
+  })
+}
+
+// Returns a reading in which every name makes a normal number of bonds, counting the strokes. Of
+// several, it's the one with the longest names, from the left.
+pub fn sound_parts(label: Str, contacts: [Contact], vocabulary: Vocabulary) -> List<Part>? {
+  require contacts.size == label.size
+
+  search = Search { label, contacts, vocabulary }
+  most_bonds = vocabulary.most_bonds()
+
+  // No Progress is followed twice, and each place has only a few, so the time is linear.
+  var parts = List<Part>(), tried = Set<Progress>()
+  var choices = search.choices(Progress { end: 0, center: none, bonds: 0 }, 0)
+  while choices.pop() is some(choice) {
+    parts.truncate(choice.depth)
+    parts.push(choice.part)
+    if choice.part.end == label.size and search.is_sound_without_center(parts) { return parts }
+
+    progress = search.advance(choice.before, choice.part) else continue
+    if progress.end < label.size {
+      if progress.bonds <= most_bonds and tried.add(progress) {
+        choices.append(search.choices(progress, parts.size))
+      }
+    } else if progress.center is some(center) and vocabulary.is_normal(center, progress.bonds) {
+      return parts
+    }
+  }
+
+  none
+}

@@ -1,6 +1,8 @@
 import ./helpers { drawn, outcome }
+import ./hydrogens
 import ./matching
 import ./molecule { Molecule }
+import ./valences { Valences }
 
 test "a label holds an atom with its pendants on either side" {
   expect outcome(each("CH3-CH2-OH", "HO-CH2-CH3", "H3C-H2C-HO", "/\\OH")) == "C2H6O"
@@ -115,4 +117,21 @@ test "a stroke that's uncertain is reported, and the label that it's near isn't"
   expect outcome("OHCH2-") == "1:6: this stroke's right endpoint is uncertain: it ends at no atom"
   expect outcome("OHCH2-C\n      ||\n      |")
     == "2:7: strokes that lie side by side have to start and end together"
+}
+
+test "a backward chain is reported, and not called overloaded" {
+  expect outcome("H3CH2CO-CH3")
+    == "1:3: the hydrogens on both sides would overload this C, so draw the group with strokes"
+  expect outcome(each("H3CH2COH", "HOH2CNH2", "H2CH2Ph")).contains("hydrogens on both sides")
+  expect outcome("C", "X: H3CH2CO-*").starts_with("1:6: the hydrogens on both sides")
+}
+
+test "hydrogens on both sides are read if they fit, counting the strokes" {
+  expect outcome("HCH2CH3") == "C2H6"
+  expect outcome("F-HCH2CH3").starts_with("1:4: the hydrogens on both sides")
+}
+
+test "an atom is still overloaded if it's the only center, or its hydrogens are on one side" {
+  molecule = drawn(each("H3CH3", "H2CH2Cl", "H2CH2-CH3", "H4CCH3", "H3CCH3CH3", "HOCH4", "H5C2CH4"))
+  expect hydrogens.overloaded(molecule, Valences.standard()).size == 1
 }

@@ -134,9 +134,9 @@ test "a missing file or an unknown option exits with 2" with scenarios {
   })
 }
 
-test "a backward acetyl or ester is reported, in a drawing or a job" with scenarios {
+test "a backward acetyl, ester or chain is reported, in a drawing or a job" with scenarios {
   with_tool(() => {
-    text = each("H3COC-CH3\n", "H3CO2C-CH3\n")
+    text = each("H3COC-CH3\n", "H3CO2C-CH3\n", "H3CH2CO-CH3\n")
     result = run_command("", input: text)
     expect result.exit_code == 3 and result.stdout == "" and result.stderr.starts_with("stdin:1:")
     write_file("job", text)

@@ -121,3 +121,27 @@ test "a longer sound chain is the same whichever of its dashes are left out" (se
     expect is_read_as_chain(text, groups, vocabulary)
   }
 }
+
+test "a sound chain that's typed with its hydrogens first is never called overloaded" {
+  set_time_limit(120s)
+  vocabulary = abbreviations.standard()
+  for first in "H3C HO H2N HS ClH2C HCl2C MeHN".words() {
+    for second in "H2C HN ClHC MeHC".words() {
+      for rest in "H -H OH O-CH3 OCH3 NH2 N=O O-Ph H2COH OOH SH".words() {
+        molecule = read(first + second + rest, vocabulary) else continue
+        expect hydrogens.overloaded(molecule, vocabulary.valences).is_empty()
+      }
+    }
+  }
+}
+
+test "a forward chain with a hydrogen too many has just that atom flagged" {
+  vocabulary = abbreviations.standard()
+  for before in "CH3 H3C HO Ph HOOC CH3CO ClCH2".words() {
+    for after in "CH3 OH CN COCH3 CH2Cl".words() {
+      molecule = read("{before}CH3{after}", vocabulary) else panic("refused: {before}CH3{after}")
+      flagged = hydrogens.overloaded(molecule, vocabulary.valences)
+      expect flagged.map(at => molecule.atoms[at].place.column) == [before.size + 1]
+    }
+  }
+}

@@ -1,6 +1,11 @@
 # Notes
 
 ## Open questions
+- **Should a backward chain be reported if its overloaded atom has no hydrogens before it?**
+  `F3CH2CO-CH3` and `CH3H2COH` are sound with dashes, so rules 5 and 7 would have them reported. But
+  the owner's rule only reports an atom with hydrogens on both sides, and has any other label with no
+  sound reading flagged as its longest names read. Here that narrower rule is followed, so they're
+  flagged, with exit 4.
 - **Should a label with two sound readings be reported?** Here the longest name wins, from the left,
   as the owner asked. That isn't always what a chemist means. `Me2CHOCOCH3` is read with a `CHO`
   group and not as isopropyl acetate, `OHCH2COCH3` with an `OHC` and not as hydroxyacetone, and

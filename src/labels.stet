@@ -11,6 +11,11 @@ import ./vocabulary { Vocabulary }
 
 data Link { center: Part, pendants: List<Part> }
 
+fn Link.has_hydrogens_on_both_sides(self) -> Bool {
+  starts = @pendants.filter(pendant => pendant.name == "H").map(pendant => pendant.start)
+  starts.any(start => start < @center.start) and starts.any(start => start > @center.start)
+}
+
 // Something that has to be true of an atom's bonds once all strokes are added.
 pub data Demand { atom: Size, rule: Rule }
 
@@ -19,6 +24,9 @@ pub type Rule =
   // only trusted if its atoms end up with no room for a hydrogen. A label such as H3COC may be a
   // chain too.
   | saturated
+  // In a backward chain such as H3CH2CO, the hydrogens after the first atom belong to the next. To
+  // call that atom overloaded would be to flag a sound molecule.
+  | not_backward
   // A second stroke on Ph mustn't quietly take the place of a hydrogen.
   | as_defined(abbreviation: Text, inner_bonds: Int, open_bonds: Int)
 
@@ -102,14 +110,21 @@ pub fn add(
   }
 
   may_be_chain = links.size > 1 or parts.any(part => vocabulary.is_in_capitals(part.name))
+  has_several_centers =
+    links.size > 1 or parts.any(part => vocabulary.abbreviation(part.name) is not none)
   var label = Label { atom_at: [], demands: [] }, previous: Size? = none
   for link in links {
     center_place = Place { ..place, column: place.column + link.center.start }
     center = label.add_link(edit molecule, link, center_place, vocabulary)
     if previous is some(atom) { molecule.add_bond(atom, center, :single) }
     previous = center
-    if may_be_chain and vocabulary.valences.has(link.center.name) {
+    if not vocabulary.valences.has(link.center.name) { continue }
+    if may_be_chain {
       label.demands.push(Demand { atom: center, rule: :saturated })
+    }
+
+    if has_several_centers and link.has_hydrogens_on_both_sides() {
+      label.demands.push(Demand { atom: center, rule: :not_backward })
     }
   }
 
@@ -122,6 +137,10 @@ pub fn Rule.complaint(self, element: Str, load: Int, vocabulary: Vocabulary) -> 
     :saturated => {
       if hydrogens.missing(vocabulary.valences.normal(element), load) == 0 { return none }
       "its label leaves this {element} short of a bond, so draw the group with strokes"
+    }
+    :not_backward => {
+      if vocabulary.valences.normal(element).any(valence => valence >= load) { return none }
+      "the hydrogens on both sides would overload this {element}, so draw the group with strokes"
     }
     :as_defined(name, inner_bonds, open_bonds) => {
       made = load - inner_bonds

@@ -3,9 +3,9 @@
 ## Open questions
 - **Should a backward chain be reported if its overloaded atom has no hydrogens before it?**
   `F3CH2CO-CH3` and `CH3H2COH` are sound with dashes, so rules 5 and 7 would have them reported. But
-  the owner's rule only reports an atom with hydrogens on both sides, and has any other label with no
-  sound reading flagged as its longest names read. Here that narrower rule is followed, so they're
-  flagged, with exit 4.
+  the owner's rule only reports an atom with hydrogens on both sides, and has any other label with
+  no sound reading flagged as its longest names read. Here that narrower rule is followed, so
+  they're flagged, with exit 4.
 - **Should a label with two sound readings be reported?** Here the longest name wins, from the left,
   as the owner asked. That isn't always what a chemist means. `Me2CHOCOCH3` is read with a `CHO`
   group and not as isopropyl acetate, `OHCH2COCH3` with an `OHC` and not as hydroxyacetone, and
@@ -38,7 +38,8 @@
 - A stroke that lands on the side of a level or upright one is reported. So are two that meet in a
   straight line, as in `-=`, two between the same atoms, and strands of unequal length.
 - `=` and `#` only run level.
-- A label that shows too few hydrogens, such as the `CH` in `CH3-CH-CH3`, is filled, with a note.
+- A label that shows too few hydrogens, such as the `CH` in `CH3-CH-CH3`, is filled, with a note,
+  unless it has several centers or an abbreviation in capitals.
 - A label with several centers, such as `CH2CH2OH`, is a straight chain of single bonds, and takes
   each stroke at the atom that it touches. If that leaves an atom short of a bond, it's reported.
 - A count is one digit. A backward name such as `HOOC` or `OHC` only counts at the start of a label.

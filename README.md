@@ -76,14 +76,16 @@ stdin:1:6: this stroke's right endpoint is uncertain: it ends at no atom
   counting its strokes, each atom makes a normal number of bonds and each abbreviation those that
   it's defined with. So `H3CNHCH3` is dimethylamine, and has no `CN` group. If several readings do
   that, the longest name wins, from the left: `CH3SOCH3` is the sulfoxide, and `CH3-S-O-CH3` needs
-  its dashes. If none does, the longest names are taken, and the label is filled, flagged or reported.
+  its dashes. If none does, the longest names are taken, and the label is filled, flagged or
+  reported.
 - An abbreviation that's spelled only in capitals and digits, such as `CN` or `H3CO`, has two limits
   inside a longer label. It takes no count, so `CH2CN2` is reported. And the label gets no hydrogens
   beyond those that it shows, so `H3COC-CH3` is reported as short of a bond. Names such as `Me` and
   `Ph` have neither limit.
 - A chain that's typed backward, such as `H3CH2CO-CH3`, isn't read. In a label with several centers,
   where an abbreviation counts as one, an atom that has hydrogens typed on both sides and would be
-  overloaded is reported, not flagged. If they're only on one side, as in `F3CH2CO-CH3`, it's flagged.
+  overloaded is reported, not flagged. If they're only on one side, as in `F3CH2CO-CH3`, it's
+  flagged.
 - Parentheses, charges and a circle inside a ring aren't read, and are reported.
 
 ## Job files
@@ -126,4 +128,6 @@ and the same kinds of bond. That check is proved never to pass a wrong pairing.
 The rest is only tested. That includes reading drawings, labels and other files, reporting uncertain
 strokes, writing the output, and that the search finds a match whenever there is one. The tests draw
 generated molecules in all eight orientations, and compare the search with one that tries every
-pairing. Comparing two chains of 5,000 carbons takes about two seconds.
+pairing. They also compare generated chains with and without their dashes, and the choice of a
+label's reading with a trial of every way to split it. Comparing two chains of 5,000 carbons takes
+about two seconds.

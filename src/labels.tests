@@ -103,7 +103,7 @@ test "a reading isn't taken if it would leave a stroke between two atoms" {
   expect outcome("MeCOH\n ||\n O") == "C2H4O2"
 }
 
-test "supplied capitals can be elements or a shorter abbreviation, and so can those in a definition" {
+test "capitals also give way in a supplied name, and in a definition" {
   expect is_same(drawn("CH3NH2", "NH: *-NH-*"), drawn("CH3-NH2"))
   expect is_same(drawn("CH3CONH2", "CONH: *-CO-NH2"), drawn("Ac-NH2"))
   expect is_same(drawn("X-Cl", "X: F3CO-*"), drawn("F3C-O-Cl"))

@@ -3,10 +3,8 @@ import random
 import ./helpers { drawn }
 import ./matching
 import ./molecule { Atom, BondKind, Molecule }
+import ./pictures { Picture, Point, strands, stroke_char, text_of, turned }
 import ./source { Place, Unreadable }
-
-type Point = (Int, Int)
-type Picture = Map<Point, Char>
 
 table Element | symbol: Char | valence: Int {
   carbon      | 'C'          | 4
@@ -66,12 +64,6 @@ fn Plan.molecule(self) -> Molecule {
   molecule
 }
 
-// The eight turns are the four rotations, each with and without a mirror.
-fn turned(point: Point, turn: Int) -> Point {
-  (x, y) = if turn >= 4 { (point.1, point.0) } else { point }
-  (if turn % 2 == 1 { -x } else { x }, if turn % 4 >= 2 { -y } else { y })
-}
-
 fn Plan.has_corner_at(self, point: Point) -> Bool {
   sticks = @sticks_at(point)
   is_straight = sticks is [one, other]
@@ -92,17 +84,8 @@ fn Plan.picture(self, turn: Int, spacing: Int, leaves_corners: Bool) -> Picture?
   for stick in @sticks {
     (from, to) = (turned(stick.from, turn), turned(stick.to, turn))
     (dx, dy) = (to.0 - from.0, to.1 - from.1)
-    char: Char = if dy == 0 {
-      ['-', '=', '#'][Int(stick.kind)]
-    } else if dx == 0 {
-      '|'
-    } else if dx == dy {
-      '\\'
-    } else {
-      '/'
-    }
-
-    for strand in [0, 1, -1][..if dy == 0 { 1 } else { Int(stick.kind.order) }] {
+    char = stroke_char(stick.kind, (dx, dy))
+    for strand in strands(stick.kind, (dx, dy)) {
       for along in 1..spacing {
         cell = (from.0 * spacing + along * dx + strand, from.1 * spacing + along * dy)
         if picture.put(cell, char) is not none { return none }
@@ -111,17 +94,6 @@ fn Plan.picture(self, turn: Int, spacing: Int, leaves_corners: Bool) -> Picture?
   }
 
   picture
-}
-
-fn text_of(picture: Picture) -> Text {
-  (xs, ys) = (picture.keys().map(point => point.0), picture.keys().map(point => point.1))
-  var text = ""
-  for y in (ys.min() else 0)..=(ys.max() else 0) {
-    for x in (xs.min() else 0)..=(xs.max() else 0) { text.push_char(picture.get((x, y)) else ' ') }
-    text.add("\n")
-  }
-
-  text
 }
 
 // Returns false if the picture is reported. Otherwise it has to show the molecule.

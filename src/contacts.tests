@@ -1,0 +1,129 @@
+// Aims strokes at the letters of generated labels from every side, and checks what's read against
+// the slow model's reading.
+import random
+import ./abbreviations
+import ./drawing
+import ./hydrogens
+import ./matching
+import ./model
+import ./molecule { Atom, BondKind, Molecule }
+import ./pictures { Sheet, headings, text_of }
+import ./source { Place }
+import ./spelling { Part }
+import ./vocabulary { Vocabulary }
+
+// A stroke from a label's letter to an atom of `element`.
+data Arm { letter: Size, kind: BondKind, element: Text }
+
+// No two arms end in the same element, so one that's joined to the wrong atom makes an isomer.
+fn random_arms(label: Str, edit rng: random.Rng) -> List<Arm> {
+  var arms = List<Arm>()
+  for element in ["F", "Br", "I"] {
+    if rng.below(2) == 0 {
+      arms.push(Arm { letter: rng.below(label.size), kind: :single, element })
+    }
+  }
+
+  // These are drawn level, where they touch just one letter.
+  if rng.below(6) == 0 { arms.push(Arm { letter: 0, kind: :double, element: "O" }) }
+  if rng.below(10) == 0 {
+    arms.push(Arm { letter: label.size - 1, kind: :triple, element: "N" })
+  }
+
+  arms
+}
+
+// Sends each arm off on a random heading. Returns none if they get in each other's way.
+fn try_drawing(label: Str, arms: [Arm], edit rng: random.Rng) -> Text? {
+  var sheet = Sheet {}
+  _ = sheet.put_label(label, (0, 0))
+  for arm in arms {
+    open = headings.filter(((dx, dy)) => {
+      if dy == 0 { label.get(arm.letter + dx) is none } else { arm.kind == :single }
+    })
+
+    heading = try rng.choice(open)
+    (x, y) = try sheet.put_stroke((arm.letter, 0), heading, 2 + rng.below(3), arm.kind)
+    start = (if heading.0 < 0 { x + 1 - arm.element.size } else { x }, y)
+    if not sheet.put_label(arm.element, start) { return none }
+  }
+
+  text_of(sheet.picture)
+}
+
+// Returns the atom at which the name is joined to others.
+fn add_name(edit molecule: Molecule, name: Str, vocabulary: Vocabulary) -> Size {
+  place = Place { line: 1, column: 1 }
+  group =
+    vocabulary.abbreviations.get(name) else return molecule.add_atom(Atom { element: name, place })
+  molecule.add_all(group.molecule, place) + group.head
+}
+
+// Builds a sound reading. If it has no center, its first name stands in for one.
+fn built(parts: [Part], arms: [Arm], vocabulary: Vocabulary) -> Molecule {
+  var molecule = Molecule()
+  first = parts.find_where(part => not vocabulary.is_pendant(part.name)) else 0
+  var center = add_name(edit molecule, parts[first].name, vocabulary)
+  for at, part in parts {
+    for _ in Int(at == first)..part.count {
+      atom = add_name(edit molecule, part.name, vocabulary)
+      molecule.add_bond(center, atom, :single)
+      if not vocabulary.is_pendant(part.name) { center = atom }
+    }
+
+    for arm in arms.filter(arm => part.start <= arm.letter < part.end) {
+      far = add_name(edit molecule, arm.element, vocabulary)
+      molecule.add_bond(center, far, arm.kind)
+    }
+  }
+
+  // Abbreviations such as Ph are defined without their hydrogens.
+  hydrogens.fill(molecule, vocabulary.valences)
+}
+
+// Returns none if the drawing is reported.
+fn read(text: Str, vocabulary: Vocabulary) -> Molecule? {
+  drawn = drawing.read(source.lines(text), vocabulary) catch _ { return none }
+  hydrogens.fill(drawn, vocabulary.valences)
+}
+
+fn is_same(one: Molecule?, other: Molecule?) -> Bool {
+  (some(left), some(right)) = (one, other) else return one is none and other is none
+  matching.compare(left, right) is :same(_)
+}
+
+test "a label's reading depends on the letters that its strokes touch, and not on their headings" {
+  set_time_limit(120s)
+  vocabulary = abbreviations.standard()
+  starts = ["", "", "", "H", "H3", "Cl2", "Me3", "O", "HO", "OH"]
+  pieces = "C O N S H H2 Cl Me Ph CH CH CH2 CH3 OH CO SO CN CHO".words().list()
+  var rng = random.new(1), sound = 0, unsound = 0, reported = 0
+  for _ in 0..6000 {
+    label = starts[rng.below(starts.size)]
+      + List.filled_by(1 + rng.below(3), _ => pieces[rng.below(pieces.size)]).join("")
+    arms = random_arms(label, edit rng)
+    drawings = [0; 4].filter_map(_ => try_drawing(label, arms, edit rng))
+    if drawings.size < 2 or arms.is_empty() { continue }
+
+    var strokes = List.filled(label.size, 0)
+    for arm in arms { strokes[arm.letter] += arm.kind.order }
+    readings = model.sound_readings(label, strokes, vocabulary)
+
+    // With no sound reading, the drawings only have to agree.
+    expected = if readings.first() is some(parts) {
+      some(built(parts, arms, vocabulary))
+    } else {
+      read(drawings[0], vocabulary)
+    }
+
+    for text in drawings {
+      if not is_same(read(text, vocabulary), expected) { panic("misread:\n{text}") }
+    }
+
+    sound += Int(not readings.is_empty())
+    unsound += Int(readings.is_empty() and expected is not none)
+    reported += Int(expected is none)
+  }
+
+  expect sound > 200 and unsound > 200 and reported > 200
+}

@@ -1,10 +1,13 @@
 // Draws generated molecules in every orientation, and checks what's read against what was drawn.
 import random
+import ./formula
 import ./helpers { drawn }
+import ./hydrogens
 import ./matching
 import ./molecule { Atom, BondKind, Molecule }
 import ./pictures { Picture, Point, strands, stroke_char, text_of, turned }
 import ./source { Place, Unreadable }
+import ./valences { Valences }
 
 table Element | symbol: Char | valence: Int {
   carbon      | 'C'          | 4
@@ -28,7 +31,8 @@ fn Plan.room_at(self, point: Point) -> Int {
 // Two sticks with the same middle would cross, or be the same.
 fn Stick.middle(self) -> Point { (@from.0 + @to.0, @from.1 + @to.1) }
 
-fn random_plan(edit rng: random.Rng) -> Plan {
+// An atom may make up to `excess` more bonds than is normal.
+fn random_plan(edit rng: random.Rng, excess: Int = 0) -> Plan {
   var plan = Plan { atoms: Map.of_pairs([((0, 0), Element.carbon)]), sticks: [] }
   for _ in 0..rng.below(30) {
     from = plan.atoms.key_at(rng.below(plan.atoms.size))
@@ -37,7 +41,7 @@ fn random_plan(edit rng: random.Rng) -> Plan {
     element = Element.all[[0, 0, 0, 1, 2][rng.below(5)]]
     room =
       min(plan.room_at(from), if plan.atoms.has(to) { plan.room_at(to) } else { element.valence })
-    if to == from or room < stick.kind.order { continue }
+    if to == from or room + excess < stick.kind.order { continue }
     if plan.sticks.any(other => other.middle() == stick.middle()) { continue }
     if not plan.atoms.has(to) { plan.atoms[to] = element }
     plan.sticks.push(stick)
@@ -72,13 +76,26 @@ fn Plan.has_corner_at(self, point: Point) -> Bool {
   @atoms[point] == :carbon and sticks.size >= 2 and not is_straight
 }
 
-// Returns none if two strokes would need the same cell.
-fn Plan.picture(self, turn: Int, spacing: Int, leaves_corners: Bool) -> Picture? {
+// Returns none if two strokes would need the same cell. Hydrogens are written to the right of their
+// atom if `hydrogen_side` is 1, and to its left if that's -1.
+fn Plan.picture(
+  self,
+  turn: Int,
+  spacing: Int,
+  leaves_corners: Bool,
+  hydrogen_side: Int = 0,
+) -> Picture? {
   var picture = Picture()
   for point, element in @atoms {
     (x, y) = turned(point, turn)
     is_bare = leaves_corners and @has_corner_at(point)
     picture[(x * spacing, y * spacing)] = if is_bare { ' ' } else { element.symbol }
+    room = @room_at(point)
+    if is_bare or hydrogen_side == 0 or room <= 0 { continue }
+
+    written = if room == 1 { "H" } else { "H{room}" }
+    start = x * spacing + if hydrogen_side > 0 { 1 } else { -written.size }
+    for at, char in written.char_list() { picture[(start + at, y * spacing)] = char }
   }
 
   for stick in @sticks {
@@ -88,6 +105,7 @@ fn Plan.picture(self, turn: Int, spacing: Int, leaves_corners: Bool) -> Picture?
     for strand in strands(stick.kind, (dx, dy)) {
       for along in 1..spacing {
         cell = (from.0 * spacing + along * dx + strand, from.1 * spacing + along * dy)
+        if dy == 0 and picture.get(cell) is some('H' | '2'..='4') { continue }
         if picture.put(cell, char) is not none { return none }
       }
     }
@@ -110,6 +128,25 @@ test "a molecule reads the same however it's turned, stretched or labeled" (seed
   for turn in 0..8 {
     picture = plan.picture(turn, spacing, leaves_corners) else continue
     expect is_read(picture, plan.molecule())
+  }
+}
+
+test "rings keep their formula and their overloaded atoms, with their hydrogens on either side" (
+  seed: u64,
+) {
+  var rng = random.new(seed)
+  plan = random_plan(edit rng, excess: 1)
+  expected = plan.molecule()
+  overloaded = plan.atoms.keys().filter(point => plan.room_at(point) < 0)
+  for turn in 0..8 {
+    picture = plan.picture(turn, 6, rng.below(2) == 1, rng.below(3) - 1) else continue
+    expect is_read(picture, expected)
+
+    molecule = drawn(text_of(picture))
+    expect formula.of(molecule.atoms) == formula.of(expected.atoms)
+    flagged = hydrogens.overloaded(molecule, Valences.standard())
+    expect flagged.map(at => molecule.atoms[at].element).sorted()
+      == overloaded.map(point => "{plan.atoms[point].symbol}").sorted()
   }
 }
 

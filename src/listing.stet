@@ -1,15 +1,49 @@
 // The atom-and-bond list, which the command writes and a job file can hold.
 import ./molecule { Atom, Bond, BondKind, Molecule, is_symbol }
-import ./source { Line, unreadable }
+import ./source { Line, place_text, unreadable }
+
+// Atoms are numbered from 1, and their comments line up if no symbol has more than two letters.
+pub spec fn atom_line(at: Int, atom: Atom) -> [u8] {
+  origin = if atom.is_implied { "implied".bytes } else { "at " + place_text(atom.place) }
+  "  atom " + signed_decimal(at + 1) + " " + atom.element.pad_end(2).bytes + "  # " + origin + "\n"
+}
+
+pub spec fn bond_line(bond: Bond) -> [u8] {
+  kind = match bond.kind {
+    :single => "single"
+    :double => "double"
+    :triple => "triple"
+  }
+
+  "  bond " + signed_decimal(bond.low + 1) + " " + signed_decimal(bond.high + 1) + " " + kind + "\n"
+}
+
+// Whether a text has one line for each atom, in order, and then one for each bond, and no others.
+pub spec fn is_list_of(text: [u8], molecule: Molecule) -> Bool {
+  atom_lines = range_list(0, molecule.atoms.size).flat_map(at => atom_line(at, molecule.atoms[at]))
+  any bonds: List<Bond> {
+    is_permutation(bonds, molecule.bonds)
+      and text == atom_lines + bonds.flat_map(bond => bond_line(bond))
+  }
+}
 
 pub fn write(molecule: Molecule) -> Text {
+  claim is_list_of(result, molecule)
+
   var text = ""
   for at, atom in molecule.atoms {
+    invariant text.bytes
+      == range_list(0, at).flat_map(done => atom_line(done, molecule.atoms[done]))
+
     origin = if atom.is_implied { "implied" } else { "at {atom.place}" }
     text.add("  atom {at + 1} {atom.element.pad_end(2)}  # {origin}\n")
   }
 
-  for bond in molecule.bonds.sorted_by(bond => (bond.low, bond.high)) {
+  spec atom_lines = text
+  bonds = molecule.bonds.sorted_by(bond => (bond.low, bond.high))
+  for at, bond in bonds {
+    invariant text.bytes == atom_lines.bytes + bonds[..at].flat_map(bond => bond_line(bond))
+
     text.add("  bond {bond.low + 1} {bond.high + 1} {bond.kind.name}\n")
   }
 

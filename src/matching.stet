@@ -135,6 +135,26 @@ pub proof fn matches_have_the_same_formula(
   paired_atoms_count_alike(left.atoms, right.atoms, partners.map(partner => Int(partner)), element)
 }
 
+// Molecules that match are given the very same formula.
+pub proof fn matches_are_written_alike(left: Molecule, right: Molecule, partners: [Size]) {
+  require is_match(left, right, partners)
+
+  claim formula.of(left.atoms) == formula.of(right.atoms) by {
+    prove every element: Text {
+      count_of_element(left.atoms, element) == count_of_element(right.atoms, element)
+    } by {
+      matches_have_the_same_formula(left, right, partners, element)
+    }
+
+    formula.counts_decide_formula(
+      left.atoms,
+      right.atoms,
+      formula.of(left.atoms),
+      formula.of(right.atoms),
+    )
+  }
+}
+
 // By induction, taking away the last atom on the left and its partner.
 proof fn paired_atoms_count_alike(left: [Atom], right: [Atom], partners: [Int], element: Text) {
   require partners.size == left.size, partners.size == right.size

@@ -9,6 +9,10 @@ pub Place is Shown {
   fn text(self) -> Text { "{@line}:{@column}" }
 }
 
+pub spec fn place_text(place: Place) -> [u8] {
+  signed_decimal(place.line) + ":" + signed_decimal(place.column)
+}
+
 pub data Problem { place: Place, message: Text }
 
 // Every reader fails with this.

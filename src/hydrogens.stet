@@ -87,22 +87,36 @@ fn add_hydrogens(drawn: Molecule, counts: [Int]) -> Molecule {
   filled
 }
 
-// Returns the positions of the atoms that make more bonds than their element ever normally does.
-// Nothing is known of an element that isn't in the table, so it isn't flagged.
+// Whether an atom makes more bonds than its element ever normally does. Nothing is known of an
+// element that isn't in the table, so it isn't flagged.
+pub spec fn is_overloaded(molecule: Molecule, at: Int, valences: Valences) -> Bool {
+  0 <= at < molecule.atoms.size
+    and not valences.normal(molecule.atoms[at].element).is_empty()
+    and every valence in valences.normal(molecule.atoms[at].element) {
+      load_of(molecule.bonds, at) > valence
+    }
+}
+
+// Returns the positions of the overloaded atoms.
 pub fn overloaded(molecule: Molecule, valences: Valences) -> List<Int> {
-  claim every at, atom in molecule.atoms {
-    result.has(at)
-      == (not valences.normal(atom.element).is_empty()
-        and every valence in valences.normal(atom.element) {
-          load_of(molecule.bonds, at) > valence
-        })
-  }
+  claim every at, _ in molecule.atoms { result.has(at) == is_overloaded(molecule, at, valences) }
+  claim result
+    == range_list(0, molecule.atoms.size).filter(at => is_overloaded(molecule, at, valences))
 
   var found = List<Int>()
   loads = molecule.loads()
   for at, atom in molecule.atoms {
+    invariant found == range_list(0, at).filter(done => is_overloaded(molecule, done, valences))
+
     if valences.normal(atom.element).max() is some(most) and loads[at] > most { found.push(at) }
   }
 
   found
+}
+
+// An atom is never flagged because of the hydrogens that were filled in, or let off by them.
+pub proof fn filling_keeps_flags(drawn: Molecule, valences: Valences, at: Int) {
+  require 0 <= at < drawn.atoms.size
+
+  claim is_overloaded(fill(drawn, valences), at, valences) == is_overloaded(drawn, at, valences)
 }

@@ -1,9 +1,10 @@
 // What the command says about a molecule.
 import ./formula
-import ./hydrogens
+import ./hydrogens { is_overloaded }
 import ./listing
-import ./matching
-import ./molecule { Molecule }
+import ./matching { Verdict }
+import ./molecule { Molecule, load_of }
+import ./source { place_text }
 import ./valences { Valences }
 
 pub table Outcome | exit_code: u8 {
@@ -16,17 +17,54 @@ pub table Outcome | exit_code: u8 {
 
 pub data Report { text: Text, outcome: Outcome }
 
-fn overload_flags(molecule: Molecule, valences: Valences) -> List<Text> {
+spec fn flag_line(title: Str, molecule: Molecule, at: Int, valences: Valences) -> [u8] {
+  atom = molecule.atoms.get(at) else return []
+  load = load_of(molecule.bonds, at)
+  made = decimal_with_commas(load) + if load == 1 { " bond" } else { " bonds" }
+  most = signed_decimal(valences.normal(atom.element).max() else 0)
+  title.bytes
+    + ": "
+    + atom.element
+    + " at "
+    + place_text(atom.place)
+    + " makes "
+    + made
+    + ", more than "
+    + most
+    + "\n"
+}
+
+// One line for each overloaded atom, in order, and for no other.
+spec fn flag_lines(title: Str, molecule: Molecule, valences: Valences) -> [u8] {
+  range_list(0, molecule.atoms.size)
+    .filter(at => is_overloaded(molecule, at, valences))
+    .flat_map(at => flag_line(title, molecule, at, valences))
+}
+
+fn overload_flags(title: Str, molecule: Molecule, valences: Valences) -> Text {
+  claim result == flag_lines(title, molecule, valences)
+  claim result.is_empty()
+    == every at, _ in molecule.atoms { not is_overloaded(molecule, at, valences) }
+
   loads = molecule.loads()
-  hydrogens.overloaded(molecule, valences).map(at => {
+  overloaded = hydrogens.overloaded(molecule, valences)
+  var text = ""
+  for done, at in overloaded {
+    invariant text.bytes
+      == overloaded[..done].flat_map(other => flag_line(title, molecule, other, valences))
+    invariant text.is_empty() == (done == 0)
+
     atom = molecule.atoms[at]
     most = valences.normal(atom.element).max() else panic("an overloaded element is in the table")
-    "{atom.element} at {atom.place} makes {loads[at].with_noun("bond", "bonds")}, more than {most}"
-  })
+    made = loads[at].with_noun("bond", "bonds")
+    text.add("{title}: {atom.element} at {atom.place} makes {made}, more than {most}\n")
+  }
+
+  text
 }
 
 // A label such as CH2 that had to be given more hydrogens may have lost a stroke on its way.
-fn short_label_notes(molecule: Molecule) -> List<Text> {
+fn short_label_notes(title: Str, molecule: Molecule) -> Text {
   var written = Set<Size>(), added = Map<Size, Int>()
   for bond in molecule.bonds {
     (host, other) = (molecule.atoms[bond.low], molecule.atoms[bond.high])
@@ -37,10 +75,21 @@ fn short_label_notes(molecule: Molecule) -> List<Text> {
     }
   }
 
-  added.filter((at, _) => written.has(at)).map((at, count) => {
-    atom = molecule.atoms[at]
-    "{atom.element} at {atom.place} got {count.with_noun("hydrogen", "hydrogens")} more than its label shows"
-  })
+  added
+    .filter((at, _) => written.has(at))
+    .map((at, count) => {
+      atom = molecule.atoms[at]
+      extra = count.with_noun("hydrogen", "hydrogens")
+      "{title}: {atom.element} at {atom.place} got {extra} more than its label shows\n"
+    })
+    .join("")
+}
+
+spec fn verdict_line(verdict: Verdict) -> [u8] {
+  match verdict {
+    :same(_) => "match: yes\n"
+    :different(difference) => "match: no, " + difference.message.bytes + "\n"
+  }
 }
 
 // `molecule` already has its hydrogens.
@@ -48,16 +97,39 @@ pub fn on(molecule: Molecule, job: Molecule?, valences: Valences) -> Report {
   claim (result.outcome == :mismatch)
     == (job is some(expected) and matching.compare(molecule, expected) is :different(_))
   claim if result.outcome == :fine { hydrogens.overloaded(molecule, valences).is_empty() }
+  claim if result.outcome != :mismatch {
+    is_sound = every at, _ in molecule.atoms { not is_overloaded(molecule, at, valences) }
+    result.outcome == if is_sound { :fine } else { :overloaded }
+  }
+
+  claim result.text.bytes
+    == "formula "
+      + formula.of(molecule.atoms).bytes
+      + "\nstructure\n"
+      + listing.write(molecule).bytes
+      + "end\n"
+      + short_label_notes("note", molecule).bytes
+      + flag_lines("overloaded", molecule, valences)
+      + if job is some(expected) {
+        "job formula "
+          + formula.of(expected.atoms).bytes
+          + "\n"
+          + short_label_notes("note on the job", expected).bytes
+          + flag_lines("overloaded in the job", expected, valences)
+          + verdict_line(matching.compare(molecule, expected))
+      } else {
+        []
+      }
 
   var text = "formula {formula.of(molecule.atoms)}\nstructure\n{listing.write(molecule)}end\n"
-  for note in short_label_notes(molecule) { text.add("note: {note}\n") }
-  flags = overload_flags(molecule, valences)
-  for flag in flags { text.add("overloaded: {flag}\n") }
+  text.add(short_label_notes("note", molecule))
+  flags = overload_flags("overloaded", molecule, valences)
+  text.add(flags)
 
   if job is some(expected) {
     text.add("job formula {formula.of(expected.atoms)}\n")
-    for note in short_label_notes(expected) { text.add("note on the job: {note}\n") }
-    for flag in overload_flags(expected, valences) { text.add("overloaded in the job: {flag}\n") }
+    text.add(short_label_notes("note on the job", expected))
+    text.add(overload_flags("overloaded in the job", expected, valences))
     if matching.compare(molecule, expected) is :different(difference) {
       return Report { text: "{text}match: no, {difference.message}\n", outcome: :mismatch }
     }

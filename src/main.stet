@@ -6,6 +6,7 @@ import ./abbreviations
 import ./drawing
 import ./hydrogens
 import ./job
+import ./molecule { Molecule }
 import ./report { Outcome, Report }
 import ./source { Line, LineRange, Problem, Unreadable }
 
@@ -44,6 +45,20 @@ fn read_file<T: Owned>(
 }
 
 fn run(options: Options) -> Report {
+  // There's no report from a guess: a problem in any drawing or job is passed on.
+  claim if succeeds { drawing.read never failed and job.read never failed }
+  claim before report.on(molecule, _, valences) {
+    any read_file<Molecule>(file, _, _) returned drawn {
+      identical(file, options.drawing) and identical(molecule, hydrogens.fill(drawn, valences))
+    }
+  }
+
+  claim if succeeds {
+    any report.on(_, expected, _) returned made {
+      made == result and (expected is none) == (options.job is none)
+    }
+  }
+
   var vocabulary = abbreviations.standard()
   if options.valences is some(file) { read_file(file, lines => vocabulary.valences.read(lines)) }
   if options.abbreviations is some(file) {
@@ -75,6 +90,21 @@ fn print_problems(bad: BadFile) -> u8 {
 }
 
 fn main() -> u8 {
+  // Apart from the help, all that's printed is the report, and the exit code is the report's.
+  claim never uses Stdout except [cli.read, cli.report, io.write_stdout]
+  claim io.write_stdout.calls.size <= 1
+  claim before io.write_stdout(bytes) {
+    any run(_) returned made { bytes == made.text.bytes }
+  }
+
+  claim after run(_) returned _ { io.write_stdout called }
+  claim every run(_) returned made {
+    result == if io.write_stdout returned _ { made.outcome.exit_code } else { 2 }
+  }
+
+  claim run called or cli.read<Options> failed _
+  claim if run failed _ { result == 2 or result == 3 }
+
   options = cli.read<Options>("molecule") catch e { return cli.report(e) }
   result = run(options) catch e {
     return match e {

@@ -3,13 +3,16 @@
 // A label is a chain of one or more links. A link is a center, with the pendants that are written
 // beside it, which make just one bond each. Both may be elements or abbreviations.
 import ./endpoints { Contact }
+import ./formula { count_of_element }
 import ./hydrogens
 import ./molecule { Atom, Molecule }
 import ./source { Place, unreadable }
-import ./spelling { Part }
+import ./spelling { Part, spell }
 import ./vocabulary { Vocabulary }
 
 data Link { center: Part, pendants: List<Part> }
+
+fn Link.bare(take center: Part) -> Link { Link { center, pendants: [] } }
 
 fn Link.has_hydrogens_on_both_sides(self) -> Bool {
   starts = @pendants.filter(pendant => pendant.name == "H").map(pendant => pendant.start)
@@ -33,21 +36,59 @@ pub type Rule =
 // `atom_at` has the atom that each of the label's characters stands for.
 pub data Label { atom_at: List<Size>, demands: List<Demand> }
 
+// How many atoms of an element a name stands for.
+pub spec fn count_in_name(name: Text, element: Text, vocabulary: Vocabulary) -> Int {
+  if vocabulary.valences.has(name) { return Int(name == element) }
+  group = vocabulary.abbreviations.get(name) else return Int(name == element)
+  count_of_element(group.molecule.atoms, element)
+}
+
+pub spec fn count_in_parts(parts: [Part], element: Text, vocabulary: Vocabulary) -> Int {
+  parts.sum(part => part.count * count_in_name(part.name, element, vocabulary))
+}
+
+spec fn count_in_link(link: Link, element: Text, vocabulary: Vocabulary) -> Int {
+  count_in_name(link.center.name, element, vocabulary)
+    + count_in_parts(link.pendants, element, vocabulary)
+}
+
+spec fn count_in_links(links: [Link], element: Text, vocabulary: Vocabulary) -> Int {
+  links.sum(link => count_in_link(link, element, vocabulary))
+}
+
 // A pendant belongs to the center before it, or to the first one if there's none before it. Returns
 // none if the label doesn't say how its atoms are joined, as with C2H6O.
 fn links_of(parts: [Part], vocabulary: Vocabulary) -> List<Link>? {
+  claim if result is some(links) {
+    every element: Text {
+      count_in_links(links, element, vocabulary) == count_in_parts(parts, element, vocabulary)
+    }
+  }
+
   first = parts.find_where(part => not vocabulary.is_pendant(part.name)) else {
     // Pendants can only stand alone, or join each other in a pair, as in HCl or H2.
-    if parts.sum(part => part.count) > 2 { return none }
-    return parts.flat_map(part => List.filled(part.count, Link { center: part, pendants: [] }))
+    return match parts {
+      [only] if only.count == 1 => [Link.bare(only)]
+      [both] if both.count == 2 => [Link.bare(both), Link.bare(both)]
+      [one, other] if one.count + other.count == 2 => [Link.bare(one), Link.bare(other)]
+      else => none
+    }
   }
 
   var links: List<Link> = [Link { center: parts[first], pendants: parts[..first] }]
-  for part in parts[first + 1..] {
+  for at in first + 1..parts.size {
+    invariant if every link in links { link.center.count == 1 } {
+      every element: Text {
+        count_in_links(links, element, vocabulary)
+          == count_in_parts(parts[..at], element, vocabulary)
+      }
+    }
+
+    part = parts[at]
     if vocabulary.is_pendant(part.name) {
       links[links.size - 1].pendants.push(part)
     } else {
-      links.push(Link { center: part, pendants: [] })
+      links.push(Link.bare(part))
     }
   }
 
@@ -63,6 +104,12 @@ fn Label.add_name(
   place: Place,
   vocabulary: Vocabulary,
 ) -> Size {
+  claim (old molecule).atoms.is_prefix_of(molecule.atoms)
+  claim every element: Text {
+    count_of_element(molecule.atoms, element)
+      == count_of_element((old molecule).atoms, element) + count_in_name(name, element, vocabulary)
+  }
+
   group = vocabulary.abbreviation(name) else return molecule.add_atom(Atom { element: name, place })
   head = molecule.add_all(group.molecule, place) + group.head
   rule = Rule.as_defined(name, group.molecule.loads()[group.head], group.open_bonds)
@@ -78,10 +125,30 @@ fn Label.add_link(
   place: Place,
   vocabulary: Vocabulary,
 ) -> Size {
+  claim (old molecule).atoms.is_prefix_of(molecule.atoms)
+  claim every element: Text {
+    count_of_element(molecule.atoms, element)
+      == count_of_element((old molecule).atoms, element) + count_in_link(link, element, vocabulary)
+  }
+
   center = @add_name(edit molecule, link.center.name, place, vocabulary)
   @atom_at.grow_to(max(link.center.end, link.pendants.last()?.end else 0), center)
-  for pendant in link.pendants {
-    for _ in 0..pendant.count {
+  spec with_center = molecule.atoms
+  for at, pendant in link.pendants {
+    invariant every element: Text {
+      count_of_element(molecule.atoms, element)
+        == count_of_element(with_center, element)
+          + count_in_parts(link.pendants[..at], element, vocabulary)
+    }
+
+    spec before = molecule.atoms
+    for added in 0..pendant.count {
+      invariant every element: Text {
+        count_of_element(molecule.atoms, element)
+          == count_of_element(before, element)
+            + added * count_in_name(pendant.name, element, vocabulary)
+      }
+
       atom = @add_name(edit molecule, pendant.name, place, vocabulary)
       molecule.add_bond(center, atom, :single)
       if pendant.keeps_strokes(vocabulary) { @atom_at[pendant.start..pendant.end].fill(atom) }
@@ -100,6 +167,18 @@ pub fn add(
   place: Place,
   vocabulary: Vocabulary,
 ) -> Label {
+  // The label adds just the atoms that its names and counts spell.
+  claim (old molecule).atoms.is_prefix_of(molecule.atoms)
+  claim if succeeds {
+    any parts: List<Part> {
+      spell(parts, text, text.size, vocabulary) and every element: Text {
+        count_of_element(molecule.atoms, element)
+          == count_of_element((old molecule).atoms, element)
+            + count_in_parts(parts, element, vocabulary)
+      }
+    }
+  }
+
   parts = spelling.sound_parts(text, contacts, vocabulary)
     else spelling.longest_parts(text, vocabulary)
     else fail unreadable(place, "{text} isn't made of known elements and abbreviations")
@@ -113,7 +192,13 @@ pub fn add(
   has_several_centers =
     links.size > 1 or parts.any(part => vocabulary.abbreviation(part.name) is not none)
   var label = Label { atom_at: [], demands: [] }, previous: Size? = none
-  for link in links {
+  for at, link in links {
+    invariant every element: Text {
+      count_of_element(molecule.atoms, element)
+        == count_of_element((old molecule).atoms, element)
+          + count_in_links(links[..at], element, vocabulary)
+    }
+
     center_place = Place { ..place, column: place.column + link.center.start }
     center = label.add_link(edit molecule, link, center_place, vocabulary)
     if previous is some(atom) { molecule.add_bond(atom, center, :single) }

@@ -2,8 +2,30 @@
 import ./endpoints { Contact }
 import ./vocabulary { Vocabulary }
 
+// A count is one digit.
+pub type Count = Int where 1 <= it <= 9
+
 // A name in a label, with its count. It covers the label's bytes up to `end`.
-pub data Part { name: Text, count: Int, start: Size, end: Size }
+pub data Part { name: Text, count: Count, start: Size, end: Size }
+
+// Whether a label has a known name where a part says, and then the part's count, or no count for 1.
+pub spec fn is_written(label: [u8], part: Part, vocabulary: Vocabulary) -> Bool {
+  name_end = part.start + part.name.size
+  vocabulary.knows(part.name)
+    and appears_at(label, part.name, part.start)
+    and part.end <= label.size
+    and ((part.end == name_end and part.count == 1)
+      or (part.end == name_end + 1 and label[name_end] == '0' + part.count))
+}
+
+// Whether some parts account for each of a label's bytes up to `end`, once and in order.
+pub spec fn spell(parts: [Part], label: [u8], end: Int, vocabulary: Vocabulary) -> Bool {
+  end == (if parts.is_empty() { 0 } else { parts[parts.size - 1].end })
+    and every at, part in parts {
+      is_written(label, part, vocabulary)
+        and part.start == if at == 0 { 0 } else { parts[at - 1].end }
+    }
+}
 
 // The 2 in CN2 could count the whole group, or just its N.
 pub fn Part.has_unclear_count(self, vocabulary: Vocabulary) -> Bool {
@@ -29,8 +51,12 @@ fn part_at(label: Str, start: Size, name: Str) -> Part? {
 
 // Takes the longest name at each step, whether or not that makes a sound molecule.
 pub fn longest_parts(label: Str, vocabulary: Vocabulary) -> List<Part>? {
+  claim if result is some(parts) { spell(parts, label, label.size, vocabulary) }
+
   var parts = List<Part>(), start: Size = 0
   while start < label.size {
+    invariant start <= label.size and spell(parts, label, start, vocabulary)
+
     part = try part_at(label, start, try vocabulary.names_at(label, start).first())
     start = part.end
     parts.push(part)
@@ -58,6 +84,13 @@ fn Search.splits_stroke(self, part: Part) -> Bool { @contacts[part.start].is_sha
 
 // Returns the choices with the longest name last.
 fn Search.choices(self, before: Progress, depth: Size) -> List<Choice> {
+  claim every choice in result {
+    choice.depth == depth
+      and choice.before == before
+      and choice.part.start == before.end
+      and is_written(@label, choice.part, @vocabulary)
+  }
+
   @vocabulary.names_at(@label, before.end).reversed().filter_map(name => {
     part = try part_at(@label, before.end, name)
     if part.has_unclear_count(@vocabulary) { none } else { some(Choice { part, depth, before }) }
@@ -95,6 +128,8 @@ fn Search.is_sound_without_center(self, parts: [Part]) -> Bool {
 pub fn sound_parts(label: Str, contacts: [Contact], vocabulary: Vocabulary) -> List<Part>? {
   require contacts.size == label.size
 
+  claim if result is some(parts) { spell(parts, label, label.size, vocabulary) }
+
   search = Search { label, contacts, vocabulary }
   most_bonds = vocabulary.most_bonds()
 
@@ -102,6 +137,16 @@ pub fn sound_parts(label: Str, contacts: [Contact], vocabulary: Vocabulary) -> L
   var parts = List<Part>(), tried = Set<Progress>()
   var choices = search.choices(Progress { end: 0, center: none, bonds: 0 }, 0)
   while choices.pop() is some(choice) {
+    invariant every later in 0..choices.size {
+      every at in 0..later { choices[at].depth <= choices[later].depth }
+    }
+
+    invariant every next in choices {
+      next.depth <= parts.size
+        and spell(parts[..next.depth], label, next.part.start, vocabulary)
+        and is_written(label, next.part, vocabulary)
+    }
+
     parts.truncate(choice.depth)
     parts.push(choice.part)
     if choice.part.end == label.size and search.is_sound_without_center(parts) { return parts }

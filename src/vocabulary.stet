@@ -7,6 +7,10 @@ pub data Group { molecule: Molecule, head: Size, open_bonds: Int } where head < 
 
 pub data Vocabulary { valences: Valences, abbreviations: Map<Text, Group> }
 
+pub spec fn Vocabulary.knows(self, name: Text) -> Bool {
+  @valences.has(name) or @abbreviations.has(name)
+}
+
 // An element comes first, so a user who adds actinium to the valences gets it in place of acetyl.
 pub fn Vocabulary.abbreviation(self, name: Str) -> read Group? {
   if @valences.has(name) { none } else { @abbreviations.get(name) }
@@ -24,6 +28,8 @@ pub fn Vocabulary.is_in_capitals(self, name: Str) -> Bool {
 // A backward spelling such as H3CO or OHC only counts at the start, since elsewhere it would steal
 // from the atom before it, as in CH3CO.
 pub fn Vocabulary.names_at(self, label: Str, start: Size) -> List<Text> {
+  claim every name in result { @knows(name) and appears_at(label, name, start) }
+
   rest = label[start..]
   var names = @valences.elements().filter(name => rest.starts_with(name))
   for name, _ in @abbreviations {

@@ -1,5 +1,11 @@
 // Splits a label into its names. CNH can be CN and H, or C, N and H, so there may be a choice.
+part proofs/spelling
+
 import ./endpoints { Contact }
+import ./soundness {
+  all_hang, bonds_from, bonds_of_center, drawn_at, has_stray_stroke, is_center_until,
+  is_sound_chain, is_sound_pair, shares_stroke,
+}
 import ./vocabulary { Vocabulary }
 
 // A count is one digit.
@@ -99,6 +105,8 @@ fn Search.choices(self, before: Progress, depth: Size) -> List<Choice> {
 
 // Returns none if the part rules out a sound reading.
 fn Search.advance(self, before: Progress, part: Part) -> Progress? {
+  claim if result is some(after) { is_step(before, part, after, @contacts, @vocabulary) }
+
   strokes = @stroke_bonds(part)
   if @vocabulary.is_pendant(part.name) {
     if part.keeps_strokes(@vocabulary) and (strokes > 0 or @splits_stroke(part)) { return none }
@@ -114,6 +122,8 @@ fn Search.advance(self, before: Progress, part: Part) -> Progress? {
 
 // Whether a whole label is one pendant or a pair of them, as in CN or HCl, and is sound.
 fn Search.is_sound_without_center(self, parts: [Part]) -> Bool {
+  claim if result { is_sound_pair(parts, @contacts, @vocabulary) }
+
   if parts.size > 2 { return false }
   partners = parts.sum(part => part.count) - 1
   partners <= 1 and parts.all(part => {
@@ -129,6 +139,9 @@ pub fn sound_parts(label: Str, contacts: [Contact], vocabulary: Vocabulary) -> L
   require contacts.size == label.size
 
   claim if result is some(parts) { spell(parts, label, label.size, vocabulary) }
+  claim if result is some(parts) {
+    is_sound_chain(parts, contacts, vocabulary) or is_sound_pair(parts, contacts, vocabulary)
+  }
 
   search = Search { label, contacts, vocabulary }
   most_bonds = vocabulary.most_bonds()
@@ -147,11 +160,16 @@ pub fn sound_parts(label: Str, contacts: [Contact], vocabulary: Vocabulary) -> L
         and is_written(label, next.part, vocabulary)
     }
 
+    invariant every next in choices {
+      has_reached(parts[..next.depth], next.before, contacts, vocabulary)
+    }
+
     parts.truncate(choice.depth)
     parts.push(choice.part)
     if choice.part.end == label.size and search.is_sound_without_center(parts) { return parts }
 
     progress = search.advance(choice.before, choice.part) else continue
+    proof step_is_sound(parts, choice.before, progress, contacts, vocabulary)
     if progress.end < label.size {
       if progress.bonds <= most_bonds and tried.add(progress) {
         choices.append(search.choices(progress, parts.size))

@@ -50,14 +50,30 @@ fn is_spelled_backward(name: Str) -> Bool {
   name.trim_prefix("O").strip_prefix("H") is some(rest) and rest.get(0) is not some('a'..='z')
 }
 
+// Whether the table lets an element make this many bonds, or an abbreviation is defined to.
+pub spec fn Vocabulary.allows(self, name: Text, bonds: Int) -> Bool {
+  if @valences.has(name) {
+    return any valence in @valences.normal(name) { valence == bonds }
+  }
+
+  @abbreviations.get(name) is some(group) and group.open_bonds == bonds
+}
+
+// Whether the fewest bonds that a name makes is one.
+pub spec fn Vocabulary.hangs(self, name: Text) -> Bool { @allows(name, 1) and not @allows(name, 0) }
+
 // Whether a name normally makes just one bond, as H and Me do.
 pub fn Vocabulary.is_pendant(self, name: Str) -> Bool {
+  claim result == @hangs(name)
+
   if @abbreviation(name) is some(group) { return group.open_bonds == 1 }
   @valences.normal(name).min() == 1
 }
 
 // Whether an element normally makes this many bonds, or an abbreviation is defined to.
 pub fn Vocabulary.is_normal(self, name: Str, bonds: Int) -> Bool {
+  claim result == @allows(name, bonds)
+
   if @abbreviation(name) is some(group) { return group.open_bonds == bonds }
   @valences.normal(name).any(valence => valence == bonds)
 }

@@ -1,7 +1,8 @@
 // Decides whether two molecules are the same, and says how they differ if they aren't.
 import ./formula { count_of_element }
+import ./graphs { Graph }
 import ./molecule { Atom, Bond, BondKind, Molecule }
-import ./pairing { Edge, Graph }
+import ./pairing
 
 spec fn are_joined(molecule: Molecule, one: Int, other: Int, kind: BondKind) -> Bool {
   any bond in molecule.bonds {
@@ -81,15 +82,14 @@ fn graph_of(molecule: Molecule, detail: Detail, edit palette: Map<Text, Int>) ->
     some(colors.size - 1)
   })
 
-  var edges = List.filled(colors.size, List<Edge>())
+  var graph = Graph(colors)
   for bond in molecule.bonds {
     (some(one), some(other)) = (nodes[bond.low], nodes[bond.high]) else continue
     kind = if detail == :skeleton { 0 } else { Int(bond.kind) }
-    edges[one].push(Edge { to: other, kind })
-    edges[other].push(Edge { to: one, kind })
+    graph.join(one, other, kind)
   }
 
-  Graph { colors, edges }
+  graph
 }
 
 fn search(left: Molecule, right: Molecule, detail: Detail) -> List<Size>? {

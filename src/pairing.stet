@@ -5,17 +5,13 @@
 // is unique then has only one possible partner, and is set aside. What's left falls into pieces
 // that have no bearing on each other, so a wrong guess in one never undoes the work on another.
 import graph { UnionFind }
-
-pub data Edge { to: Size, kind: Int }
-
-// Each edge is listed at both of its nodes.
-pub data Graph { colors: List<Int>, edges: List<List<Edge>> } where colors.size == edges.size
+import ./graphs { Graph }
 
 // Returns each node's partner in the second graph.
 pub fn find(one: Graph, other: Graph) -> List<Size>? {
   (left, right) = try refined(one, other)
   var partners: List<Size> = List.filled(left.colors.size, 0)
-  classes = right.classes()
+  classes = classes_of(right)
   var is_settled = Set<Int>()
   for node, color in left.colors {
     if classes[color] is [only] {
@@ -25,8 +21,8 @@ pub fn find(one: Graph, other: Graph) -> List<Size>? {
   }
 
   // Pieces that pair with the same piece pair with each other, so the first that fits will do.
-  var unpaired = right.pieces(is_settled).group_by(piece => piece.graph.colors.sorted())
-  for piece in left.pieces(is_settled) {
+  var unpaired = pieces_of(right, is_settled).group_by(piece => piece.graph.colors.sorted())
+  for piece in pieces_of(left, is_settled) {
     edit candidates = try unpaired.get(piece.graph.colors.sorted())
     (taken, inner) = try take_partner(piece, edit candidates)
     for at, node in piece.nodes { partners[node] = taken.nodes[inner[at]] }
@@ -48,26 +44,27 @@ fn take_partner(piece: Piece, edit candidates: List<Piece>) -> (Piece, List<Size
 // Tries each possible partner for one of the nodes that have the fewest. That node is then set
 // aside, so every level of the search has fewer nodes than the last.
 fn by_guessing(left: Graph, right: Graph) -> List<Size>? {
-  classes = right.classes()
+  classes = classes_of(right)
   node = left.colors.find_min_by(color => classes[color].size) else panic("a piece has a node")
-  marked = left.singling_out(node)
+  marked = singling_out(left, node)
   for guess in classes[left.colors[node]] {
-    if find(marked, right.singling_out(guess)) is some(partners) { return partners }
+    if find(marked, singling_out(right, guess)) is some(partners) { return partners }
   }
 
   none
 }
 
 // Refined colors are never negative, so no other node has this one.
-fn Graph.singling_out(self, node: Int) -> Graph {
-  var marked = self
-  marked.colors[node] = -1
+fn singling_out(graph: Graph, node: Int) -> Graph {
+  var marked = graph, colors = graph.colors
+  colors[node] = -1
+  marked.paint(colors)
   marked
 }
 
-fn Graph.classes(self) -> Map<Int, List<Size>> {
+fn classes_of(graph: Graph) -> Map<Int, List<Size>> {
   var classes = Map<Int, List<Size>>()
-  for node, color in @colors { classes.get_or_insert(color, []).push(node) }
+  for node, color in graph.colors { classes.get_or_insert(color, []).push(node) }
   classes
 }
 
@@ -75,11 +72,13 @@ fn Graph.classes(self) -> Map<Int, List<Size>> {
 type Surroundings = (Int, List<(Int, Int)>)
 
 // Gives each node the color that the palette has for its surroundings, or else a new one.
-fn Graph.recolor(edit self, edit palette: Map<Surroundings, Int>) {
-  @colors = List.filled_by(@colors.size, node => {
-    around = @edges[node].map(edge => (edge.kind, @colors[edge.to])).sorted()
-    palette.get_or_insert((@colors[node], around), palette.size)
+fn recolor(edit graph: Graph, edit palette: Map<Surroundings, Int>) {
+  colors = List.filled_by(graph.colors.size, node => {
+    around = graph.edges[node].map(edge => (edge.kind, graph.colors[edge.to])).sorted()
+    palette.get_or_insert((graph.colors[node], around), palette.size)
   })
+
+  graph.paint(colors)
 }
 
 // Splits colors by their surroundings until none splits any further. Returns none if the graphs
@@ -88,8 +87,8 @@ fn refined(take left: Graph, take right: Graph) -> (Graph, Graph)? {
   var color_count = 0
   loop {
     var palette = Map<Surroundings, Int>()
-    left.recolor(edit palette)
-    right.recolor(edit palette)
+    recolor(edit left, edit palette)
+    recolor(edit right, edit palette)
     if left.colors.sorted() != right.colors.sorted() { return none }
     if palette.size == color_count { return (left, right) }
     color_count = palette.size
@@ -100,25 +99,28 @@ fn refined(take left: Graph, take right: Graph) -> (Graph, Graph)? {
 data Piece { graph: Graph, nodes: List<Size> }
 
 // Returns the pieces that are left without the nodes of some colors.
-fn Graph.pieces(self, without: Set<Int>) -> List<Piece> {
+fn pieces_of(graph: Graph, without: Set<Int>) -> List<Piece> {
   var sets = UnionFind(), kept = List<Size>()
-  for node, color in @colors {
+  for node, color in graph.colors {
     if without.has(color) { continue }
     kept.push(node)
-    for edge in @edges[node] {
-      if not without.has(@colors[edge.to]) { _ = sets.union(node, edge.to) }
+    for edge in graph.edges[node] {
+      if not without.has(graph.colors[edge.to]) { _ = sets.union(node, edge.to) }
     }
   }
 
-  kept.group_by(node => sets.find(node)).map((_, nodes) => @piece_of(nodes))
+  kept.group_by(node => sets.find(node)).map((_, nodes) => piece_of(graph, nodes))
 }
 
-fn Graph.piece_of(self, nodes: [Size]) -> Piece {
+fn piece_of(graph: Graph, nodes: [Size]) -> Piece {
   var renumbered = Map<Size, Size>()
   for at, node in nodes { renumbered[node] = at }
-  edges = nodes.map(node => {
-    @edges[node].filter_map(edge => Edge { ..edge, to: try renumbered.get(edge.to) })
-  })
+  var inner = Graph(nodes.map(node => graph.colors[node]))
+  for at, node in nodes {
+    for edge in graph.edges[node] {
+      if renumbered.get(edge.to) is some(to) and to < at { inner.join(at, to, edge.kind) }
+    }
+  }
 
-  Piece { graph: Graph { colors: nodes.map(node => @colors[node]), edges }, nodes }
+  Piece { graph: inner, nodes }
 }

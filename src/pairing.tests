@@ -3,17 +3,13 @@ import random
 type Wire = (Size, Size, Int)
 
 fn graph_of(take colors: List<Int>, wires: [Wire]) -> Graph {
-  var edges = List.filled(colors.size, List<Edge>())
-  for (one, other, kind) in wires {
-    edges[one].push(Edge { to: other, kind })
-    edges[other].push(Edge { to: one, kind })
-  }
-
-  Graph { colors, edges }
+  var graph = Graph(colors)
+  for (one, other, kind) in wires { graph.join(one, other, kind) }
+  graph
 }
 
-fn Graph.kind_between(self, one: Int, other: Int) -> Int? {
-  @edges[one].first_where(edge => edge.to == other)?.kind
+fn kind_between(graph: Graph, one: Int, other: Int) -> Int? {
+  graph.edges[one].first_where(edge => edge.to == other)?.kind
 }
 
 // Whether the last node to have been given a partner fits with all those before it.
@@ -22,7 +18,9 @@ fn last_fits(left: Graph, right: Graph, partners: [Size]) -> Bool {
   if left.colors[last] != right.colors[partners[last]] { return false }
   for node, partner in partners[..last] {
     if partner == partners[last] { return false }
-    if left.kind_between(node, last) != right.kind_between(partner, partners[last]) { return false }
+    if kind_between(left, node, last) != kind_between(right, partner, partners[last]) {
+      return false
+    }
   }
 
   true
@@ -52,7 +50,7 @@ fn expect_answer(left: Graph, right: Graph, can_pair: Bool) {
 fn shuffled(graph: Graph, edit rng: random.Rng) -> Graph {
   var order: List<Size> = List.filled_by(graph.colors.size, node => node)
   rng.shuffle(edit order)
-  graph.piece_of(order).graph
+  piece_of(graph, order).graph
 }
 
 // Nearly every node gets `degree` edges, so refining says little and the search has to guess.

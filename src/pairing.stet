@@ -6,6 +6,7 @@
 // that have no bearing on each other, so a wrong guess in one never undoes the work on another.
 import graph { UnionFind }
 import ./graphs { Graph }
+import ./refining { refined }
 
 // Returns each node's partner in the second graph.
 pub fn find(one: Graph, other: Graph) -> List<Size>? {
@@ -66,33 +67,6 @@ fn classes_of(graph: Graph) -> Map<Int, List<Size>> {
   var classes = Map<Int, List<Size>>()
   for node, color in graph.colors { classes.get_or_insert(color, []).push(node) }
   classes
-}
-
-// A node's color, and the kinds and far colors of its edges.
-type Surroundings = (Int, List<(Int, Int)>)
-
-// Gives each node the color that the palette has for its surroundings, or else a new one.
-fn recolor(edit graph: Graph, edit palette: Map<Surroundings, Int>) {
-  colors = List.filled_by(graph.colors.size, node => {
-    around = graph.edges[node].map(edge => (edge.kind, graph.colors[edge.to])).sorted()
-    palette.get_or_insert((graph.colors[node], around), palette.size)
-  })
-
-  graph.paint(colors)
-}
-
-// Splits colors by their surroundings until none splits any further. Returns none if the graphs
-// come to have different numbers of some color, since they can't be paired then.
-fn refined(take left: Graph, take right: Graph) -> (Graph, Graph)? {
-  var color_count = 0
-  loop {
-    var palette = Map<Surroundings, Int>()
-    recolor(edit left, edit palette)
-    recolor(edit right, edit palette)
-    if left.colors.sorted() != right.colors.sorted() { return none }
-    if palette.size == color_count { return (left, right) }
-    color_count = palette.size
-  }
 }
 
 // A connected part of a graph. `nodes` has the number that each of its nodes has in the whole.

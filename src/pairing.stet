@@ -4,8 +4,8 @@
 // colors are first refined until nodes of one color have the same surroundings. A node whose color
 // is unique then has only one possible partner, and is set aside. What's left falls into pieces
 // that have no bearing on each other, so a wrong guess in one never undoes the work on another.
-import graph { UnionFind }
 import ./graphs { Graph }
+import ./pieces { Piece, pieces_of }
 import ./refining { refined }
 
 // Returns each node's partner in the second graph.
@@ -67,34 +67,4 @@ fn classes_of(graph: Graph) -> Map<Int, List<Size>> {
   var classes = Map<Int, List<Size>>()
   for node, color in graph.colors { classes.get_or_insert(color, []).push(node) }
   classes
-}
-
-// A connected part of a graph. `nodes` has the number that each of its nodes has in the whole.
-data Piece { graph: Graph, nodes: List<Size> }
-
-// Returns the pieces that are left without the nodes of some colors.
-fn pieces_of(graph: Graph, without: Set<Int>) -> List<Piece> {
-  var sets = UnionFind(), kept = List<Size>()
-  for node, color in graph.colors {
-    if without.has(color) { continue }
-    kept.push(node)
-    for edge in graph.edges[node] {
-      if not without.has(graph.colors[edge.to]) { _ = sets.union(node, edge.to) }
-    }
-  }
-
-  kept.group_by(node => sets.find(node)).map((_, nodes) => piece_of(graph, nodes))
-}
-
-fn piece_of(graph: Graph, nodes: [Size]) -> Piece {
-  var renumbered = Map<Size, Size>()
-  for at, node in nodes { renumbered[node] = at }
-  var inner = Graph(nodes.map(node => graph.colors[node]))
-  for at, node in nodes {
-    for edge in graph.edges[node] {
-      if renumbered.get(edge.to) is some(to) and to < at { inner.join(at, to, edge.kind) }
-    }
-  }
-
-  Piece { graph: inner, nodes }
 }

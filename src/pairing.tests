@@ -50,7 +50,7 @@ fn expect_answer(left: Graph, right: Graph, can_pair: Bool) {
 fn shuffled(graph: Graph, edit rng: random.Rng) -> Graph {
   var order: List<Size> = List.filled_by(graph.colors.size, node => node)
   rng.shuffle(edit order)
-  piece_of(graph, order).graph
+  pieces.piece_of(graph, order).graph
 }
 
 // Nearly every node gets `degree` edges, so refining says little and the search has to guess.

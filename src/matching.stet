@@ -1,6 +1,6 @@
 // Decides whether two molecules are the same, and says how they differ if they aren't.
 import ./formula { count_of_element }
-import ./graphs { Graph }
+import ./graphs { Graph, has_edge }
 import ./molecule { Atom, Bond, BondKind, Molecule }
 import ./pairing
 
@@ -74,16 +74,53 @@ fn confirms(left: Molecule, right: Molecule, partners: [Size]) -> Bool {
 // What a comparison pays attention to.
 type Detail = everything | all_but_hydrogens | skeleton
 
-fn graph_of(molecule: Molecule, detail: Detail, edit palette: Map<Text, Int>) -> Graph {
-  var colors = List<Int>()
-  nodes = molecule.atoms.map(atom => {
-    if atom.element == "H" and detail != :everything { return none }
-    colors.push(palette.get_or_insert(atom.element, palette.size))
-    some(colors.size - 1)
-  })
+// Whether a graph has a node for each atom, with its element's color, and an edge for each bond.
+spec fn is_graph_of(graph: Graph, molecule: Molecule, palette: Map<Text, Int>) -> Bool {
+  graph.colors.size == molecule.atoms.size
+    and (every at, atom in molecule.atoms { palette.get(atom.element) == graph.colors[at] })
+    and has_edges_for(graph, molecule.bonds)
+}
 
+spec fn has_edges_for(graph: Graph, bonds: [Bond]) -> Bool {
+  every one in 0..graph.colors.size {
+    every other in 0..graph.colors.size {
+      every kind: Int {
+        has_edge(graph.edges, one, other, kind) == any bond in bonds {
+          Int(bond.kind) == kind
+            and ((bond.low == one and bond.high == other)
+              or (bond.low == other and bond.high == one))
+        }
+      }
+    }
+  }
+}
+
+fn graph_of(molecule: Molecule, detail: Detail, edit palette: Map<Text, Int>) -> Graph {
+  claim if detail == :everything { is_graph_of(result, molecule, palette) }
+  claim every element, color in old palette { palette.get(element) == color }
+
+  var colors = List<Int>(), nodes = List<Size?>()
+  for at, atom in molecule.atoms {
+    invariant every element, color in old palette { palette.get(element) == color }
+    invariant if detail == :everything {
+      colors.size == at and nodes.size == at and every done in 0..at {
+        nodes[done] == done and palette.get(molecule.atoms[done].element) == colors[done]
+      }
+    }
+
+    is_kept = atom.element != "H" or detail == :everything
+    nodes.push(if is_kept { colors.size } else { none })
+    if is_kept {
+      colors.push(palette.get_or_insert(atom.element, palette.size))
+    }
+  }
+
+  spec first_colors = colors
   var graph = Graph(colors)
-  for bond in molecule.bonds {
+  for at, bond in molecule.bonds {
+    invariant graph.colors == first_colors
+    invariant if detail == :everything { has_edges_for(graph, molecule.bonds[..at]) }
+
     (some(one), some(other)) = (nodes[bond.low], nodes[bond.high]) else continue
     kind = if detail == :skeleton { 0 } else { Int(bond.kind) }
     graph.join(one, other, kind)
@@ -92,9 +129,51 @@ fn graph_of(molecule: Molecule, detail: Detail, edit palette: Map<Text, Int>) ->
   graph
 }
 
+pub spec fn can_match(left: Molecule, right: Molecule) -> Bool {
+  any partners: List<Size> { is_match(left, right, partners) }
+}
+
 fn search(left: Molecule, right: Molecule, detail: Detail) -> List<Size>? {
+  claim if detail == :everything and result is none { not can_match(left, right) }
+
   var palette = Map<Text, Int>()
-  pairing.find(graph_of(left, detail, edit palette), graph_of(right, detail, edit palette))
+  one = graph_of(left, detail, edit palette)
+  other = graph_of(right, detail, edit palette)
+  prove every partners: List<Size> {
+    if detail == :everything and is_match(left, right, partners) {
+      graphs.is_pairing(one, other, partners)
+    }
+  } by {
+    match_is_pairing(left, right, one, other, palette, partners)
+  }
+
+  pairing.find(one, other)
+}
+
+proof fn match_is_pairing(
+  left: Molecule,
+  right: Molecule,
+  one: Graph,
+  other: Graph,
+  palette: Map<Text, Int>,
+  partners: [Size],
+) {
+  require is_match(left, right, partners),
+    is_graph_of(one, left, palette),
+    is_graph_of(other, right, palette)
+
+  claim graphs.is_pairing(one, other, partners)
+
+  prove every from in 0..partners.size {
+    every to in 0..partners.size {
+      every kind: BondKind {
+        has_edge(one.edges, from, to, Int(kind))
+          == has_edge(other.edges, partners[from], partners[to], Int(kind))
+      }
+    }
+  } by {
+    prove are_joined(left, from, to, kind) == are_joined(right, partners[from], partners[to], kind)
+  }
 }
 
 pub table Difference | message: Str {
@@ -109,6 +188,7 @@ pub type Verdict = same(List<Size>) | different(Difference)
 
 pub fn compare(left: Molecule, right: Molecule) -> Verdict {
   claim if result is :same(partners) { is_match(left, right, partners) }
+  claim if result is :different(_) { not can_match(left, right) }
 
   partners = search(left, right, :everything) else return :different(difference(left, right))
   if not confirms(left, right, partners) { panic("the search only pairs molecules that match") }

@@ -96,6 +96,8 @@ spec fn verdict_line(verdict: Verdict) -> [u8] {
 pub fn on(molecule: Molecule, job: Molecule?, valences: Valences) -> Report {
   claim (result.outcome == :mismatch)
     == (job is some(expected) and matching.compare(molecule, expected) is :different(_))
+  claim (result.outcome == :mismatch)
+    == (job is some(expected) and not matching.can_match(molecule, expected))
   claim if result.outcome == :fine { hydrogens.overloaded(molecule, valences).is_empty() }
   claim if result.outcome != :mismatch {
     is_sound = every at, _ in molecule.atoms { not is_overloaded(molecule, at, valences) }

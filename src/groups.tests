@@ -6,7 +6,7 @@ import ./hydrogens
 import ./matching
 import ./molecule { Atom, BondKind, Molecule }
 import ./pictures { Picture, Point, Sheet, headings, strands, text_of, turned }
-import ./source { Place }
+import ./source { Place, Unreadable }
 import ./valences { Valences }
 
 // A structure is in SMILES, with a * for each stroke that the group takes. A spelling may have a
@@ -282,4 +282,46 @@ test "any tree of groups is read and flagged the same, however it's turned" (
   var rng = random.new(seed)
   plan = random_plan(first, edit rng)
   for text in plan.drawings(edit rng) { expect plan.fault(text) is none }
+}
+
+// Returns a drawing with spaces in place of some of its bytes.
+fn blanked(text: Str, start: Size, end: Size) -> Text {
+  "{text[..start]}{" ".repeat(end - start)}{text[end..]}"
+}
+
+test "a drawing that has lost a label at one of its ends is reported" (first: Group, seed: u64) {
+  var rng = random.new(seed)
+  plan = random_plan(first, edit rng)
+
+  // Without a label that takes two strokes, they'd meet in a corner, and that's a sound drawing.
+  inner_groups = plan.groups.filter(group => group.parsed().ports.size > 1)
+  inner_labels =
+    Set.of(inner_groups.flat_map(group => group.all_spellings().map(each => each.text)))
+  for text in plan.drawings(edit rng) {
+    var start: Size = 0
+    for label in text.split_in(between_labels) {
+      if not label.is_empty() and not inner_labels.has(label) {
+        expect drawn(blanked(text, start, start + label.size)) fails Unreadable { .. }
+      }
+
+      start += label.size + 1
+    }
+  }
+}
+
+test "a gap in a stroke between labels is reported, or changes nothing" (first: Group, seed: u64) {
+  var rng = random.new(seed)
+  plan = random_plan(first, edit rng)
+  for text in plan.drawings(edit rng) {
+    // A short double bond that loses a strand is a single bond, which nobody could tell.
+    cells = List.filled_by(text.size, at => at).filter(at => {
+      is_doubled = text.get(at - 1) == text[at] or text.get(at + 1) == text[at]
+      text[at] is '-' | '=' | '#' or (text[at] is '|' | '/' | '\\' and not is_doubled)
+    })
+
+    at = rng.choice(cells) else continue
+    damaged = blanked(text, at, at + 1)
+    _ = drawn(damaged) catch _ { continue }
+    expect plan.fault(damaged) is none
+  }
 }

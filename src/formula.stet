@@ -97,9 +97,6 @@ pub proof fn counts_decide_formula(one: [Atom], other: [Atom], one_text: [u8], o
     }
   } by {
     prove every element in first { second.has(element) }
-    prove every element in second { first.has(element) }
-    prove first.strictly_sorted((a, b) => comes_before(a, b, has_carbon))
-    prove second.strictly_sorted((a, b) => comes_before(a, b, has_carbon))
     same_members_sorted(first, second, (a, b) => comes_before(a, b, has_carbon))
   }
 }

@@ -101,7 +101,6 @@ fn graph_of(molecule: Molecule, detail: Detail, edit palette: Map<Text, Int>) ->
 
   var colors = List<Int>(), nodes = List<Size?>()
   for at, atom in molecule.atoms {
-    invariant every element, color in old palette { palette.get(element) == color }
     invariant if detail == :everything {
       colors.size == at and nodes.size == at and every done in 0..at {
         nodes[done] == done and palette.get(molecule.atoms[done].element) == colors[done]
@@ -115,10 +114,8 @@ fn graph_of(molecule: Molecule, detail: Detail, edit palette: Map<Text, Int>) ->
     }
   }
 
-  spec first_colors = colors
   var graph = Graph(colors)
   for at, bond in molecule.bonds {
-    invariant graph.colors == first_colors
     invariant if detail == :everything { has_edges_for(graph, molecule.bonds[..at]) }
 
     (some(one), some(other)) = (nodes[bond.low], nodes[bond.high]) else continue

@@ -38,7 +38,6 @@ fn settle(left: Graph, right: Graph, edit partners: List<Size>) -> Set<Int> {
   classes = classes_of(right)
   var settled = Set<Int>()
   for node, color in left.colors {
-    invariant partners.size == left.colors.size
     invariant every each in settled { classes.get(each) is some([_]) }
     invariant every done in 0..node {
       if classes.get(left.colors[done]) is some([only]) {
@@ -134,9 +133,6 @@ fn take_partner(piece: Piece, right: [Piece], edit candidates: List<Size>) -> Fi
   }
 
   for at in 0..candidates.size {
-    invariant candidates == old candidates
-    invariant every tried in 0..at { not can_pair(piece.graph, right[candidates[tried]].graph) }
-
     if by_guessing(piece.graph, right[candidates[at]].graph) is some(partners) {
       return Fit { piece: candidates.swap_remove(at), partners }
     }
@@ -157,23 +153,8 @@ fn place_pieces(left: [Piece], right: [Piece], fits: [Fit], edit partners: List<
   }
 
   for at, piece in left {
-    invariant partners.size == (old partners).size
-    invariant every done in 0..at { is_placed(left[done], right, fits[done], partners) }
-    invariant every node, partner in partners {
-      partner == (old partners)[node] or any other in left { other.nodes.has(node) }
-    }
-
     fit = fits[at]
-    spec before = partners
-    for inner, node in piece.nodes {
-      invariant partners.size == before.size
-      invariant every done in 0..inner { is_node_placed(piece, done, right, fit, partners) }
-      invariant every other, partner in partners {
-        partner == before[other] or piece.nodes.has(other)
-      }
-
-      partners[node] = right[fit.piece].nodes[fit.partners[inner]]
-    }
+    for inner, node in piece.nodes { partners[node] = right[fit.piece].nodes[fit.partners[inner]] }
   }
 }
 
@@ -190,13 +171,13 @@ fn by_guessing(left: Graph, right: Graph) -> List<Size>? {
   marked = singling_out(left, node)
   guesses = classes[left.colors[node]]
   for at, guess in guesses {
+    // No pairing gives the node one of the partners that have been tried.
     invariant every partners: List<Size> {
       not is_pairing(left, right, partners)
         or every tried in 0..at { partners[node] != guesses[tried] }
     }
 
     guessed = singling_out(right, guess)
-    proof marking_fixes_partner(left, right, marked, guessed, node, guess)
     if find(marked, guessed) is some(partners) { return partners }
   }
 

@@ -64,7 +64,6 @@ pub fn pieces_of(whole: Graph, without: Set<Int>) -> List<Piece> {
 
   var pieces = List<Piece>(), is_taken = whole.colors.map(color => without.has(color))
   for start in 0..whole.colors.size {
-    invariant is_taken.size == whole.colors.size and every node in 0..start { is_taken[node] }
     invariant every piece in pieces { is_piece(piece, whole, without) }
     invariant are_apart(pieces)
     invariant every node, color in whole.colors {
@@ -79,8 +78,6 @@ pub fn pieces_of(whole: Graph, without: Set<Int>) -> List<Piece> {
       every edge in whole.edges[node] {
         every piece in pieces { not piece.nodes.has(edge.to) }
       }
-    } by {
-      prove has_edge(whole.edges, edge.to, node, edge.kind)
     }
 
     pieces.push(piece_of(whole, nodes))
@@ -103,9 +100,7 @@ fn take_connected(whole: Graph, start: Size, edit is_taken: List<Bool>) -> List<
   var nodes: List<Size> = [start], done: Size = 0
   is_taken[start] = true
   while done < nodes.size {
-    invariant is_taking(nodes, old is_taken, is_taken)
-      and is_connected(nodes, whole)
-      and nodes[0] == start
+    // The nodes that are done have had all their neighbors taken.
     invariant done <= nodes.size and every at in 0..done {
       every edge in whole.edges[nodes[at]] { is_taken[edge.to] }
     }
@@ -115,15 +110,10 @@ fn take_connected(whole: Graph, start: Size, edit is_taken: List<Bool>) -> List<
       invariant is_taking(nodes, old is_taken, is_taken)
         and is_connected(nodes, whole)
         and nodes[0] == start
-      invariant done < nodes.size and nodes[done] == from
-      invariant every at in 0..done {
-        every other in whole.edges[nodes[at]] { is_taken[other.to] }
-      }
 
       invariant every at in 0..next { is_taken[whole.edges[from][at].to] }
 
       if is_taken[edge.to] { continue }
-      prove are_adjacent(whole, nodes[done], edge.to)
       is_taken[edge.to] = true
       nodes.push(edge.to)
     }

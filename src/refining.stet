@@ -38,8 +38,6 @@ fn recolor(edit graph: Graph, edit palette: Palette) {
       0 <= color < palette.keys().size and describes(palette.keys()[color], graph, done)
     }
 
-    invariant every color in (old palette).keys().size..palette.keys().size { colors.has(color) }
-
     colors.push(palette.color_of(surroundings_of(graph, node)))
   }
 
@@ -91,8 +89,9 @@ pub fn refined(take left: Graph, take right: Graph) -> (Graph, Graph)? {
   var color_count = 0
   loop {
     invariant is_finer(left, right, old left, old right)
-    invariant color_count >= 0
-      and every color in 0..color_count { left.colors.has(color) or right.colors.has(color) }
+
+    // Every color is in use, so a round that ends with just as many has split none of them.
+    invariant every color in 0..color_count { left.colors.has(color) or right.colors.has(color) }
 
     spec left_before = left
     spec right_before = right
@@ -108,7 +107,6 @@ pub fn refined(take left: Graph, take right: Graph) -> (Graph, Graph)? {
     if palette.colors.size == color_count {
       proof no_color_splits(left_before, right_before, left, right, palette.keys())
       proof unsplit_colors_mirror(left_before, right_before, left, right, palette.keys())
-      proof unsplit_colors_mirror(right_before, left_before, right, left, palette.keys())
       return (left, right)
     }
 

@@ -61,8 +61,6 @@ pub fn longest_parts(label: Str, vocabulary: Vocabulary) -> List<Part>? {
 
   var parts = List<Part>(), start: Size = 0
   while start < label.size {
-    invariant start <= label.size and spell(parts, label, start, vocabulary)
-
     part = try part_at(label, start, try vocabulary.names_at(label, start).first())
     start = part.end
     parts.push(part)

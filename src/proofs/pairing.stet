@@ -11,27 +11,6 @@ spec fn is_marked(graph: Graph, marked: Graph, node: Int) -> Bool {
     and marked.colors == graph.colors.with_item_at(node, -1)
 }
 
-// The marked graphs have just those pairings in which the two marked nodes are partners.
-proof fn marking_fixes_partner(
-  left: Graph,
-  right: Graph,
-  marked: Graph,
-  guessed: Graph,
-  node: Int,
-  guess: Int,
-) {
-  require is_unmarked(left),
-    is_unmarked(right),
-    is_marked(left, marked, node),
-    is_marked(right, guessed, guess)
-  require left.colors[node] == right.colors[guess]
-
-  claim every partners: List<Size> {
-    is_pairing(marked, guessed, partners)
-      == (is_pairing(left, right, partners) and partners[node] == guess)
-  }
-}
-
 spec fn has_at_most_once(graph: Graph, color: Int) -> Bool {
   every node, one in graph.colors {
     every twin, other in graph.colors { one != color or other != color or node == twin }
@@ -82,10 +61,7 @@ proof fn first_fit_will_do(left: [Piece], right: [Piece], fits: [Fit]) {
   prove every at, fit in fits {
     if can_pair(stuck, right[fit.piece].graph) { taken.has(fit.piece) }
   } by {
-    graphs.shows_can_pair(left[at].graph, right[fit.piece].graph, fit.partners)
     graphs.can_pair_reverses(left[at].graph, right[fit.piece].graph)
-    graphs.can_pair_chains(stuck, right[fit.piece].graph, left[at].graph)
-    prove alike.has(at)
   }
 
   prove every assignment: Assignment {
@@ -131,8 +107,6 @@ proof fn piece_stays_together(
     } by {
       prove has_edge(left.edges, near, node, edge.kind)
         and has_edge(left.edges, node, near, edge.kind)
-      prove has_edge(right.edges, partners[near], partners[node], edge.kind)
-      prove has_edge(right.edges, partners[node], partners[near], edge.kind)
     }
   }
 }
@@ -166,7 +140,6 @@ proof fn piece_pairs_with_image(
     piece_stays_together(right, left, back, settled, to, from, at)
   }
 
-  prove every node in to.nodes { from.nodes.has(back[node]) }
   pigeonhole(from.nodes, node => partners.get(node) else 0, to.nodes)
   pigeonhole(to.nodes, node => back.get(node) else 0, from.nodes)
   inner = from.nodes.map(
@@ -247,14 +220,6 @@ spec fn are_kept(left: Graph, right: Graph, partners: [Size], near: Piece, far: 
   }
 }
 
-proof fn counted_once(colors: [Int], color: Int) {
-  claim (colors.count_of(color) <= 1) == every at, one in colors {
-    every earlier in 0..at { one != color or colors[earlier] != color }
-  }
-
-  if colors.size > 0 { counted_once(colors[..colors.size - 1], color) }
-}
-
 // Nodes of one color have edges to the same colors, so an edge to a settled node needs no search.
 proof fn settled_pair_is_kept(left: Graph, right: Graph, partners: [Size], from: Int, to: Int) {
   require is_mirrored(left, right),
@@ -266,21 +231,9 @@ proof fn settled_pair_is_kept(left: Graph, right: Graph, partners: [Size], from:
   claim keeps_pair(left, right, partners, from, to) and keeps_pair(left, right, partners, to, from)
 
   color = left.colors[to]
-  counted_once(left.colors, color)
-  counted_once(right.colors, color)
-  permutation_count_of(left.colors, right.colors, color)
   prove has_at_most_once(left, color)
   prove every kind: Int {
     has_edge(left.edges, from, to, kind)
-      == has_edge(right.edges, partners[from], partners[to], kind)
-  }
-
-  prove every kind: Int {
-    has_edge(left.edges, to, from, kind) == has_edge(left.edges, from, to, kind)
-  }
-
-  prove every kind: Int {
-    has_edge(right.edges, partners[to], partners[from], kind)
       == has_edge(right.edges, partners[from], partners[to], kind)
   }
 }
@@ -316,8 +269,6 @@ proof fn placed_pair_is_kept(
     prove if one != other {
       not near.nodes.has(partners[to]) and not lefts[one].nodes.has(to)
     }
-
-    cases one == other
   }
 }
 
@@ -346,7 +297,6 @@ proof fn pieces_make_pairing(
     prove is_node_placed(piece, inner, rights, fits[at], partners)
   }
 
-  prove keeps_colors(left, right, partners)
   prove every one, near in lefts {
     every other, far in lefts { are_kept(left, right, partners, near, far) }
   } by {

@@ -21,24 +21,11 @@ spec fn is_recolored(before: Graph, after: Graph, keys: [Surroundings]) -> Bool 
   }
 }
 
-proof fn distinct_items_count_once<T: Exact>(items: [T], item: T) {
-  require items.all_distinct(each => each)
-
-  claim items.count_of(item) == Int(items.has(item))
-
-  if items.size > 0 { distinct_items_count_once(items[..items.size - 1], item) }
-}
-
 proof fn same_members_permute<T: Exact>(one: [T], other: [T]) {
   require one.all_distinct(item => item), other.all_distinct(item => item)
   require every item in one { other.has(item) }, every item in other { one.has(item) }
 
   claim is_permutation(one, other)
-
-  prove every item in one + other { one.count_of(item) == other.count_of(item) } by {
-    distinct_items_count_once(one, item)
-    distinct_items_count_once(other, item)
-  }
 }
 
 proof fn partners_look_alike(
@@ -61,20 +48,16 @@ proof fn partners_look_alike(
   far = right.edges[partners[node]]
   prove every at, edge in left.edges[node] { far.has(carried[at]) } by {
     prove has_edge(left.edges, node, edge.to, edge.kind)
-    prove has_edge(right.edges, partners[node], partners[edge.to], edge.kind)
   }
 
   prove every edge in far { carried.has(edge) } by {
     prove has_edge(right.edges, partners[node], partners[back[edge.to]], edge.kind)
-    prove has_edge(left.edges, node, back[edge.to], edge.kind)
   }
 
-  prove carried.all_distinct(edge => edge)
   same_members_permute(carried, far)
   permutation_map(carried, far, edge => seen_along(edge, right))
   prove carried.map(edge => seen_along(edge, right))
     == left.edges[node].map(edge => seen_along(edge, left))
-  prove is_permutation(one.1, other.1)
   permutation_sorted(one.1, other.1, (a, b) => a < b)
 }
 
@@ -116,9 +99,7 @@ pub proof fn pairing_needs_same_colors(left: Graph, right: Graph) {
     graphs.pairing_reverses(left, right, partners)
     nodes = range_list(0, partners.size)
     reordered = partners.map(partner => Int(partner))
-    prove every node in nodes { reordered[graphs.inverse(partners)[node]] == node }
     same_members_permute(reordered, nodes)
-    permutation_map(reordered, nodes, node => right.colors.get(node) else 0)
     prove reordered.map(node => right.colors.get(node) else 0) == left.colors
     prove nodes.map(node => right.colors.get(node) else 0) == right.colors
   }
@@ -138,8 +119,6 @@ proof fn no_color_splits(
   claim keys.all_distinct(key => key.0)
 
   origins = keys.map(key => key.0)
-  prove every node, color in one.colors { origins[left.colors[node]] == color }
-  prove every node, color in other.colors { origins[right.colors[node]] == color }
   pigeonhole(range_list(0, keys.size), color => color, origins)
 }
 
@@ -170,7 +149,6 @@ proof fn unsplit_colors_mirror(
     near = one.edges[node].map(edge => seen_along(edge, one))
     far = other.edges[twin].map(edge => seen_along(edge, other))
     prove is_permutation(near, far)
-    permutation_has_same_items(near, far)
     prove every at, edge in left.edges[node] {
       any like in right.edges[twin] { seen_along(like, other) == near[at] }
     }

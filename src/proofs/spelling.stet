@@ -70,13 +70,6 @@ proof fn step_is_sound(
 
   last = parts.size - 1
   earlier = parts[..last]
-  prove every at in 0..last {
-    every end in at + 1..=last {
-      is_center_until(parts, at, end, vocabulary) == is_center_until(earlier, at, end, vocabulary)
-        and bonds_of_center(parts, at, end, contacts, vocabulary)
-          == bonds_of_center(earlier, at, end, contacts, vocabulary)
-    }
-  }
 
   prove every at in 0..last {
     if is_center_until(parts, at, parts.size, vocabulary) {

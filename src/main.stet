@@ -53,6 +53,12 @@ fn run(options: Options) -> Report {
     }
   }
 
+  claim before report.on(_, expected, _) {
+    expected is none or any read_file<Molecule>(file, _, _) returned listed {
+      identical(file, options.job) and identical(expected, some(listed))
+    }
+  }
+
   claim if succeeds {
     any report.on(_, expected, _) returned made {
       made == result and (expected is none) == (options.job is none)

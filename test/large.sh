@@ -23,6 +23,15 @@ expect_line 'formula C100001H200004'
 "$PROGRAM" label > out
 expect_line 'formula C100000H200002'
 
+# One atom has 90,000 bonds, to hydrogens that are all alike. Looking through its bonds for each one
+# would take far too long.
+{ printf C; repeat 10000 H9; echo; } > star
+code=0
+"$PROGRAM" star --job star > out || code=$?
+[ "$code" = 4 ]
+expect_line 'overloaded: C at 1:1 makes 90,000 bonds, more than 4'
+expect_line 'match: yes'
+
 # Each SO can be read in two ways, and no reading is sound with CH4 at the end. A search that tried
 # each combination would never finish.
 { printf H3CNHCH2; repeat 100000 SO; echo CH3; } > choices

@@ -114,20 +114,52 @@ formula C2H3NO2
 ```
 
 ## What's proved and what's tested
-These are proved of the atoms and bonds that were read, with the valences that were read:
+The proofs start from the atoms and bonds that were read, and from the valences and abbreviations
+that were read. They cover every run that finishes. That a run finishes, and doesn't panic, is only
+tested.
+
+**Hydrogens and overloaded atoms**
 - Each atom is filled up to the least of its normal numbers of bonds that has room for what was
   drawn. Nothing but singly bonded hydrogens is added, and nothing that was drawn is changed.
 - An atom of an element in the table is found to be overloaded just when it makes more bonds than
-  all of that element's normal numbers.
-- The counts behind a formula are those of the atoms, whatever their order.
-- Molecules that match have the same number of atoms of each element.
+  all of that element's normal numbers. Filling never changes that for an atom that was drawn.
 
-Every match is checked at run time: the atoms have to pair off one to one, with the same elements
-and the same kinds of bond. That check is proved never to pass a wrong pairing.
+**Matches**
+- Two molecules are said to match just when their atoms pair off one to one, with the same elements
+  and the same kinds of bond. So the search misses no match, and the order of the atoms makes no
+  difference. A match is also checked at run time, before it's reported.
+- Molecules that match are given the very same formula.
+- The reason that's given for a mismatch is only tested.
 
-The rest is only tested. That includes reading drawings, labels and other files, reporting uncertain
-strokes, writing the output, and that the search finds a match whenever there is one. The tests draw
-generated molecules in all eight orientations, and compare the search with one that tries every
-pairing. They also compare generated chains with and without their dashes, and the choice of a
-label's reading with a trial of every way to split it. Comparing two chains of 5,000 carbons takes
-about two seconds.
+**What's written**
+- The formula has each element once, in Hill order, with the number of its atoms.
+- The list has one line for each atom and one for each bond, and no others.
+- There's one `overloaded` line for each overloaded atom, with its place and its number of bonds,
+  and none for any other. The same goes for the job's atoms.
+- The command prints just that report, for the drawing with its hydrogens filled in, and exits with
+  the report's code, or with 2 if it can't print. The code is a mismatch's just when the job
+  differs, and otherwise an overload's just when the drawing has an overloaded atom.
+- If a problem is found in the drawing or the job, no report is printed. Finding the problems is
+  only tested. So are the `note` lines, and that a job's drawing gets its hydrogens.
+
+**Labels**
+- A label is split into known names and counts that account for each of its characters. It adds just
+  the atoms that those stand for, where an abbreviation has those of its definition.
+- A reading that's taken as sound is sound. With the strokes that were found at its letters, each of
+  its names makes a number of bonds that the tables allow.
+- It's only tested that a sound reading is found and used whenever there is one, that the longest
+  names win, and that the label's atoms are then joined as its reading says.
+
+**The rest is only tested.** That includes finding a drawing's labels and strokes, deciding what each
+stroke joins or that it's uncertain, and reading job files and tables. So it's only tested that
+turning a drawing gives the same molecule. The tests:
+- draw generated molecules in all eight orientations, with rings, corners, labels such as `CH2OH`
+  and `H3C`, abbreviations and overloaded atoms
+- take a label or a piece of a stroke out of such drawings, and check that no other molecule is read
+- aim strokes at the letters of generated labels from every side, and compare the reading with a
+  trial of every way to split the label
+- compare generated chains with and without their dashes, and the search with one that tries every
+  pairing
+
+The time to compare two chains grows with the square of their length. For 2,000 carbons it's under
+two seconds, and for 5,000 about ten.

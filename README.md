@@ -136,9 +136,10 @@ tested.
 - The list has one line for each atom and one for each bond, and no others.
 - There's one `overloaded` line for each overloaded atom, with its place and its number of bonds,
   and none for any other. The same goes for the job's atoms.
-- The command prints just that report, for the drawing with its hydrogens filled in, and exits with
-  the report's code, or with 2 if it can't print. The code is a mismatch's just when the job
-  differs, and otherwise an overload's just when the drawing has an overloaded atom.
+- Apart from its help, the command prints just that report, for the drawing with its hydrogens
+  filled in. It exits with the report's code, or with 2 if it can't print. The code is a mismatch's
+  just when the job differs, and otherwise an overload's just when the drawing has an overloaded
+  atom.
 - If a problem is found in the drawing or the job, no report is printed. Finding the problems is
   only tested. So are the `note` lines, and that a job's drawing gets its hydrogens.
 

@@ -89,6 +89,25 @@ test "a ring that doesn't quite close is reported, and isn't read as a chain" {
   expect is_uncertain(each(" /\\\n|   |\n \\ /", "/_\\", "  __\n /__\\\n \\__/"), "it stops near")
 }
 
+test "corners that face each other across a blank stay apart" {
+  expect_all(
+    "C10H20",
+    `
+        /\/\  ;  _  ;  __
+       |    | ; / \ ; /  \
+        \/\/  ; \ / ; \  /
+              ; / \ ; /  \
+              ; \_/ ; \__/
+      `,
+  )
+}
+
+test "a line that stops a cell short of a corner is reported" {
+  heptane = " /\\/\\\n|\n \\/"
+  hexene = "  __\n/\\__/\\"
+  expect is_uncertain(each(heptane, hexene), "it stops near")
+}
+
 test "a stroke that lands on the side of another is reported" {
   expect is_uncertain("C-----C\n   |\n   O", "it stops near")
   expect is_uncertain("C=N\n  \\\n   O", "it runs into the side")

@@ -34,6 +34,9 @@
   ortho-xylene don't match.
 - A formula is in Hill order: C, H and then the rest by alphabet, or all by alphabet if there's no C.
 - A drawing is one molecule. A piece that no stroke joins to the rest is reported.
+- Strokes make a corner if their tips touch, as in `\/`, or if they point at one blank, as in `\ /`.
+  A corner of the first kind doesn't reach across a blank: a stroke that stops there is reported,
+  and a second such corner beyond it is another carbon.
 - Diagonals that touch or cross make a corner there, so one bond never passes behind another.
 - A stroke that lands on the side of a level or upright one is reported. So are two that meet in a
   straight line, as in `-=`, two between the same atoms, and strands of unequal length.

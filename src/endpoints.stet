@@ -47,26 +47,49 @@ fn can_converge(grid: Grid, blank: Cell, one: End, other: End) -> Bool {
     or grid.is_blank(blank.minus(Cell { x: sum.x / 2, y: sum.y / 2 }))
 }
 
-// Returns, for each end, those that it meets, which include itself. Two ends meet if their tips are
-// within half a cell of each other, or if they converge on a blank cell.
-fn meetings(grid: Grid, ends: [End]) -> List<List<Size>> {
-  var with_tip = Map<Cell, List<Size>>(), pointing_at = Map<Cell, List<Size>>()
+// Returns, for each end, those whose tips are within half a cell of its own, which include itself.
+fn touching(ends: [End]) -> List<List<Size>> {
+  var with_tip = Map<Cell, List<Size>>()
   for at, end in ends {
     for tip in end.tips { with_tip.get_or_insert(tip, []).push(at) }
+  }
+
+  ends.map(end => {
+    end.tips.flat_map(tip => tip.surroundings()).flat_map(point => with_tip.get(point) else [])
+  })
+}
+
+// Returns, for each end, those that converge with it on a blank cell.
+fn converging(grid: Grid, ends: [End]) -> List<List<Size>> {
+  var pointing_at = Map<Cell, List<Size>>()
+  for at, end in ends {
     for cell in end.ahead() { pointing_at.get_or_insert(cell, []).push(at) }
   }
 
   ends.map(end => {
-    var met = List<Size>()
-    for point in end.tips.flat_map(tip => tip.surroundings()) {
-      if with_tip.get(point) is some(others) { met.extend(others) }
-    }
+    end.ahead().filter(cell => grid.is_blank(cell)).flat_map(blank => {
+      pointing_at[blank].filter(other => can_converge(grid, blank, end, ends[other]))
+    })
+  })
+}
 
-    for blank in end.ahead().filter(cell => grid.is_blank(cell)) {
-      met.append(pointing_at[blank].filter(other => can_converge(grid, blank, end, ends[other])))
-    }
+// The ends that one end meets, which include itself, and whether it stops short of a corner.
+data Meeting { ends: List<Size>, stops_short: Bool }
 
-    met
+// Two ends meet if they touch, or if they converge. But an end that touches one which is headed
+// elsewhere, as in `\/`, has its corner at its tip, and doesn't reach on into the cell ahead.
+fn meetings(grid: Grid, ends: [End]) -> List<Meeting> {
+  (touched, converged) = (touching(ends), converging(grid, ends))
+  turns_at_tip = List.filled_by(ends.size, at => {
+    touched[at].any(other => not ends[other].ahead().any(cell => ends[at].ahead().has(cell)))
+  })
+
+  List.filled_by(ends.size, at => {
+    across = converged[at].filter(other => not turns_at_tip[at] and not touched[at].has(other))
+    Meeting {
+      ends: touched[at] + across.filter(other => not turns_at_tip[other]),
+      stops_short: across.any(other => turns_at_tip[other]),
+    }
   })
 }
 
@@ -78,7 +101,7 @@ pub type Layout {
   pub readonly strokes: [Stroke],
   ends: List<End>,
   pointed_at: List<List<Cell>>,
-  meets: List<List<Size>>,
+  meets: List<Meeting>,
   first_in_junction: List<Size>,
   junctions: Map<Size, List<Size>>,
 }
@@ -88,8 +111,8 @@ pub fn Layout.new(grid: Grid, strokes: [Stroke]) -> Layout {
   pointed_at = ends.map(end => label_cells(grid, end.ahead()))
   meets = meetings(grid, ends)
   var sets = UnionFind()
-  for at, met in meets {
-    for other in met {
+  for at, meeting in meets {
+    for other in meeting.ends {
       if pointed_at[at].is_empty() and pointed_at[other].is_empty() { _ = sets.union(at, other) }
     }
   }
@@ -114,7 +137,7 @@ fn Layout.hold_only(self, cells: [Cell], junction: [Size]) -> Bool {
 fn Layout.cells_at(self, junction: [Size]) -> List<Cell> {
   if not @pointed_at[junction[0]].is_empty() { return @pointed_at[junction[0]] }
   junction.flat_map(end => {
-    in_reach(@grid, @ends[end]) + @meets[end].flat_map(other => @pointed_at[other])
+    in_reach(@grid, @ends[end]) + @meets[end].ends.flat_map(other => @pointed_at[other])
   })
 }
 
@@ -162,6 +185,8 @@ fn Layout.check_free_end(self, end: Size) {
 }
 
 fn Layout.endpoint(self, junction: [Size], atom_at: Map<Cell, Size>) -> Endpoint {
+  if junction.any(end => @meets[end].stops_short) { fail Doubt.near_miss }
+
   first = junction[0]
   atoms = @cells_at(junction).map(cell => atom_at[cell])
   if atoms.first() is some(atom) {

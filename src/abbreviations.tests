@@ -64,6 +64,18 @@ test "the user's definitions build on earlier ones, and replace the standard one
   expect outcome("Bn-OH", supplied) == "C7H6O2"
 }
 
+test "a supplied name that's spelled with other names takes no count" {
+  expect outcome("COCl2", "COCl: *-CO-Cl") == "CCl2O"
+  expect outcome("CH2Cl2", "CH2Cl: *-CH2-Cl") == "CH2Cl2"
+  expect outcome("SMe2", "SMe: *-S-Me") == "C2H6S"
+  expect outcome("MeO2C-CH3", "MeO: *-O-Me")
+    == "1:1: MeO2C has a count after MeO, so draw the group with strokes"
+}
+
+test "a supplied name that's spelled with other names gets its label no hydrogens" {
+  expect outcome("MeOC-CH3", "MeO: *-O-Me").starts_with("1:4: its label leaves this C short")
+}
+
 test "a bad definition is refused where it is" {
   expect outcome("C", "*-C") == "1:1: expected a name and a colon, as in Me: *-CH3"
   expect outcome("C", "Cl: *-C") == "1:1: Cl is an element"

@@ -25,22 +25,26 @@ fn elements_of(molecule: Molecule) -> List<Text> {
   molecule.atoms.map(atom => atom.element).sorted()
 }
 
-// Takes each capital for an element, and each digit for a count of the capital before it.
+// Takes each capital, with any small letter after it, for an element or for Me. Each digit is a
+// count of just that.
 fn spelled_elements(text: Str) -> List<Text> {
   var elements = List<Text>()
   for at, byte in text.bytes {
-    if byte is 'A'..='Z' {
-      elements.grow_by(text.get(at + 1)?.to_digit(10) else 1, "{Char(byte)}")
+    if byte is not 'A'..='Z' { continue }
+
+    end = if text.get(at + 1) is some('a'..='z') { at + 2 } else { at + 1 }
+    atoms = if text[at..end] == "Me" { "C H H H" } else { text[at..end] }
+    for _ in 0..(text.get(end)?.to_digit(10) else 1) {
+      for atom in atoms.words() { elements.push(atom) }
     }
   }
 
   elements.sorted()
 }
 
-test "a longer label with an abbreviation in capitals has just the atoms that it spells" {
-  set_time_limit(120s)
-  vocabulary = with_supplied("NCS: *-N=C=S\nC2H3: *-C=C")
-  names = vocabulary.abbreviations.keys().filter(name => name == name.upper_ascii())
+// Puts each name in many longer labels, and counts those that are read. It panics if one is read
+// with other atoms than it spells.
+fn count_read_as_spelled(names: [Text], vocabulary: Vocabulary) -> Int {
   var read_count = 0
   for name in names {
     for before in ["", "H", "C", "N", "CH", "CH2", "H3C"] {
@@ -56,7 +60,30 @@ test "a longer label with an abbreviation in capitals has just the atoms that it
     }
   }
 
-  expect read_count > 200
+  read_count
+}
+
+test "a longer label with an abbreviation in capitals has just the atoms that it spells" {
+  set_time_limit(120s)
+  vocabulary = with_supplied("NCS: *-N=C=S\nC2H3: *-C=C")
+  names = vocabulary.abbreviations.keys().filter(name => name == name.upper_ascii())
+  expect count_read_as_spelled(names, vocabulary) > 200
+}
+
+test "a longer label with a name that's made of other names has just the atoms that it spells" {
+  set_time_limit(120s)
+  vocabulary = with_supplied(`
+    OMe, MeO: *-O-Me
+    SMe, MeS: *-S-Me
+    NHMe, MeNH: *-NH-Me
+    NMe: *-NMe-*
+    COCl: *-CO-Cl
+    CH2Cl, ClCH2: *-CH2-Cl
+    MgBr: *-Mg-Br
+    `)
+  standard = abbreviations.standard()
+  names = vocabulary.abbreviations.keys().filter(name => not standard.abbreviations.has(name))
+  expect count_read_as_spelled(names, vocabulary) > 100
 }
 
 // Groups that make one bond at the left of a chain, two in its middle, and one at its right.

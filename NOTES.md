@@ -42,12 +42,13 @@
   straight line, as in `-=`, two between the same atoms, and strands of unequal length.
 - `=` and `#` only run level.
 - A label that shows too few hydrogens, such as the `CH` in `CH3-CH-CH3`, is filled, with a note,
-  unless it has several centers or an abbreviation in capitals.
+  unless it has several centers, or an abbreviation that's in capitals or has several.
 - A label with several centers, such as `CH2CH2OH`, is a straight chain of single bonds, and takes
   each stroke at the atom that it touches. If that leaves an atom short of a bond, it's reported.
 - A count is one digit. A backward name such as `HOOC` or `OHC` only counts at the start of a label.
 - An abbreviation in capitals can give way to a shorter one, as a supplied `CONH` does to `CO` in
-  `CH3CONH2`. A name with a small letter never gives way.
+  `CH3CONH2`. So can one with several capitals, so `COCl2` is phosgene even if `COCl` is supplied.
+  A name such as `Me` or `Boc` never gives way.
 - A reading isn't sound if it would leave a stroke between two of the label's atoms.
 - An abbreviation has to make just as many bonds as its definition does, all from one atom. It can
   use those defined before it, and can't have the name of an element in the table.

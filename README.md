@@ -80,8 +80,9 @@ stdin:1:6: this stroke's right endpoint is uncertain: it ends at no atom
   reported.
 - An abbreviation that's spelled only in capitals and digits, such as `CN` or `H3CO`, has two limits
   inside a longer label. It takes no count, so `CH2CN2` is reported. And the label gets no hydrogens
-  beyond those that it shows, so `H3COC-CH3` is reported as short of a bond. Names such as `Me` and
-  `Ph` have neither limit.
+  beyond those that it shows, so `H3COC-CH3` is reported as short of a bond. A name of your own with
+  several capitals, such as `MeO` or `COCl`, has the same limits. Names such as `Me` and `Ph` have
+  neither.
 - A chain that's typed backward, such as `H3CH2CO-CH3`, isn't read. In a label with several centers,
   where an abbreviation counts as one, an atom that has hydrogens typed on both sides and would be
   overloaded is reported, not flagged. If they're only on one side, as in `F3CH2CO-CH3`, it's

@@ -188,7 +188,7 @@ pub fn add(
     fail unreadable(place, "{text} has a count after {part.name}, so draw the group with strokes")
   }
 
-  may_be_chain = links.size > 1 or parts.any(part => vocabulary.is_in_capitals(part.name))
+  may_be_chain = links.size > 1 or parts.any(part => vocabulary.is_compound(part.name))
   has_several_centers =
     links.size > 1 or parts.any(part => vocabulary.abbreviation(part.name) is not none)
   var label = Label { atom_at: [], demands: [] }, previous: Size? = none

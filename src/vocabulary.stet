@@ -16,14 +16,20 @@ pub fn Vocabulary.abbreviation(self, name: Str) -> read Group? {
   if @valences.has(name) { none } else { @abbreviations.get(name) }
 }
 
-// Whether a name is an abbreviation that's spelled only in capitals and digits. Such a name looks
-// like a run of elements, so whoever typed it may not have meant the group.
+// Whether a name is an abbreviation that's spelled only in capitals and digits.
 pub fn Vocabulary.is_in_capitals(self, name: Str) -> Bool {
   @abbreviation(name) is not none and name == name.upper_ascii()
 }
 
-// Returns the names that can be read at a position in a label, with the longest first. Only an
-// abbreviation in capitals gives way to shorter ones.
+// Whether an abbreviation looks like a run of other names, as CN and COCl do, so that whoever typed
+// it may not have meant the group.
+pub fn Vocabulary.is_compound(self, name: Str) -> Bool {
+  capitals = name.bytes.count(byte => byte is 'A'..='Z')
+  @is_in_capitals(name) or (@abbreviation(name) is not none and capitals > 1)
+}
+
+// Returns the names that can be read at a position in a label, with the longest first. Only a
+// compound one gives way to shorter ones.
 //
 // A backward spelling such as H3CO or OHC only counts at the start, since elsewhere it would steal
 // from the atom before it, as in CH3CO.
@@ -40,10 +46,10 @@ pub fn Vocabulary.names_at(self, label: Str, start: Size) -> List<Text> {
 
   names.sort_by(name => -name.size)
   longest = names.first() else return []
-  if not @is_in_capitals(longest) { return [longest] }
+  if not @is_compound(longest) { return [longest] }
 
   // CHOH isn't CHO with an H for the atom before it, or the enol CH2CHOH would be an aldehyde.
-  names.filter(name => not (@is_in_capitals(name) and @is_pendant(name) and longest == "{name}H"))
+  names.filter(name => not (@is_compound(name) and @is_pendant(name) and longest == "{name}H"))
 }
 
 fn is_spelled_backward(name: Str) -> Bool {

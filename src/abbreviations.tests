@@ -1,4 +1,5 @@
 import ./helpers { drawn, outcome }
+import ./matching
 
 table Use   | picture: Str   | formula: Str {
   methyl    | "Me-OH"        | "CH4O"
@@ -35,6 +36,17 @@ test "a backward spelling doesn't steal from the atom before it" {
   expect outcome("CH3CO-Cl") == "C2H3ClO"
   expect drawn("CH3CO-Cl").bonds.count(bond => bond.kind == :double) == 1
   expect outcome("CH2OHCH2OH").starts_with("1:1: its label leaves this C short")
+}
+
+test "a supplied backward spelling doesn't steal from the atom before it" {
+  butanol = drawn("CH3CH2CHMeOH", "OMe, MeO: *-O-Me")
+  expect matching.compare(butanol, drawn("Et-CHMe-OH")) is :same(_)
+  expect outcome("PhNCO", "NC: *-C#N").contains("leaves this N short")
+  expect outcome("CH3CO2NH2", "NO2, O2N:\n  O\n  ||\n*-N=O").contains("has a count after CO")
+}
+
+test "a supplied name isn't backward just because it starts with an H" {
+  expect outcome("CH3OHEX", "HEX: *-CH2CH2CH2CH2CH2CH3") == "C7H16O"
 }
 
 test "a stroke at a pendant goes to its center, unless the pendant looks like part of a chain" {

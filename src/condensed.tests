@@ -2,6 +2,7 @@
 import random
 import ./abbreviations
 import ./drawing
+import ./helpers { is_same }
 import ./hydrogens
 import ./matching
 import ./model
@@ -170,5 +171,53 @@ test "a forward chain with a hydrogen too many has just that atom flagged" {
       flagged = hydrogens.overloaded(molecule, vocabulary.valences)
       expect flagged.map(at => molecule.atoms[at].place.column) == [before.size + 1]
     }
+  }
+}
+
+const backward_names = `
+  MeO, CH3O: *-O-Me
+  MeS: *-S-Me
+  NC: *-C#N
+  ON: *-N=O
+  F3C: *-CF3
+  H2N: *-NH2
+  MeO2C, MeOOC: *-CO-OMe
+  CH3CO: *-Ac
+  CH3CH2, MeCH2: *-Et
+  ClCH2: *-CH2Cl
+  TMS: *-SiMe3
+  TMSO: *-O-TMS
+  `
+
+test "a backward name is a group at the start of a label, and changes nothing after it" {
+  set_time_limit(120s)
+  (with_names, without) = (with_supplied(backward_names), with_supplied("TMS: *-SiMe3"))
+  for name in with_names.abbreviations.keys().filter(name => not without.abbreviations.has(name)) {
+    expected = read("{name}-CH2-Br", with_names) else panic("refused with dashes: {name}")
+    expect is_same(read("{name}CH2Br", with_names), expected)
+    for before in "Ph Br BrCH BrCH2 BrCH2CH Br2C BrCH2N".words() {
+      for after in ["", "H", "H2", "O", "S", "OH", "Br", "CH3", "-Br", "=O"] {
+        text = before + name + after
+        if not is_same(read(text, with_names), read(text, without)) { panic("misread: {text}") }
+      }
+    }
+  }
+}
+
+test "any other name is a group at the end of a label too" {
+  vocabulary = with_supplied(`
+    OMe, OCH3: *-O-Me
+    OH: *-O-H
+    CF3: *-CF3
+    C3H7, CH2CH2CH3: *-CH2-Et
+    CO2Me, COOMe: *-CO-OMe
+    BOC: *-CO-O-tBu
+    HEX: *-CH2CH2CH2C3H7
+    HFIP: *-CHCF3CF3
+    `)
+  for name, group in vocabulary.abbreviations {
+    if group.open_bonds > 1 or abbreviations.standard().abbreviations.has(name) { continue }
+    expected = read("Br-NH-{name}", vocabulary) else panic("refused with dashes: {name}")
+    expect is_same(read("BrNH{name}", vocabulary), expected)
   }
 }

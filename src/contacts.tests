@@ -3,8 +3,8 @@
 import random
 import ./abbreviations
 import ./drawing
+import ./helpers { is_same }
 import ./hydrogens
-import ./matching
 import ./model
 import ./molecule { Atom, BondKind, Molecule }
 import ./pictures { Sheet, headings, text_of }
@@ -85,11 +85,6 @@ fn built(parts: [Part], arms: [Arm], vocabulary: Vocabulary) -> Molecule {
 fn read(text: Str, vocabulary: Vocabulary) -> Molecule? {
   drawn = drawing.read(source.lines(text), vocabulary) catch _ { return none }
   hydrogens.fill(drawn, vocabulary.valences)
-}
-
-fn is_same(one: Molecule?, other: Molecule?) -> Bool {
-  (some(left), some(right)) = (one, other) else return one is none and other is none
-  matching.compare(left, right) is :same(_)
 }
 
 test "a label's reading depends on the letters that its strokes touch, and not on their headings" {

@@ -3,6 +3,7 @@ import ./abbreviations
 import ./drawing
 import ./formula
 import ./hydrogens
+import ./matching
 import ./molecule { Molecule }
 import ./source
 
@@ -19,4 +20,10 @@ pub fn outcome(text: Str, supplied: Str = "") -> Text {
   }
 
   formula.of(molecule.atoms)
+}
+
+// Two drawings that are both reported count as the same.
+pub fn is_same(one: Molecule?, other: Molecule?) -> Bool {
+  (some(left), some(right)) = (one, other) else return one is none and other is none
+  matching.compare(left, right) is :same(_)
 }

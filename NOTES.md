@@ -45,7 +45,9 @@
   unless it has several centers, or an abbreviation that's in capitals or has several.
 - A label with several centers, such as `CH2CH2OH`, is a straight chain of single bonds, and takes
   each stroke at the atom that it touches. If that leaves an atom short of a bond, it's reported.
-- A count is one digit. A backward name such as `HOOC` or `OHC` only counts at the start of a label.
+- A count is one digit.
+- A backward name only counts at the start of a label. That's one which spells its group's atoms but
+  can't be joined by the first, such as `HOOC`, or a supplied `MeO`, `NC` or `CH3CO`.
 - An abbreviation in capitals can give way to a shorter one, as a supplied `CONH` does to `CO` in
   `CH3CONH2`. So can one with several capitals, so `COCl2` is phosgene even if `COCl` is supplied.
   A name such as `Me` or `Boc` never gives way.

@@ -1,6 +1,7 @@
 // Reads definitions of abbreviations, such as `Et, C2H5: *-CH2-CH3`.
 import ./drawing
 import ./molecule { Molecule }
+import ./naming
 import ./source { Line, unreadable }
 import ./valences { Valences }
 import ./vocabulary { Group, Vocabulary }
@@ -88,6 +89,9 @@ pub fn define(edit vocabulary: Vocabulary, lines: [Line]) {
         place,
         "a group needs a *, and every * has to be joined to the same atom",
       )
-    for name in definition.names { vocabulary.abbreviations[name] = group }
+    for name in definition.names {
+      named = Group { ..group, naming: naming.of(name, group, vocabulary) }
+      vocabulary.abbreviations[name] = named
+    }
   }
 }

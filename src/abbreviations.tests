@@ -42,7 +42,7 @@ test "a supplied backward spelling doesn't steal from the atom before it" {
   butanol = drawn("CH3CH2CHMeOH", "OMe, MeO: *-O-Me")
   expect matching.compare(butanol, drawn("Et-CHMe-OH")) is :same(_)
   expect outcome("PhNCO", "NC: *-C#N").contains("leaves this N short")
-  expect outcome("CH3CO2NH2", "NO2, O2N:\n  O\n  ||\n*-N=O").contains("has a count after CO")
+  expect outcome("CH3CO2NH2", "NO2, O2N:\n  O\n  ||\n*-N=O").contains("doesn't show how")
 }
 
 test "a supplied name isn't backward just because it starts with an H" {

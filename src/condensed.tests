@@ -43,12 +43,14 @@ fn spelled_elements(text: Str) -> List<Text> {
   elements.sorted()
 }
 
+const any_start: List<Text> = ["", "H", "C", "N", "CH", "CH2", "H3C"]
+
 // Puts each name in many longer labels, and counts those that are read. It panics if one is read
 // with other atoms than it spells.
-fn count_read_as_spelled(names: [Text], vocabulary: Vocabulary) -> Int {
+fn count_read_as_spelled(names: [Text], vocabulary: Vocabulary, starts: [Text] = any_start) -> Int {
   var read_count = 0
   for name in names {
-    for before in ["", "H", "C", "N", "CH", "CH2", "H3C"] {
+    for before in starts {
       for after in ["", "H", "C", "O", "CH3", "2", "2C", "2CH2", "3C"] {
         label = before + name + after
         if label == name { continue }
@@ -82,9 +84,12 @@ test "a longer label with a name that's made of other names has just the atoms t
     CH2Cl, ClCH2: *-CH2-Cl
     MgBr: *-Mg-Br
     `)
-  standard = abbreviations.standard()
-  names = vocabulary.abbreviations.keys().filter(name => not standard.abbreviations.has(name))
-  expect count_read_as_spelled(names, vocabulary) > 100
+  forward: List<Text> = ["OMe", "SMe", "NHMe", "NMe", "COCl", "CH2Cl", "MgBr"]
+  expect count_read_as_spelled(forward, vocabulary) > 100
+
+  // Further on, these aren't names, and a label such as HMeS is filled like any with one center.
+  backward: List<Text> = ["MeO", "MeS", "MeNH", "ClCH2"]
+  expect count_read_as_spelled(backward, vocabulary, starts: [""]) > 10
 }
 
 // Groups that make one bond at the left of a chain, two in its middle, and one at its right.

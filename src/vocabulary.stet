@@ -2,8 +2,13 @@
 import ./molecule { Molecule }
 import ./valences { Valences }
 
+// A name may spell its group's atoms from the head on, as COOH does, or from elsewhere, as HOOC and
+// MeO do. Or it may be arbitrary, as Ph and TMS are.
+pub type Naming = forward | backward | arbitrary
+
 // What a name stands for. All its bonds to the rest of a molecule leave from the `head` atom.
-pub data Group { molecule: Molecule, head: Size, open_bonds: Int } where head < molecule.atoms.size
+pub data Group { molecule: Molecule, head: Size, open_bonds: Int, naming: Naming = :arbitrary }
+  where head < molecule.atoms.size
 
 pub data Vocabulary { valences: Valences, abbreviations: Map<Text, Group> }
 
@@ -38,8 +43,8 @@ pub fn Vocabulary.names_at(self, label: Str, start: Size) -> List<Text> {
 
   rest = label[start..]
   var names = @valences.elements().filter(name => rest.starts_with(name))
-  for name, _ in @abbreviations {
-    if rest.starts_with(name) and (start == 0 or not is_spelled_backward(name)) {
+  for name, group in @abbreviations {
+    if rest.starts_with(name) and (start == 0 or group.naming != :backward) {
       names.push_unique(name)
     }
   }
@@ -50,10 +55,6 @@ pub fn Vocabulary.names_at(self, label: Str, start: Size) -> List<Text> {
 
   // CHOH isn't CHO with an H for the atom before it, or the enol CH2CHOH would be an aldehyde.
   names.filter(name => not (@is_compound(name) and @is_pendant(name) and longest == "{name}H"))
-}
-
-fn is_spelled_backward(name: Str) -> Bool {
-  name.trim_prefix("O").strip_prefix("H") is some(rest) and rest.get(0) is not some('a'..='z')
 }
 
 // Whether the table lets an element make this many bonds, or an abbreviation is defined to.

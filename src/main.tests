@@ -117,6 +117,16 @@ test "the user's valences are used, and a problem in them names their file" with
   })
 }
 
+test "an element that makes one bond or more isn't guessed to hang from its neighbor"
+    with scenarios {
+  with_tool(() => {
+    write_file("elements", "Hg 1 2\nCl 1 3 5 7\n")
+    result = run_command("--valences elements", input: each("MeSHgCl", "CH3HgCl", "HOCl=O"))
+    expect result.exit_code == 3 and result.stdout == ""
+    expect result.stderr.ends_with("so draw the group with strokes\n")
+  })
+}
+
 test "the user's abbreviations can use the user's elements, which come first" with scenarios {
   with_tool(() => {
     write_file("elements", "Te 2\nAc 3\n")

@@ -226,3 +226,27 @@ test "any other name is a group at the end of a label too" {
     expect is_same(read("BrNH{name}", vocabulary), expected)
   }
 }
+
+test "a sound chain is the same or is reported, if its atoms can make one bond or more" {
+  set_time_limit(120s)
+  var vocabulary = abbreviations.standard(), read_count = 0
+  vocabulary.valences.read(source.lines("Hg 1 2\nI 1 3"))
+  middles = "CH2 O NH NMe CO Hg".words().list()
+  for first in "H Me CH3 HO I O=I".words() {
+    for second in middles + ["S"] {
+      for third in middles {
+        for last in "H Cl CH3 I I=O".words() {
+          groups = [first, second, third, last]
+          expected = read(groups.join("-"), vocabulary) else panic("refused with dashes")
+          for text in [groups.join(""), "{first}-{second}{third}-{last}"] {
+            molecule = read(text, vocabulary) else continue
+            if not is_same(molecule, expected) { panic("misread: {text}") }
+            read_count += 1
+          }
+        }
+      }
+    }
+  }
+
+  expect read_count > 1000
+}

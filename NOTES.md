@@ -45,6 +45,8 @@
   unless it has several centers, or an abbreviation that's in capitals or has several.
 - A label with several centers, such as `CH2CH2OH`, is a straight chain of single bonds, and takes
   each stroke at the atom that it touches. If that leaves an atom short of a bond, it's reported.
+- An element that can make one bond or more, as after `Hg 1 2` in a valences file, is never a center
+  of a label. If it could be a link of the chain, as in `CH3HgCl`, the label is reported.
 - A count is one digit.
 - A backward name only counts at the start of a label. That's one which spells its group's atoms but
   can't be joined by the first, such as `HOOC`, or a supplied `MeO`, `NC` or `CH3CO`.

@@ -158,6 +158,21 @@ fn Label.add_link(
   center
 }
 
+// Whether a pendant could be a link of the chain instead, as the Hg in CH3HgCl could if it makes
+// one bond or two. In a sound label, its neighbors and strokes would have to suit it exactly.
+fn could_be_center(
+  pendant: Part,
+  contacts: [Contact],
+  is_sound: Bool,
+  vocabulary: Vocabulary,
+) -> Bool {
+  neighbors = Int(pendant.start > 0) + Int(pendant.end < contacts.size)
+  bonds = neighbors + contacts[pendant.start..pendant.end].sum(contact => contact.bonds)
+  if pendant.count > 1 or bonds < 2 { return false }
+  vocabulary.valences.normal(pendant.name)
+    .any(valence => if is_sound { valence == bonds } else { valence > 1 })
+}
+
 // Adds the atoms of a label that starts at `place`, and the bonds inside it. `contacts` has the
 // strokes at each of its characters.
 pub fn add(
@@ -179,13 +194,21 @@ pub fn add(
     }
   }
 
-  parts = spelling.sound_parts(text, contacts, vocabulary)
+  sound = spelling.sound_parts(text, contacts, vocabulary)
+  parts = sound
     else spelling.longest_parts(text, vocabulary)
     else fail unreadable(place, "{text} isn't made of known elements and abbreviations")
   links = links_of(parts, vocabulary)
     else fail unreadable(place, "{text} doesn't show how its atoms are joined")
   if parts.first_where(part => part.has_unclear_count(vocabulary)) is some(part) {
     fail unreadable(place, "{text} has a count after {part.name}, so draw the group with strokes")
+  }
+
+  for pendant in links.flat_map(link => link.pendants) {
+    if could_be_center(pendant, contacts, sound is not none, vocabulary) {
+      message = "{text} doesn't show what {pendant.name} joins, so draw the group with strokes"
+      fail unreadable(place, message)
+    }
   }
 
   may_be_chain = links.size > 1 or parts.any(part => vocabulary.is_compound(part.name))

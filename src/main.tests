@@ -123,7 +123,9 @@ test "an element that makes one bond or more isn't guessed to hang from its neig
     write_file("elements", "Hg 1 2\nCl 1 3 5 7\n")
     result = run_command("--valences elements", input: each("MeSHgCl", "CH3HgCl", "HOCl=O"))
     expect result.exit_code == 3 and result.stdout == ""
-    expect result.stderr.ends_with("so draw the group with strokes\n")
+    expect result.stderr.contains(" joins, so draw the group with strokes\n")
+    sound = each("CH3-Hg-Cl", "CH3-HgCl", "CH2Cl-CH2Cl", "CH3CHClCH3", "CH3-CCl")
+    expect run_command("--valences elements", input: sound).exit_code == 0
   })
 }
 

@@ -6,6 +6,11 @@ test "quoting is left out, and problems keep their places in the mail" {
   expect outcome("{quote}C-").starts_with("1:{quote.size + 2}: this stroke")
 }
 
+test "a quote mark may be followed by a no-break space" {
+  expect outcome(">\u{a0} O\n>\u{a0} |\n> HC=O\n>\u{a0}") == "CH2O2"
+  expect outcome(">\u{a0}C-").starts_with("1:4: this stroke")
+}
+
 test "a > that may not be quoting is reported" {
   expect outcome(each(">C=O", "> C\n> |\n  O", "> C\n>> |\n> O")).starts_with("1:1: '>' is neither")
 }

@@ -30,6 +30,10 @@ test "the command's own output is a job file for the same molecule" {
   expect Set.of(back.bonds) == Set.of(molecule.bonds)
 }
 
+test "a list that came by mail may be indented with no-break spaces" {
+  expect outcome("structure\n\u{a0} atom 1 He\nend\u{a0}") == "He"
+}
+
 test "a broken block is refused" {
   expect outcome("x\nstructure\nC") == "2: this structure has no end line"
   expect outcome("x\nstructure\nend") == "2: this structure is empty"

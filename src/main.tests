@@ -1,4 +1,5 @@
 // These tests run the real main on a simulated machine.
+import random
 import server/scenarios { CommandResult, run_command, write_file }
 
 fn with_tool(scene: fn()) { scenarios.run(main, autostart: false, files: [], scene) }
@@ -135,6 +136,43 @@ test "the user's abbreviations can use the user's elements, which come first" wi
     write_file("groups", "X: *-Te\n")
     result = run_command("--abbreviations groups --valences elements", input: "X-AcCl2")
     expect result.stdout.starts_with("formula AcCl2HTe\n")
+  })
+}
+
+// Swaps about half of a text's spaces, dashes and digits for what a mail program might send.
+fn as_mailed(text: Str, edit rng: random.Rng) -> Text {
+  var mailed = ""
+  for char in text.chars {
+    lookalike = match char {
+      ' ' => '\u{a0}'
+      '-' => ['–', '—', '−'][rng.below(3)]
+      '0'..='9' => "₀₁₂₃₄₅₆₇₈₉".char_list()[Int(char) - Int('0')]
+      else => char
+    }
+
+    mailed.push_char(if rng.below(2) == 0 { lookalike } else { char })
+  }
+
+  mailed
+}
+
+test "what mail puts in place of plain characters changes nothing, in any file" (seed: u64)
+    with scenarios {
+  files = [
+    ("mail", ">   O\n>   ||\n> H-C-R1\n> \n"),
+    ("job", "queue 1\n structure \n  atom 1 C # one\n  atom 2 O\n  bond 1 2 triple\n end \n"),
+    ("elements", "Te 2 4\n"),
+    ("groups", "R1 , R2: *-Te-CH3\n"),
+  ]
+  command = "mail --job job --valences elements --abbreviations groups"
+  with_tool(() => {
+    for (name, text) in files { write_file(name, text) }
+    plain = run_command(command)
+    expect plain.stdout.starts_with("formula C2H4OTe\n")
+
+    var rng = random.new(seed)
+    for (name, text) in files { write_file(name, as_mailed(text, edit rng)) }
+    expect run_command(command) == plain
   })
 }
 

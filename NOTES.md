@@ -64,7 +64,7 @@
 - An atom in a job's list may have any word for a name. Its element needn't be in the table, and is
   then never flagged.
 - Quoting is left out only if every line of the drawing has the same marks, followed by a space.
-- Tabs stop every eight columns. No-break spaces, long dashes and subscript digits count as plain
-  ones. A reported column counts the characters of the line as it is in the file.
+- Tabs stop every eight columns. In every file, no-break spaces, long dashes and subscript digits
+  count as plain ones. A reported column counts the characters of the line as it is in the file.
 - Problems are reported in stages: labels, then strokes, then the whole. Mending one stage's may
   bring up the next one's.

@@ -23,15 +23,6 @@ pub type Grid { pub readonly marks: Map<Cell, Mark> }
 
 const tab_width = 8
 
-// Undoes what mail programs and word processors do to typed characters.
-table plain(char: Char) -> Char {
-  '\u{a0}'          => ' '
-  '–' or '—' or '−' => '-'
-  '≡'               => '#'
-  '₀'..='₉'         => Char(u8(Int(char) - Int('₀') + Int('0')))
-  else              => char
-}
-
 // Returns the marks that quote a line in a reply, with the space after them.
 fn quoting(line: Str) -> Str {
   size = line[..line.size - line.trim_start_chars(quote_bytes).size].find_last('>') else return ""
@@ -54,7 +45,7 @@ pub fn Grid.new(lines: [Line]) -> Grid {
     skipped = if can_unquote { quoting(line.text).size } else { 0 }
     var x = 0
     for at, typed in line.text[skipped..].char_list() {
-      char = plain(typed)
+      char = if typed == '≡' { '#' } else { typed }
       if char != ' ' and char != '\t' {
         place = Place { line: line.number, column: skipped + at + 1 }
         marks[Cell { x, y }] = Mark { char, place }

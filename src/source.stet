@@ -22,10 +22,20 @@ pub fn unreadable(place: Place, message: Str) -> Unreadable {
   Unreadable { problems: [Problem { place, message }] }
 }
 
+// Undoes what mail programs and word processors do to typed characters.
+table plain(char: Char) -> Char {
+  '\u{a0}'          => ' '
+  '–' or '—' or '−' => '-'
+  '₀'..='₉'         => Char(u8(Int(char) - Int('₀') + Int('0')))
+  else              => char
+}
+
 pub fn lines(text: Str) -> List<Line> {
   var lines = List<Line>()
   for at, line in text.trim_prefix("\u{feff}").lines() {
-    lines.push(Line { number: at + 1, text: line })
+    var plain_line = ""
+    for char in line.chars { plain_line.push_char(plain(char)) }
+    lines.push(Line { number: at + 1, text: plain_line })
   }
 
   lines

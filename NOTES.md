@@ -9,10 +9,26 @@
 - **Should a label with two sound readings be reported?** Here the longest name wins, from the left,
   as the owner asked. That isn't always what a chemist means. `Me2CHOCOCH3` is read with a `CHO`
   group and not as isopropyl acetate, `OHCH2COCH3` with an `OHC` and not as hydroxyacetone, and
-  `H3CNHSH` as a `CN` and five hydrogens on one sulfur. The formula is the same either way.
+  `H3CNHSH` as a `CN` and five hydrogens on one sulfur. `CH3SOH` gets an S=O and an S-H. The formula
+  is the same either way, but the list and the match aren't, and there's no warning.
+- **May a `CN` or `CHO` in the middle of a label hang from the atom after it?** Here it may, since
+  that's a sound reading. So `PhCNO` is read as Ph-O-CN, and `PhCHOCH2` as Ph-CH2-CHO, with exit 0.
+  Reporting them would be safer.
 - **May `CHOH` be read as `CHO` and an `H`?** Here it may not, since that's neither the abbreviation
   nor just its elements, and `CH2CHOH`, which is vinyl alcohol, would become acetaldehyde. So that
   label is reported. The same goes for any supplied name that's a one-bond group and an `H`.
+- **Should two free ends that point at one blank close a ring?** Here they do, since `\ /` is a
+  corner. So a hexane that's bent into a U is read as cyclopentane, and a ring of ten that's pinched
+  in the middle as two rings, C9H16. Reporting those would also report every ring with such corners.
+
+  ```text
+   / \      / \ / \
+  |        |       |
+   \ /      \ / \ /
+  ```
+- **Should `--lines` be refused if it cuts through a drawing?** Here the other lines aren't looked
+  at, so README.md's cyclohexane without its top line is read as hexane, with exit 0. The
+  alternative is to report a stroke in the next line that touches the chosen ones.
 
 ## Rules that must always hold
 1. I'm told "match" only if both have the same atoms, joined by the same kinds of bond.
@@ -42,7 +58,7 @@
   straight line, as in `-=`, two between the same atoms, and strands of unequal length.
 - `=` and `#` only run level.
 - A label that shows too few hydrogens, such as the `CH` in `CH3-CH-CH3`, is filled, with a note,
-  unless it has several centers, or an abbreviation that's in capitals or has several.
+  unless it has several centers, or an abbreviation such as `CN` or `MeO`.
 - A label with several centers, such as `CH2CH2OH`, is a straight chain of single bonds, and takes
   each stroke at the atom that it touches. If that leaves an atom short of a bond, it's reported.
 - An element that can make one bond or more, as after `Hg 1 2` in a valences file, is never a center

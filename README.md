@@ -140,24 +140,28 @@ tested.
 - Apart from its help, the command prints just that report, for the drawing with its hydrogens
   filled in. It exits with the report's code, or with 2 if it can't print. The code is a mismatch's
   just when the job differs, and otherwise an overload's just when the drawing has an overloaded
-  atom.
+  atom. That those codes are 1 and 4 is only tested.
 - If a problem is found in the drawing or the job, no report is printed. Finding the problems is
   only tested. So are the `note` lines, and that a job's drawing gets its hydrogens.
 
 **Labels**
-- A label is split into known names and counts that account for each of its characters. It adds just
-  the atoms that those stand for, where an abbreviation has those of its definition.
+- A label that isn't reported is split into known names and counts that account for each of its
+  characters. It adds just the atoms that those stand for, where an abbreviation has those of its
+  definition.
 - A reading that's taken as sound is sound. With the strokes that were found at its letters, each of
   its names makes a number of bonds that the tables allow.
-- It's only tested that a sound reading is found and used whenever there is one, that the longest
-  names win, and that the label's atoms are then joined as its reading says.
+- Which split is chosen is only tested, though it can change the formula. That covers finding and
+  using a sound reading, the longest names, backward names, and the limits on counts and hydrogens.
+  It's also only tested that the label's atoms are then joined as its reading says.
 
-**The rest is only tested.** That includes finding a drawing's labels and strokes, deciding what each
-stroke joins or that it's uncertain, and reading job files and tables. So it's only tested that
-turning a drawing gives the same molecule. The tests:
+**The rest is only tested.** That includes choosing a drawing's lines, finding its labels and
+strokes, deciding what each stroke joins or that it's uncertain, and reading job files and tables.
+So it's only tested that turning a drawing gives the same molecule. The tests:
 - draw generated molecules in all eight orientations, with rings, corners, labels such as `CH2OH`
   and `H3C`, abbreviations and overloaded atoms
 - take a label or a piece of a stroke out of such drawings, and check that no other molecule is read
+- draw skeletons that double back on themselves, and check for a carbon at each turn of the ink
+- put supplied names such as `MeO` and `COCl` inside longer labels
 - aim strokes at the letters of generated labels from every side, and compare the reading with a
   trial of every way to split the label
 - compare generated chains with and without their dashes, and the search with one that tries every

@@ -48,7 +48,8 @@
   near its end, as in `/\OH`. The dash in `CH3-O-` is reported.
 - The two ways to place a ring's double bonds are different bonds, so the two drawings of
   ortho-xylene don't match.
-- A formula is in Hill order: C, H and then the rest by alphabet, or all by alphabet if there's no C.
+- A formula is in Hill order: C, H and then the rest by alphabet, or all by alphabet if there's no
+  C.
 - A drawing is one molecule. A piece that no stroke joins to the rest is reported.
 - Strokes make a corner if their tips touch, as in `\/`, or if they point at one blank, as in `\ /`.
   A corner of the first kind doesn't reach across a blank: a stroke that stops there is reported,

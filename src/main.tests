@@ -379,3 +379,46 @@ test "a label with no sound reading is flagged as its longest names read" with s
     expect run_command("", input: "CH3CH3COCH3\n") == CommandResult { exit_code: 4, stdout }
   })
 }
+
+// Whether a drawing was refused because --lines leaves out part of it.
+fn is_cut(result: CommandResult) -> Bool {
+  result.exit_code == 3 and result.stdout == "" and result.stderr.contains(": --lines ")
+}
+
+test "--lines is refused if it cuts through a drawing" with scenarios {
+  with_tool(() => {
+    write_file("ring", "Is this the ring in my job?\n  __\n /  \\\n \\__/\nThanks for looking\n")
+    write_file("alcohol", ">   OH\n>   |\n>  / \\\n")
+    expect is_cut(run_command(each("ring --lines 3-4", "alcohol --lines 2-3")))
+  })
+}
+
+test "prose right above and below a drawing isn't part of it" with scenarios {
+  with_tool(() => {
+    write_file("mail", "Here is what I meant\n/\\OH\nThanks for looking\n")
+    stdout = """
+      formula C2H6O
+      structure
+        atom 1 O   # at 2:3
+        atom 2 H   # at 2:3
+        atom 3 C   # at 2:1
+        atom 4 C   # at 2:1
+        atom 5 H   # implied
+        atom 6 H   # implied
+        atom 7 H   # implied
+        atom 8 H   # implied
+        atom 9 H   # implied
+        bond 1 2 single
+        bond 1 3 single
+        bond 3 4 single
+        bond 3 5 single
+        bond 3 6 single
+        bond 4 7 single
+        bond 4 8 single
+        bond 4 9 single
+      end
+
+      """
+    expect run_command("mail --lines 2-2") == CommandResult { stdout }
+  })
+}

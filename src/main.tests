@@ -1,6 +1,10 @@
 // These tests run the real main on a simulated machine.
 import random
 import server/scenarios { CommandResult, run_command, write_file }
+import ./helpers { drawn }
+import ./pictures { text_of }
+import ./rotation { random_lattice_text, random_scribble }
+import ./skeletons { random_skeleton_text }
 
 fn with_tool(scene: fn()) { scenarios.run(main, autostart: false, files: [], scene) }
 
@@ -420,5 +424,69 @@ test "prose right above and below a drawing isn't part of it" with scenarios {
 
       """
     expect run_command("mail --lines 2-2") == CommandResult { stdout }
+  })
+}
+
+// Returns the lines of a drawing that can be read, so its strokes join all of it into one piece.
+fn random_drawing(edit rng: random.Rng) -> List<Text> {
+  kind = rng.below(4)
+  loop {
+    text = match kind {
+      0 => random_skeleton_text(edit rng)
+      1 => random_lattice_text(edit rng) else continue
+      else => text_of(random_scribble(edit rng))
+    }
+
+    lines = text.lines().map(line => "{line}")
+    if lines.size > 8 or lines.count(line => not line.is_blank()) < 2 { continue }
+    _ = drawn(text) catch _ { continue }
+    return lines
+  }
+}
+
+fn quoted(lines: [Text], quote: Str) -> Text { lines.map(line => "{quote}{line}\n").join("") }
+
+test "every choice of lines that leaves out part of a drawing is refused" with scenarios {
+  set_time_limit(120s)
+  with_tool(() => {
+    var rng = random.new(1)
+    for _ in 0..200 {
+      lines = random_drawing(edit rng)
+      mail = quoted(["Is this right?"] + lines + ["Thanks"], ["", "> ", ">> "][rng.below(3)])
+      filled = lines.count(line => not line.is_blank())
+      for first in 0..lines.size {
+        for last in first..lines.size {
+          if not (0 < lines[first..=last].count(line => not line.is_blank()) < filled) { continue }
+          command = "--lines {first + 2}-{last + 2}"
+          if not is_cut(run_command(command, input: mail)) { panic("{command} of\n{mail}") }
+        }
+      }
+    }
+  })
+}
+
+test "prose, or a drawing that's quoted differently, changes nothing beside a drawing"
+    with scenarios {
+  set_time_limit(120s)
+  prose =
+    "Here|is|the|well-known|and/or|my_job|it - or|Süd|I'm|No,|2-butanol|3|http://a|(thanks)".split(
+      '|'
+    ).list()
+  with_tool(() => {
+    var rng = random.new(1)
+    for _ in 0..200 {
+      lines = random_drawing(edit rng)
+      (quote, other_quote) = [("", "> "), ("> ", ""), ("> ", "> > ")][rng.below(3)]
+      beside = List.filled_by(2, _ => {
+        if rng.below(3) == 0 { return quoted(lines, other_quote) }
+        quoted(lines.map(_ => [0; 4].map(_ => prose[rng.below(prose.size)]).join(" ")), quote)
+      })
+
+      command = "--lines {lines.size + 1}-{2 * lines.size}"
+      mail = beside[0] + quoted(lines, quote) + beside[1]
+      alone = run_command(command, input: "\n".repeat(lines.size) + quoted(lines, quote))
+      expect alone.stdout.starts_with("formula ")
+      if run_command(command, input: mail) != alone { panic("{command} of\n{mail}") }
+    }
   })
 }

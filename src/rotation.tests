@@ -114,6 +114,11 @@ fn Plan.picture(
   picture
 }
 
+// Returns a small drawing with labels, corners and every kind of bond, or none if it doesn't fit.
+pub fn random_lattice_text(edit rng: random.Rng) -> Text? {
+  text_of(try random_plan(edit rng).picture(rng.below(8), 2 + rng.below(2), rng.below(4) > 0))
+}
+
 // Returns false if the picture is reported. Otherwise it has to show the molecule.
 fn is_read(picture: Picture, expected: Molecule) -> Bool {
   molecule = drawn(text_of(picture)) catch _ { return false }
@@ -180,15 +185,21 @@ table mirrored(char: Char) -> Char {
 }
 
 // Scribbles reach arrangements that no tidy drawing has.
+pub fn random_scribble(edit rng: random.Rng) -> Picture {
+  chars = `      //\\||--=#_CO`.char_list()
+  var picture = Picture()
+  for _ in 0..2 + rng.below(5) {
+    picture[(rng.below(4), rng.below(3))] = chars[rng.below(chars.size)]
+  }
+
+  picture
+}
+
 test "a scribble and its mirror image are both reported, or else they match" {
   set_time_limit(120s)
   var rng = random.new(1), read = 0
-  chars = `      //\\||--=#_CO`.char_list()
   for _ in 0..6000 {
-    var picture = Picture()
-    for _ in 0..2 + rng.below(5) {
-      picture[(rng.below(4), rng.below(3))] = chars[rng.below(chars.size)]
-    }
+    picture = random_scribble(edit rng)
 
     // A word is spelled the same way in a mirror, and an underscore has no upside-down form.
     if picture.any(

@@ -46,6 +46,10 @@ fn random_skeleton(edit rng: random.Rng) -> Skeleton {
   Skeleton { picture, steps }
 }
 
+pub fn random_skeleton_text(edit rng: random.Rng) -> Text {
+  text_of(random_skeleton(edit rng).picture)
+}
+
 // Whether two points have all their strokes aimed at one blank cell, as in `\ /`. That's the other
 // way to draw a corner, so the skeleton isn't what the drawing says.
 fn Skeleton.has_blank_corner(self) -> Bool {

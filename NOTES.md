@@ -17,18 +17,6 @@
 - **May `CHOH` be read as `CHO` and an `H`?** Here it may not, since that's neither the abbreviation
   nor just its elements, and `CH2CHOH`, which is vinyl alcohol, would become acetaldehyde. So that
   label is reported. The same goes for any supplied name that's a one-bond group and an `H`.
-- **Should two free ends that point at one blank close a ring?** Here they do, since `\ /` is a
-  corner. So a hexane that's bent into a U is read as cyclopentane, and a ring of ten that's pinched
-  in the middle as two rings, C9H16. Reporting those would also report every ring with such corners.
-
-  ```text
-   / \      / \ / \
-  |        |       |
-   \ /      \ / \ /
-  ```
-- **Should `--lines` be refused if it cuts through a drawing?** Here the other lines aren't looked
-  at, so README.md's cyclohexane without its top line is read as hexane, with exit 0. The
-  alternative is to report a stroke in the next line that touches the chosen ones.
 
 ## Rules that must always hold
 1. I'm told "match" only if both have the same atoms, joined by the same kinds of bond.
@@ -41,6 +29,7 @@
 7. A sound straight chain gives the same molecule whether I type it as one label or with dashes
    between its groups, or else it's reported. The one exception is where its letters also spell
    another sound molecule, as in `CH3SOCH3`.
+8. If `--lines` leaves out part of my drawing that a stroke joins to the rest, I get no formula.
 
 ## Other rules
 - No chemistry package's own input format is read as a job.
@@ -81,7 +70,10 @@
 - An atom in a job's list may have any word for a name. Its element needn't be in the table, and is
   then never flagged.
 - Quoting is left out only if every line of the drawing has the same marks, followed by a space.
+- Outside the lines that `--lines` chooses, a word includes its apostrophes and accented letters, so
+  `I'm` isn't iodine. Punctuation doesn't count there, nor do strokes that only link two words of
+  prose, as in `well-known`, `and/or` or `yes - no`. Any other stroke does, as in `--lines`.
 - Tabs stop every eight columns. In every file, no-break spaces, long dashes and subscript digits
   count as plain ones. A reported column counts the characters of the line as it is in the file.
 - Problems are reported in stages: labels, then strokes, then the whole. Mending one stage's may
-  bring up the next one's.
+  bring up the next one's. A cut by `--lines` comes before them all.

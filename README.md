@@ -71,6 +71,14 @@ stdin:1:6: this stroke's right endpoint is uncertain: it ends at no atom
   /\OH     /  \     |  ||
            \__/      \\/
   ```
+- Free ends that point at one blank make a corner there, as in `\ /`. **That can close a ring**, with
+  no warning. The first of these is cyclopentane, and not a bent hexane. The second is two rings:
+
+  ```text
+   / \      / \ / \
+  |        |       |
+   \ /      \ / \ /
+  ```
 - A label is an element, an abbreviation, or a group such as `CH3`, `H2N`, `NMe2` or `CH2CH2OH`.
 - Capitals that spell an abbreviation can also be just those elements. A label is read so that,
   counting its strokes, each atom makes a normal number of bonds and each abbreviation those that
@@ -88,6 +96,12 @@ stdin:1:6: this stroke's right endpoint is uncertain: it ends at no atom
   overloaded is reported, not flagged. If they're only on one side, as in `F3CH2CO-CH3`, it's
   flagged.
 - Parentheses, charges and a circle inside a ring aren't read, and are reported.
+
+`--lines` is refused if it cuts through a drawing, so that a stroke on one side points at, touches or
+makes a corner with a stroke or a label on the other. Outside the chosen lines, words that aren't
+made of known names don't count, nor do lines that are quoted differently. So prose can lie right
+beside a drawing, unless a stroke reaches a word such as `I` or `OK`. And it goes unnoticed if all
+that's left out is a misspelled label.
 
 ## Job files
 A job's structure is an atom-and-bond list like the one above, or a drawing. It's the whole file,
@@ -160,6 +174,7 @@ So it's only tested that turning a drawing gives the same molecule. The tests:
 - draw generated molecules in all eight orientations, with rings, corners, labels such as `CH2OH`
   and `H3C`, abbreviations and overloaded atoms
 - take a label or a piece of a stroke out of such drawings, and check that no other molecule is read
+- cut generated drawings with `--lines` in every way, and put prose right beside them
 - draw skeletons that double back on themselves, and check for a carbon at each turn of the ink
 - put supplied names such as `MeO` and `COCl` inside longer labels
 - aim strokes at the letters of generated labels from every side, and compare the reading with a

@@ -5,7 +5,7 @@
 import graph { UnionFind }
 import ./grid { Cell, Grid }
 import ./source { Problem, Unreadable }
-import ./strokes { End, Stroke, is_stroke }
+import ./strokes { End, Stroke, is_stroke, step_along }
 
 // A corner is an unlabeled carbon, and is known by the number of the first end that's there.
 pub type Endpoint = atom(Size) | corner(Size)
@@ -157,18 +157,42 @@ pub fn Layout.contacts(self) -> Map<Cell, Contact> {
   contacts
 }
 
+fn Layout.is_straight(self, junction: [Size]) -> Bool {
+  heading = @ends[junction[0]].heading
+  junction.all(end => @ends[end].heading == heading or @ends[end].heading == heading.opposite())
+}
+
+// Pairs cells of strokes with those of the labels and strokes that they point at, touch or make a
+// corner with, even where an endpoint will turn out to be uncertain.
+pub fn Layout.joins(self) -> List<(Cell, Cell)> {
+  // This goes by characters, to cover strands that are too uneven to make a stroke.
+  var joins = List<(Cell, Cell)>()
+  for cell, mark in @grid.marks {
+    step = step_along(mark.char) else continue
+    for next in [cell.minus(step), cell.plus(step)] {
+      if not @grid.is_blank(next) { joins.push((cell, next)) }
+    }
+  }
+
+  for first, junction in @junctions {
+    if not @pointed_at[first].is_empty() { continue }
+    has_corner = not @is_straight(junction)
+    for end in junction {
+      met = @meets[end].ends.filter(other => has_corner or not @pointed_at[other].is_empty())
+      reached = in_reach(@grid, @ends[end]) + met.map(other => @ends[other].cells[0])
+      joins.append(reached.map(cell => (@ends[end].cells[0], cell)))
+    }
+  }
+
+  joins
+}
+
 fn Layout.check_way_is_clear(self, junction: [Size]) {
   if not @hold_only(junction.flat_map(end => @ends[end].ahead()), junction) { fail Doubt.hits_side }
 }
 
 fn Layout.check_corner(self, junction: [Size]) {
-  heading = @ends[junction[0]].heading
-  if junction.all(
-    end => @ends[end].heading == heading or @ends[end].heading == heading.opposite()
-  ) {
-    fail Doubt.no_turn
-  }
-
+  if @is_straight(junction) { fail Doubt.no_turn }
   @check_way_is_clear(junction)
 }
 

@@ -24,7 +24,7 @@ pub type Grid { pub readonly marks: Map<Cell, Mark> }
 const tab_width = 8
 
 // Returns the marks that quote a line in a reply, with the space after them.
-fn quoting(line: Str) -> Str {
+pub fn quoting(line: Str) -> Str {
   size = line[..line.size - line.trim_start_chars(quote_bytes).size].find_last('>') else return ""
   if line.get(size + 1) is some(next) and next != ' ' { return "" }
   line.first_bytes(size + 2)
@@ -32,20 +32,28 @@ fn quoting(line: Str) -> Str {
 
 const quote_bytes = ascii_set("> ")
 
-// Lines that are quoted unevenly may not line up, so their marks are left in to be reported.
-fn is_quoted_evenly(lines: [Line]) -> Bool {
+// Returns the quoting of the lines that aren't blank, if they all have the same.
+pub fn shared_quoting(lines: [Line]) -> Text? {
   filled = lines.filter(line => not line.text[quoting(line.text).size..].is_blank())
-  filled.all(line => quoting(line.text) == quoting(filled[0].text))
+  quote = quoting(filled.first()?.text else "")
+  if filled.all(line => quoting(line.text) == quote) { quote } else { none }
+}
+
+// Returns the character that a grid has for one that was typed.
+pub fn char_for(typed: Char) -> Char {
+  if typed == '≡' { '#' } else { typed }
 }
 
 pub fn Grid.new(lines: [Line]) -> Grid {
   var marks = Map<Cell, Mark>()
-  can_unquote = is_quoted_evenly(lines)
+
+  // Lines that are quoted unevenly may not line up, so their marks are left in to be reported.
+  can_unquote = shared_quoting(lines) is not none
   for y, line in lines {
     skipped = if can_unquote { quoting(line.text).size } else { 0 }
     var x = 0
     for at, typed in line.text[skipped..].char_list() {
-      char = if typed == '≡' { '#' } else { typed }
+      char = char_for(typed)
       if char != ' ' and char != '\t' {
         place = Place { line: line.number, column: skipped + at + 1 }
         marks[Cell { x, y }] = Mark { char, place }

@@ -4,6 +4,7 @@ import io
 import printf
 import ./abbreviations
 import ./drawing
+import ./excerpt
 import ./hydrogens
 import ./job
 import ./molecule { Molecule }
@@ -47,6 +48,7 @@ fn read_file<T: Owned>(
 fn run(options: Options) -> Report {
   // There's no report from a guess: a problem in any drawing or job is passed on.
   claim if succeeds { drawing.read never failed and job.read never failed }
+  claim if succeeds { excerpt.of never failed }
   claim before report.on(molecule, _, valences) {
     any read_file<Molecule>(file, _, _) returned drawn {
       identical(file, options.drawing) and identical(molecule, hydrogens.fill(drawn, valences))
@@ -72,7 +74,8 @@ fn run(options: Options) -> Report {
   }
 
   drawn = read_file(options.drawing, if_prose: "choose the drawing's lines with --lines", lines => {
-    drawing.read(if options.lines is some(range) { range.select(lines) } else { lines }, vocabulary)
+    chosen = if options.lines is some(range) { excerpt.of(lines, range, vocabulary) } else { lines }
+    drawing.read(chosen, vocabulary)
   })
 
   expected = options.job.map(file => {

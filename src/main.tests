@@ -449,7 +449,7 @@ fn quoted(lines: [Text], quote: Str) -> Text { lines.map(line => "{quote}{line}\
 test "every choice of lines that leaves out part of a drawing is refused" with scenarios {
   set_time_limit(120s)
   with_tool(() => {
-    var rng = random.new(1)
+    var rng = random.new(1), refused = 0
     for _ in 0..200 {
       lines = random_drawing(edit rng)
       mail = quoted(["Is this right?"] + lines + ["Thanks"], ["", "> ", ">> "][rng.below(3)])
@@ -459,9 +459,12 @@ test "every choice of lines that leaves out part of a drawing is refused" with s
           if not (0 < lines[first..=last].count(line => not line.is_blank()) < filled) { continue }
           command = "--lines {first + 2}-{last + 2}"
           if not is_cut(run_command(command, input: mail)) { panic("{command} of\n{mail}") }
+          refused += 1
         }
       }
     }
+
+    expect refused > 500
   })
 }
 

@@ -62,6 +62,8 @@ pub LineRange is Shown, FromText {
   }
 }
 
+pub fn LineRange.has(self, line: Int) -> Bool { @first <= line <= @last }
+
 pub fn LineRange.select(self, lines: [Line]) -> [Line] {
   if @last > lines.size {
     fail unreadable(Place { line: @last, column: 1 }, "the file ends before this line")

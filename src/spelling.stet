@@ -69,6 +69,20 @@ pub fn longest_parts(label: Str, vocabulary: Vocabulary) -> List<Part>? {
   parts
 }
 
+// Whether there's any way to split a word into known names and their counts.
+pub fn is_made_of_names(word: Str, vocabulary: Vocabulary) -> Bool {
+  var is_reached = List.filled(word.size + 1, false)
+  is_reached[0] = true
+  for start in 0..word.size {
+    if not is_reached[start] { continue }
+    for name in vocabulary.names_at(word, start) {
+      if part_at(word, start, name) is some(part) { is_reached[part.end] = true }
+    }
+  }
+
+  is_reached[word.size]
+}
+
 // How far a reading has come: its latest center, if it has reached one, and that center's bonds so
 // far. Nothing else about the earlier parts matters to the later ones.
 data Progress { end: Size, center: Text?, bonds: Int }

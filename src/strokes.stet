@@ -13,7 +13,7 @@ pub fn End.ahead(self) -> List<Cell> { @cells.map(cell => cell.plus(@heading)) }
 pub data Stroke { kind: BondKind, cells: List<Cell>, ends: [End; 2] }
 
 // The step from a character to the next one of the same stroke, in reading order.
-table step_along(char: Char) -> Cell? {
+pub table step_along(char: Char) -> Cell? {
   '-' or '_' or '=' or '#' => Cell { x: 1, y: 0 }
   '|'                      => Cell { x: 0, y: 1 }
   '/'                      => Cell { x: -1, y: 1 }

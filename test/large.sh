@@ -19,6 +19,11 @@ repeat 50000 '/\\' > skeleton
 "$PROGRAM" skeleton > out
 expect_line 'formula C100001H200004'
 
+# Each word and stroke beside the chosen line has to be looked at.
+{ repeat 20000 'no-go '; echo; cat skeleton; echo; repeat 100000 SO; echo x; } > mail
+"$PROGRAM" mail --lines 2 > out
+expect_line 'formula C100001H200004'
+
 { printf H; repeat 100000 CH2; echo H; } > label
 "$PROGRAM" label > out
 expect_line 'formula C100000H200002'

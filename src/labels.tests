@@ -135,3 +135,26 @@ test "an atom is still overloaded if it's the only center, or its hydrogens are 
   molecule = drawn(each("H3CH3", "H2CH2Cl", "H2CH2-CH3", "H4CCH3", "H3CCH3CH3", "HOCH4", "H5C2CH4"))
   expect hydrogens.overloaded(molecule, Valences.standard()).size == 1
 }
+
+test "an abbreviation such as CN only hangs from the atom after it if it starts the label" {
+  expect is_same(drawn("Me2CHOCOCH3"), drawn("CH3-CO-O-iPr"))
+  expect is_same(drawn("H3CNHSH"), drawn("CH3-NH-SH"))
+  expect is_same(drawn("CNCH2CN"), drawn("N#C-CH2-C#N"))
+  expect is_same(drawn("CH3CHCNCH3"), drawn("iPr-C#N"))
+  expect is_same(drawn("Me2CHSCOCH3", "CHS: *-CH=S"), drawn("CH3-CO-S-iPr"))
+}
+
+test "SO and SO2 have no hydrogen of their own label" {
+  expect is_same(drawn(each("CH3SOH", "HOSCH3", "CH3-SOH")), drawn("CH3-S-OH"))
+  expect is_same(drawn("HSOCH3"), drawn("HS-O-CH3"))
+  expect is_same(drawn("CH3SO2CH3"), drawn("CH3-SO2-CH3"))
+  expect outcome("CH3-SO2-H") == "CH4O2S"
+}
+
+test "a label is reported if its longest names give a reading that no chemist means" {
+  label = each("PhCNO", "PhCHOCH2", "H3COCNMeCH3")
+  expect outcome(label).starts_with("1:1: {label} doesn't show what C")
+  expect outcome(each("CH3SO2H", "HSO2CH3", "H2SO")).contains("doesn't show what H joins")
+  expect outcome("PhOMeCH2", "OMe: *-O-Me").starts_with("1:")
+  expect outcome("C", "X: *-SO2H").starts_with("1:6: SO2H doesn't show what H joins")
+}

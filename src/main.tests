@@ -189,15 +189,7 @@ test "a missing file or an unknown option exits with 2" with scenarios {
 }
 
 test "a backward acetyl, ester or chain is reported, in a drawing or a job" with scenarios {
-  with_tool(() => {
-    text = each("H3COC-CH3\n", "H3CO2C-CH3\n", "H3CH2CO-CH3\n")
-    result = run_command("", input: text)
-    expect result.exit_code == 3 and result.stdout == "" and result.stderr.starts_with("stdin:1:")
-    write_file("job", text)
-    compared = run_command("--job job", input: "C")
-    expect compared.exit_code == 3 and compared.stdout == ""
-    expect compared.stderr.starts_with("job:1:")
-  })
+  with_tool(() => expect_reported(each("H3COC-CH3\n", "H3CO2C-CH3\n", "H3CH2CO-CH3\n")))
 }
 
 test "a chain whose capitals spell an abbreviation matches the same chain with dashes"
@@ -492,4 +484,91 @@ test "prose, or a drawing that's quoted differently, changes nothing beside a dr
       if run_command(command, input: mail) != alone { panic("{command} of\n{mail}") }
     }
   })
+}
+
+test "isopropyl acetate is the ester, in a drawing or a job" with scenarios {
+  with_tool(() => {
+    stdout = """
+      formula C5H10O2
+      structure
+        atom 1 C   # at 1:4
+        atom 2 C   # at 1:4
+        atom 3 H   # at 1:4
+        atom 4 H   # at 1:4
+        atom 5 H   # at 1:4
+        atom 6 C   # at 1:4
+        atom 7 H   # at 1:4
+        atom 8 H   # at 1:4
+        atom 9 H   # at 1:4
+        atom 10 H   # at 1:4
+        atom 11 O   # at 1:6
+        atom 12 O   # at 1:7
+        atom 13 C   # at 1:7
+        atom 14 C   # at 1:9
+        atom 15 H   # at 1:9
+        atom 16 H   # at 1:9
+        atom 17 H   # at 1:9
+        bond 1 2 single
+        bond 1 6 single
+        bond 1 10 single
+        bond 1 11 single
+        bond 2 3 single
+        bond 2 4 single
+        bond 2 5 single
+        bond 6 7 single
+        bond 6 8 single
+        bond 6 9 single
+        bond 11 13 single
+        bond 12 13 double
+        bond 13 14 single
+        bond 14 15 single
+        bond 14 16 single
+        bond 14 17 single
+      end
+      job formula C5H10O2
+      match: yes
+
+      """
+    write_file("job", each("CH3-CO-O-iPr\n", "Me2CHOCOCH3\n"))
+    expect run_command("--job job", input: "Me2CHOCOCH3\n") == CommandResult { stdout }
+  })
+}
+
+test "the hydrogen of CH3SOH is on its oxygen" with scenarios {
+  with_tool(() => {
+    stdout = """
+      formula CH4OS
+      structure
+        atom 1 C   # at 1:1
+        atom 2 H   # at 1:1
+        atom 3 H   # at 1:1
+        atom 4 H   # at 1:1
+        atom 5 S   # at 1:4
+        atom 6 O   # at 1:5
+        atom 7 H   # at 1:5
+        bond 1 2 single
+        bond 1 3 single
+        bond 1 4 single
+        bond 1 5 single
+        bond 5 6 single
+        bond 6 7 single
+      end
+
+      """
+    expect run_command("", input: "CH3SOH\n") == CommandResult { stdout }
+  })
+}
+
+// Expects a line to be reported, both as the drawing and as the job.
+fn expect_reported(text: Str) {
+  result = run_command("", input: text)
+  expect result.exit_code == 3 and result.stdout == "" and result.stderr.starts_with("stdin:1:")
+  write_file("job", text)
+  compared = run_command("--job job", input: "C")
+  expect compared.exit_code == 3 and compared.stdout == ""
+  expect compared.stderr.starts_with("job:1:")
+}
+
+test "a label that only has readings which no chemist means is reported" with scenarios {
+  with_tool(() => expect_reported(each("PhCNO\n", "CH3SO2H\n")))
 }

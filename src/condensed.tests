@@ -97,22 +97,31 @@ const first_groups = "H Cl CH3 H3C HO OH H2N HS Cl2CH Me2CH Me3C F3C Ph C2H5 H3C
 const middle_groups = "CH2 O NH S CO SO SO2 CHOH CHCl CMe2 NMe"
 const last_groups = "H Na CH3 OH NH2 SH CN CHO COOH SO3H Ph"
 
-// Whether a label in a chain can be read as sound in more than one way, as CH3SOCH3 can.
-fn has_several_readings(text: Str, vocabulary: Vocabulary) -> Bool {
+// Whether `holds` is true for some label of a chain, given the bonds that its dashes make.
+fn any_label(text: Str, holds: fn(Str, [Int]) -> Bool) -> Bool {
   labels = text.split('-').list()
   for at, label in labels {
     var strokes = List.filled(label.size, 0)
     strokes[0] += Int(at > 0)
     strokes[label.size - 1] += Int(at < labels.size - 1)
-    if model.sound_readings(label, strokes, vocabulary).size > 1 { return true }
+    if holds(label, strokes) { return true }
   }
 
   false
 }
 
+// Whether a label in a chain can be read as sound in more than one way, as CH3SOCH3 can.
+fn has_several_readings(text: Str, vocabulary: Vocabulary) -> Bool {
+  any_label(text, (label, strokes) => model.sound_readings(label, strokes, vocabulary).size > 1)
+}
+
 // `text` has the same groups, with some or all of the dashes between them left out.
 fn is_read_as_chain(text: Str, groups: [Str], vocabulary: Vocabulary) -> Bool {
   expected = read(groups.join("-"), vocabulary) else panic("refused with dashes: {text}")
+  if any_label(text, (label, strokes) => model.is_unmeant(label, strokes, vocabulary)) {
+    return read(text, vocabulary) is none
+  }
+
   molecule = read(text, vocabulary) else return false
   if matching.compare(molecule, expected) is :same(_) { return true }
 

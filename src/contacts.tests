@@ -104,9 +104,11 @@ test "a label's reading depends on the letters that its strokes touch, and not o
     for arm in arms { strokes[arm.letter] += arm.kind.order }
     readings = model.sound_readings(label, strokes, vocabulary)
 
-    // With no sound reading, the drawings only have to agree.
+    // With no sound reading and no need to report, the drawings only have to agree.
     expected = if readings.first() is some(parts) {
       some(built(parts, arms, vocabulary))
+    } else if model.is_unmeant(label, strokes, vocabulary) {
+      none
     } else {
       read(drawings[0], vocabulary)
     }

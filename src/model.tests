@@ -29,10 +29,13 @@ fn splits(label: Str, start: Size, vocabulary: Vocabulary) -> List<List<Part>> {
   found
 }
 
+fn centers_of(parts: [Part], vocabulary: Vocabulary) -> List<Int> {
+  List.filled_by(parts.size, at => at).filter(at => normal(parts[at].name, vocabulary) != [1])
+}
+
 fn is_sound(parts: [Part], strokes: [Int], vocabulary: Vocabulary) -> Bool {
   own = parts.map(part => strokes[part.start..part.end].sum())
-  centers =
-    List.filled_by(parts.size, at => at).filter(at => normal(parts[at].name, vocabulary) != [1])
+  centers = centers_of(parts, vocabulary)
   if centers.is_empty() {
     size = parts.sum(part => part.count)
     return (size == 1 and own.sum() == 1) or (size == 2 and own.sum() == 0)
@@ -53,7 +56,28 @@ fn is_sound(parts: [Part], strokes: [Int], vocabulary: Vocabulary) -> Bool {
   centers.all(at => normal(parts[at].name, vocabulary).has(bonds[at]))
 }
 
+// No chemist means a group in capitals to hang from the atom after it, unless it starts the label,
+// or SO or SO2 to have one of the label's hydrogens.
+fn is_meant(parts: [Part], vocabulary: Vocabulary) -> Bool {
+  centers = centers_of(parts, vocabulary)
+  for at, part in parts {
+    center = centers.last_where(center => center <= at) else centers.first() else return true
+    if 0 < at < center and is_capital_group(part.name) { return false }
+    if part.name == "H" and parts[center].name is "SO" | "SO2" { return false }
+  }
+
+  true
+}
+
 // `strokes` has the bonds that are drawn at each character. The reading that wins comes first.
 pub fn sound_readings(label: Str, strokes: [Int], vocabulary: Vocabulary) -> List<List<Part>> {
-  splits(label, 0, vocabulary).filter(parts => is_sound(parts, strokes, vocabulary))
+  splits(label, 0, vocabulary)
+    .filter(parts => is_sound(parts, strokes, vocabulary) and is_meant(parts, vocabulary))
+}
+
+// Whether no sound reading is left, and the longest names give one that no chemist means.
+pub fn is_unmeant(label: Str, strokes: [Int], vocabulary: Vocabulary) -> Bool {
+  sound_readings(label, strokes, vocabulary).is_empty()
+    and splits(label, 0, vocabulary).first() is some(longest)
+    and not is_meant(longest, vocabulary)
 }

@@ -6,17 +6,8 @@
   the owner's rule only reports an atom with hydrogens on both sides, and has any other label with
   no sound reading flagged as its longest names read. Here that narrower rule is followed, so
   they're flagged, with exit 4.
-- **Should a label with two sound readings be reported?** Here the longest name wins, from the left,
-  as the owner asked. That isn't always what a chemist means. `Me2CHOCOCH3` is read with a `CHO`
-  group and not as isopropyl acetate, `OHCH2COCH3` with an `OHC` and not as hydroxyacetone, and
-  `H3CNHSH` as a `CN` and five hydrogens on one sulfur. `CH3SOH` gets an S=O and an S-H. The formula
-  is the same either way, but the list and the match aren't, and there's no warning.
-- **May a `CN` or `CHO` in the middle of a label hang from the atom after it?** Here it may, since
-  that's a sound reading. So `PhCNO` is read as Ph-O-CN, and `PhCHOCH2` as Ph-CH2-CHO, with exit 0.
-  Reporting them would be safer.
-- **May `CHOH` be read as `CHO` and an `H`?** Here it may not, since that's neither the abbreviation
-  nor just its elements, and `CH2CHOH`, which is vinyl alcohol, would become acetaldehyde. So that
-  label is reported. The same goes for any supplied name that's a one-bond group and an `H`.
+- **Should a label with two sound readings be reported?** `OHCH2COCH3` is read with an `OHC` and not
+  as hydroxyacetone, with no warning.
 
 ## Rules that must always hold
 1. I'm told "match" only if both have the same atoms, joined by the same kinds of bond.
@@ -59,6 +50,8 @@
 - An abbreviation in capitals can give way to a shorter one, as a supplied `CONH` does to `CO` in
   `CH3CONH2`. So can one with several capitals, so `COCl2` is phosgene even if `COCl` is supplied.
   A name such as `Me` or `Boc` never gives way.
+- `CHOH` is never read as `CHO` and an `H`, so `CH2CHOH` is reported. The same goes for any supplied
+  name that's a one-bond group and an `H`.
 - A reading isn't sound if it would leave a stroke between two of the label's atoms.
 - An abbreviation has to make just as many bonds as its definition does, all from one atom. It can
   use those defined before it, and can't have the name of an element in the table.

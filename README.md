@@ -91,6 +91,11 @@ stdin:1:6: this stroke's right endpoint is uncertain: it ends at no atom
   beyond those that it shows, so `H3COC-CH3` is reported as short of a bond. A name of your own with
   several capitals, such as `MeO` or `COCl`, has the same limits. Names such as `Me` and `Ph` have
   neither.
+- Two kinds of reading are never taken. An abbreviation with those limits only hangs from the atom
+  after it if it starts the label, as in `CNCH2CN`. And `SO` and `SO2` have no hydrogen of the same
+  label on their sulfur. So `Me2CHOCOCH3` is the ester, and `CH3SOH` is `CH3-S-OH`. If no sound
+  reading is left, and the longest names give one of these, the label is reported, as `PhCNO` and
+  `CH3SO2H` are.
 - A chain that's typed backward, such as `H3CH2CO-CH3`, isn't read. In a label with several centers,
   where an abbreviation counts as one, an atom that has hydrogens typed on both sides and would be
   overloaded is reported, not flagged. If they're only on one side, as in `F3CH2CO-CH3`, it's

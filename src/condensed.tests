@@ -125,7 +125,9 @@ fn is_read_as_chain(text: Str, groups: [Str], vocabulary: Vocabulary) -> Bool {
   molecule = read(text, vocabulary) else return false
   if matching.compare(molecule, expected) is :same(_) { return true }
 
-  has_several_readings(text, vocabulary)
+  // CH3-SO-H spells CH3-S-OH too, and without its dashes that's the only reading left.
+  has_hydrogen_on_sulfoxide = groups[..2] == ["H", "SO"] or groups.last_items(2) == ["SO", "H"]
+  (has_several_readings(text, vocabulary) or has_hydrogen_on_sulfoxide)
     and elements_of(molecule) == elements_of(expected)
     and hydrogens.overloaded(molecule, vocabulary.valences).is_empty()
 }

@@ -19,6 +19,12 @@ fn Link.has_hydrogens_on_both_sides(self) -> Bool {
   starts.any(start => start < @center.start) and starts.any(start => start > @center.start)
 }
 
+// Whether no chemist would mean a pendant to hang from this center.
+fn Link.refuses(self, pendant: Part, vocabulary: Vocabulary) -> Bool {
+  (pendant.start < @center.start and not pendant.can_lead_center(vocabulary))
+    or (pendant.name == "H" and spelling.refuses_hydrogens(@center.name))
+}
+
 // Something that has to be true of an atom's bonds once all strokes are added.
 pub data Demand { atom: Size, rule: Rule }
 
@@ -195,6 +201,7 @@ pub fn add(
   }
 
   sound = spelling.sound_parts(text, contacts, vocabulary)
+  is_sound = sound is not none
   parts = sound
     else spelling.longest_parts(text, vocabulary)
     else fail unreadable(place, "{text} isn't made of known elements and abbreviations")
@@ -204,8 +211,12 @@ pub fn add(
     fail unreadable(place, "{text} has a count after {part.name}, so draw the group with strokes")
   }
 
-  for pendant in links.flat_map(link => link.pendants) {
-    if could_be_center(pendant, contacts, sound is not none, vocabulary) {
+  for link in links {
+    unclear = link.pendants.first_where(pendant => {
+      link.refuses(pendant, vocabulary) or could_be_center(pendant, contacts, is_sound, vocabulary)
+    })
+
+    if unclear is some(pendant) {
       message = "{text} doesn't show what {pendant.name} joins, so draw the group with strokes"
       fail unreadable(place, message)
     }

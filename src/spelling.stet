@@ -44,6 +44,14 @@ pub fn Part.keeps_strokes(self, vocabulary: Vocabulary) -> Bool {
   @name.size > 1 and vocabulary.is_in_capitals(@name)
 }
 
+// The CN in PhCNO isn't meant to hang from the O, though the one in CNCH3 hangs from the C.
+pub fn Part.can_lead_center(self, vocabulary: Vocabulary) -> Bool {
+  @start == 0 or not vocabulary.is_compound(@name)
+}
+
+// Nobody who types CH3SOH or CH3SO2H means the hydrogen to be on the sulfur.
+pub fn refuses_hydrogens(center: Str) -> Bool { center is "SO" | "SO2" }
+
 // Returns none if a digit follows a name that ends in one.
 fn part_at(label: Str, start: Size, name: Str) -> Part? {
   end = start + name.size
@@ -85,7 +93,7 @@ pub fn is_made_of_names(word: Str, vocabulary: Vocabulary) -> Bool {
 
 // How far a reading has come: its latest center, if it has reached one, and that center's bonds so
 // far. Nothing else about the earlier parts matters to the later ones.
-data Progress { end: Size, center: Text?, bonds: Int }
+data Progress { end: Size, center: Text?, bonds: Int, has_hydrogen: Bool = false }
 
 // A part that's yet to be tried, after the first `depth` parts of the current reading.
 data Choice { part: Part, depth: Size, before: Progress }
@@ -122,14 +130,27 @@ fn Search.advance(self, before: Progress, part: Part) -> Progress? {
   strokes = @stroke_bonds(part)
   if @vocabulary.is_pendant(part.name) {
     if part.keeps_strokes(@vocabulary) and (strokes > 0 or @splits_stroke(part)) { return none }
-    return Progress { ..before, end: part.end, bonds: before.bonds + part.count + strokes }
+    has_hydrogen = before.has_hydrogen or part.name == "H"
+    bonds = before.bonds + part.count + strokes
+    return Progress { ..before, end: part.end, bonds, has_hydrogen }
   }
 
   if part.count > 1 { return none }
-  previous = before.center
-    else return Progress { end: part.end, center: part.name, bonds: before.bonds + strokes }
+  previous = before.center else return Progress {
+    ..before,
+    end: part.end,
+    center: part.name,
+    bonds: before.bonds + strokes,
+  }
+
   if @splits_stroke(part) or not @vocabulary.is_normal(previous, before.bonds + 1) { return none }
   Progress { end: part.end, center: part.name, bonds: 1 + strokes }
+}
+
+// Whether a chemist could mean a part that has brought a reading to `after`.
+fn Search.could_mean(self, part: Part, after: Progress) -> Bool {
+  center = after.center else return part.can_lead_center(@vocabulary)
+  not (after.has_hydrogen and refuses_hydrogens(center))
 }
 
 // Whether a whole label is one pendant or a pair of them, as in CN or HCl, and is sound.
@@ -146,7 +167,7 @@ fn Search.is_sound_without_center(self, parts: [Part]) -> Bool {
 }
 
 // Returns a reading in which every name makes a normal number of bonds, counting the strokes. Of
-// several, it's the one with the longest names, from the left.
+// those that a chemist could mean, it's the one with the longest names, from the left.
 pub fn sound_parts(label: Str, contacts: [Contact], vocabulary: Vocabulary) -> List<Part>? {
   require contacts.size == label.size
 
@@ -181,6 +202,7 @@ pub fn sound_parts(label: Str, contacts: [Contact], vocabulary: Vocabulary) -> L
     if choice.part.end == label.size and search.is_sound_without_center(parts) { return parts }
 
     progress = search.advance(choice.before, choice.part) else continue
+    if not search.could_mean(choice.part, progress) { continue }
     proof step_is_sound(parts, choice.before, progress, contacts, vocabulary)
     if progress.end < label.size {
       if progress.bonds <= most_bonds and tried.add(progress) {

@@ -158,3 +158,21 @@ test "a label is reported if its longest names give a reading that no chemist me
   expect outcome("PhOMeCH2", "OMe: *-O-Me").starts_with("1:")
   expect outcome("C", "X: *-SO2H").starts_with("1:6: SO2H doesn't show what H joins")
 }
+
+test "a label is reported if it's another sound molecule without its backward name" {
+  expect outcome("OHCH2COOH")
+    == "1:1: this label is another molecule if OHC isn't a group, so draw it with strokes"
+  expect outcome(each("OHCH2COCH3", "HOOCH2COCH3", "OHCH2CO-CH3")).contains("another molecule")
+  expect outcome("CH3SOCH3", "CH3SO: CH3-S-O-*").contains("if CH3SO isn't a group")
+  expect outcome("C", "X: OHCH2CO-*").starts_with("1:6: this label is another molecule")
+}
+
+test "a backward name stands if the label is unsound without it, or the same molecule" {
+  expect is_same(drawn("OHCCHO"), drawn("O=CH-CH=O"))
+  expect is_same(drawn("HOOCH2C-CH3"), drawn("Et-COOH"))
+  expect is_same(drawn("H3COCH3"), drawn("Me-O-Me"))
+
+  // These are the same molecule both ways, with other letters for its atoms.
+  expect is_same(drawn(each("OHCH2COH", "OHCH2CO-H")), drawn("HO-CH2-CHO"))
+  expect is_same(drawn(each("HOOCH2COOH", "HOOCH2CO-OH")), drawn("HO-O-CH2-COOH"))
+}

@@ -572,3 +572,7 @@ fn expect_reported(text: Str) {
 test "a label that only has readings which no chemist means is reported" with scenarios {
   with_tool(() => expect_reported(each("PhCNO\n", "CH3SO2H\n")))
 }
+
+test "glycolic acid typed as OHCH2COOH is reported, in a drawing or a job" with scenarios {
+  with_tool(() => expect_reported("OHCH2COOH\n"))
+}

@@ -8,7 +8,7 @@ import ./matching
 import ./model
 import ./molecule { Molecule }
 import ./source
-import ./vocabulary { Vocabulary }
+import ./vocabulary { Group, Vocabulary }
 
 fn with_supplied(definitions: Str) -> Vocabulary {
   var vocabulary = abbreviations.standard()
@@ -115,10 +115,36 @@ fn has_several_readings(text: Str, vocabulary: Vocabulary) -> Bool {
   any_label(text, (label, strokes) => model.sound_readings(label, strokes, vocabulary).size > 1)
 }
 
+// Whether a chain that starts with a backward name is one sound molecule with that as a group, and
+// another without it. Both have the atoms of `chain`.
+fn has_doubtful_start(text: Str, chain: Molecule, vocabulary: Vocabulary) -> Bool {
+  names = vocabulary.abbreviations
+    .filter((name, group) => group.naming == :backward and text.starts_with(name))
+    .keys()
+  for name in names.sorted_by(name => -name.size) {
+    // Under a name that spells nothing, it can only be read as a group.
+    var renamed = vocabulary
+    group = renamed.abbreviations.swap_remove(name) else panic("it's one of the names")
+    renamed.abbreviations["Zz"] = Group { ..group, naming: :arbitrary }
+    readings = ["Zz{text[name.size..]}", "{text}"].map(typed => {
+      molecule = try read(typed, renamed)
+      is_sound = elements_of(molecule) == elements_of(chain)
+        and hydrogens.overloaded(molecule, vocabulary.valences).is_empty()
+      if is_sound { some(molecule) } else { none }
+    })
+
+    if readings[0] is none { continue }
+    return readings[1] is not none and not is_same(readings[0], readings[1])
+  }
+
+  false
+}
+
 // `text` has the same groups, with some or all of the dashes between them left out.
 fn is_read_as_chain(text: Str, groups: [Str], vocabulary: Vocabulary) -> Bool {
   expected = read(groups.join("-"), vocabulary) else panic("refused with dashes: {text}")
-  if any_label(text, (label, strokes) => model.is_unmeant(label, strokes, vocabulary)) {
+  if any_label(text, (label, strokes) => model.is_unmeant(label, strokes, vocabulary))
+      or has_doubtful_start(text, expected, vocabulary) {
     return read(text, vocabulary) is none
   }
 
@@ -218,6 +244,30 @@ test "a backward name is a group at the start of a label, and changes nothing af
       }
     }
   }
+}
+
+test "a chain is reported just where its backward name could make it another molecule" {
+  set_time_limit(120s)
+  vocabulary = with_supplied(backward_names + "\nCH3SO, MeSO: Me-S-O-*\nHOCH2SO: HOCH2-S-O-*")
+  var reported = 0
+  for first in "H3CO OHC HOOC OH HO MeO CH3CO MeOOC ClCH2 CH3SO MeSO HOCH2SO".words() {
+    for middle in "CH2 O CO H2C-O CH2-CO O-CH2-CO H2C CH2-O".words() {
+      for last in "H OH CH3 Cl CHO".words() {
+        chain = read("{first}-{middle}-{last}", vocabulary) else panic("refused with dashes")
+
+        // Hydrogens may only come first at the label's first center.
+        if middle.starts_with("H") and first is "OH" | "HO" | "ClCH2" { continue }
+        label = first + middle.replace("-", "")
+        for text in ["{label}{last}", "{label}-{last}"] {
+          is_doubtful = has_doubtful_start(text, chain, vocabulary)
+          if is_doubtful != (read(text, vocabulary) is none) { panic("misread: {text}") }
+          reported += Int(is_doubtful)
+        }
+      }
+    }
+  }
+
+  expect reported > 100
 }
 
 test "any other name is a group at the end of a label too" {

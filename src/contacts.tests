@@ -106,7 +106,9 @@ test "a label's reading depends on the letters that its strokes touch, and not o
 
     // With no sound reading and no need to report, the drawings only have to agree.
     expected = if readings.first() is some(parts) {
-      some(built(parts, arms, vocabulary))
+      molecule = built(parts, arms, vocabulary)
+      other = model.without_backward_name(readings).map(rival => built(rival, arms, vocabulary))
+      if other is none or is_same(other, molecule) { some(molecule) } else { none }
     } else if model.is_unmeant(label, strokes, vocabulary) {
       none
     } else {

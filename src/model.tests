@@ -9,6 +9,8 @@ fn normal(name: Str, vocabulary: Vocabulary) -> List<Int> {
 
 fn is_capital_group(name: Str) -> Bool { name.size > 1 and name == name.upper_ascii() }
 
+fn is_backward(name: Str) -> Bool { name != "H" and (name.starts_with("H") or name == "OHC") }
+
 // Those with longer names come first.
 fn splits(label: Str, start: Size, vocabulary: Vocabulary) -> List<List<Part>> {
   if start == label.size { return [[]] }
@@ -17,7 +19,7 @@ fn splits(label: Str, start: Size, vocabulary: Vocabulary) -> List<List<Part>> {
   for end in reverse start + 1..=min(start + 4, label.size) {
     name = label[start..end]
     if normal(name, vocabulary).is_empty() { continue }
-    if start > 0 and name != "H" and (name.starts_with("H") or name == "OHC") { continue }
+    if start > 0 and is_backward(name) { continue }
     if name == "CHO" and label.get(end) == 'H' { continue }
 
     count = label.get(end)?.to_digit(10)
@@ -80,4 +82,11 @@ pub fn is_unmeant(label: Str, strokes: [Int], vocabulary: Vocabulary) -> Bool {
   sound_readings(label, strokes, vocabulary).is_empty()
     and splits(label, 0, vocabulary).first() is some(longest)
     and not is_meant(longest, vocabulary)
+}
+
+// If the first of some readings starts with a backward name, returns the next that doesn't use it.
+pub fn without_backward_name(readings: [List<Part>]) -> List<Part>? {
+  name = readings[0][0].name
+  if not is_backward(name) { return none }
+  readings.first_where(parts => parts[0].name != name)
 }

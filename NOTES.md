@@ -6,8 +6,6 @@
   the owner's rule only reports an atom with hydrogens on both sides, and has any other label with
   no sound reading flagged as its longest names read. Here that narrower rule is followed, so
   they're flagged, with exit 4.
-- **Should a label with two sound readings be reported?** `OHCH2COCH3` is read with an `OHC` and not
-  as hydroxyacetone, with no warning.
 
 ## Rules that must always hold
 1. I'm told "match" only if both have the same atoms, joined by the same kinds of bond.
@@ -47,6 +45,9 @@
 - A count is one digit.
 - A backward name only counts at the start of a label. That's one which spells its group's atoms but
   can't be joined by the first, such as `HOOC`, or a supplied `MeO`, `NC` or `CH3CO`.
+- Whether a label is another molecule without its backward name goes by the whole drawing, so
+  `OHCH2CO-H` is read and `OHCH2CO-CH3` is reported. That holds even if the name is the whole label,
+  as a supplied `CH3SO` for `CH3-S-O-*` would be. Only a drawing's first such label is reported.
 - An abbreviation in capitals can give way to a shorter one, as a supplied `CONH` does to `CO` in
   `CH3CONH2`. So can one with several capitals, so `COCl2` is phosgene even if `COCl` is supplied.
   A name such as `Me` or `Boc` never gives way.

@@ -96,6 +96,9 @@ stdin:1:6: this stroke's right endpoint is uncertain: it ends at no atom
   label on their sulfur. So `Me2CHOCOCH3` is the ester, and `CH3SOH` is `CH3-S-OH`. If no sound
   reading is left, and the longest names give one of these, the label is reported, as `PhCNO` and
   `CH3SO2H` are.
+- A label that starts with a backward name, such as `OHC`, `HOOC` or one of your own, is reported if
+  it's also sound without that name, and is then another molecule. So `OHCH2COOH` and `OHCOCH3` need
+  dashes. `H3COCH3` is the same both ways, and `OHCH2CH2OH` is only sound one way, so they don't.
 - A chain that's typed backward, such as `H3CH2CO-CH3`, isn't read. In a label with several centers,
   where an abbreviation counts as one, an atom that has hydrogens typed on both sides and would be
   overloaded is reported, not flagged. If they're only on one side, as in `F3CH2CO-CH3`, it's

@@ -253,7 +253,8 @@ test "a chain is reported just where its backward name could make it another mol
   for first in "H3CO OHC HOOC OH HO MeO CH3CO MeOOC ClCH2 CH3SO MeSO HOCH2SO".words() {
     for middle in "CH2 O CO H2C-O CH2-CO O-CH2-CO H2C CH2-O".words() {
       for last in "H OH CH3 Cl CHO".words() {
-        chain = read("{first}-{middle}-{last}", vocabulary) else panic("refused with dashes")
+        chain = read("{first.replace("SO", "-S-O")}-{middle}-{last}", vocabulary)
+          else panic("refused with dashes")
 
         // Hydrogens may only come first at the label's first center.
         if middle.starts_with("H") and first is "OH" | "HO" | "ClCH2" { continue }

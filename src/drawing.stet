@@ -2,7 +2,9 @@
 import graph { UnionFind }
 import ./endpoints { Contact, Layout }
 import ./grid { Cell, Grid, right }
+import ./hydrogens
 import ./labels { Demand }
+import ./matching
 import ./molecule { Atom, Molecule }
 import ./source { Line, Place, Problem, Unreadable, unreadable }
 import ./strokes
@@ -29,11 +31,24 @@ fn words(grid: Grid) -> List<Word> {
   words
 }
 
+// A backward name at the start of a label, which is also sound without it, as OHCH2COOH is.
+data DoubtfulName { name: Text, start: Cell }
+
+fn DoubtfulName.refusal(self, grid: Grid) -> Unreadable {
+  message = "this label is another molecule if {@name} isn't a group, so draw it with strokes"
+  unreadable(grid.place(@start), message)
+}
+
 // A molecule that's being read, and what has been found wrong so far.
 type Reading {
   molecule: Molecule = Molecule(),
   demands: List<Demand> = [],
+  doubtful_names: List<DoubtfulName> = [],
   problems: List<Problem> = [],
+}
+
+fn Reading.filled(self, vocabulary: Vocabulary) -> Molecule {
+  hydrogens.fill(@molecule, vocabulary.valences)
 }
 
 fn Reading.report(edit self, place: Place, message: Str) {
@@ -55,19 +70,32 @@ fn Reading.check_characters(edit self, grid: Grid, allows_stars: Bool) {
 }
 
 // Returns the atom that each character of a label stands for.
-fn Reading.add_labels(edit self, layout: Layout, vocabulary: Vocabulary) -> Map<Cell, Size> {
+fn Reading.add_labels(
+  edit self,
+  layout: Layout,
+  vocabulary: Vocabulary,
+  ignored: DoubtfulName?,
+) -> Map<Cell, Size> {
   grid = layout.grid
   contact_at = layout.contacts()
   var atom_at = Map<Cell, Size>()
   for word in words(grid) {
     contacts = List.filled_by(word.text.size, x => contact_at.get(word.cell(x)) else Contact {})
     place = grid.place(word.start)
-    label = labels.add(edit @molecule, word.text, contacts, place, vocabulary) catch bad {
+    label = (if ignored is some(doubtful) and doubtful.start == word.start {
+      labels.add(edit @molecule, word.text, contacts, place, vocabulary.without(doubtful.name))
+    } else {
+      labels.add(edit @molecule, word.text, contacts, place, vocabulary)
+    }) catch bad {
       @problems.extend(bad.problems)
       continue
     }
 
     @demands.extend(label.demands)
+    if label.doubtful_name is some(name) {
+      @doubtful_names.push(DoubtfulName { name, start: word.start })
+    }
+
     for x, atom in label.atom_at { atom_at[word.cell(x)] = atom }
   }
 
@@ -132,17 +160,18 @@ fn Reading.check_in_one_piece(edit self) {
   }
 }
 
-pub fn read(lines: [Line], vocabulary: Vocabulary, allows_stars: Bool = false) -> Molecule {
-  grid = Grid(lines)
-  if grid.marks.is_empty() {
-    fail unreadable(Place { line: lines.first()?.number else 1, column: 1 }, "there's no drawing")
-  }
-
+// The label at `ignored` is read as if its first name weren't defined.
+fn reading_of(
+  grid: Grid,
+  vocabulary: Vocabulary,
+  allows_stars: Bool,
+  ignored: DoubtfulName? = none,
+) -> Reading {
   found = strokes.find(grid)
   layout = Layout(grid, found.strokes)
   var reading = Reading {}
   reading.check_characters(grid, allows_stars)
-  atom_at = reading.add_labels(layout, vocabulary)
+  atom_at = reading.add_labels(layout, vocabulary, ignored)
   reading.end_stage(may_be_prose: true)
   reading.problems.extend(found.problems)
   reading.end_stage()
@@ -151,5 +180,26 @@ pub fn read(lines: [Line], vocabulary: Vocabulary, allows_stars: Bool = false) -
   reading.check_demands(vocabulary)
   reading.check_in_one_piece()
   reading.end_stage()
+  reading
+}
+
+pub fn read(lines: [Line], vocabulary: Vocabulary, allows_stars: Bool = false) -> Molecule {
+  grid = Grid(lines)
+  if grid.marks.is_empty() {
+    fail unreadable(Place { line: lines.first()?.number else 1, column: 1 }, "there's no drawing")
+  }
+
+  // Only the whole drawing shows whether a name matters, since OHCH2CO-H is the same either way.
+  reading = reading_of(grid, vocabulary, allows_stars)
+  for doubtful in reading.doubtful_names {
+    other = reading_of(grid, vocabulary, allows_stars, doubtful) catch _ {
+      fail doubtful.refusal(grid)
+    }
+
+    if not matching.are_same(reading.filled(vocabulary), other.filled(vocabulary)) {
+      fail doubtful.refusal(grid)
+    }
+  }
+
   reading.molecule
 }

@@ -5,6 +5,7 @@
 import ./endpoints { Contact }
 import ./formula { count_of_element }
 import ./hydrogens
+import ./matching
 import ./molecule { Atom, Molecule }
 import ./source { Place, unreadable }
 import ./spelling { Part, spell }
@@ -39,8 +40,10 @@ pub type Rule =
   // A second stroke on Ph mustn't quietly take the place of a hydrogen.
   | as_defined(abbreviation: Text, inner_bonds: Int, open_bonds: Int)
 
-// `atom_at` has the atom that each of the label's characters stands for.
-pub data Label { atom_at: List<Size>, demands: List<Demand> }
+// `atom_at` has the atom that each of the label's characters stands for. `doubtful_name` is a
+// backward name that it starts with, if it's also sound without that, and its atoms are then joined
+// differently.
+pub data Label { atom_at: List<Size> = [], demands: List<Demand> = [], doubtful_name: Text? = none }
 
 // How many atoms of an element a name stands for.
 pub spec fn count_in_name(name: Text, element: Text, vocabulary: Vocabulary) -> Int {
@@ -179,6 +182,47 @@ fn could_be_center(
     .any(valence => if is_sound { valence == bonds } else { valence > 1 })
 }
 
+// Builds the first links of a sound label, with a marker in place of each bond that leaves them.
+fn marked(links: [Link], has_more: Bool, contacts: [Contact], vocabulary: Vocabulary) -> Molecule {
+  var molecule = Molecule(), label = Label {}
+  place = Place { line: 1, column: 1 }
+  var chain = links.map(link => label.add_link(edit molecule, link, place, vocabulary))
+  if has_more { chain.push(molecule.add_atom(Atom { element: "*", place })) }
+  for at in 1..chain.size { molecule.add_bond(chain[at - 1], chain[at], :single) }
+  for x, atom in label.atom_at {
+    for _ in 0..contacts[x].bonds {
+      marker = molecule.add_atom(Atom { element: "*{x}", place })
+      molecule.add_bond(atom, marker, :single)
+    }
+  }
+
+  hydrogens.fill(molecule, vocabulary.valences)
+}
+
+// Whether a sound label has another sound reading without `name`, which joins its atoms otherwise.
+fn depends_on(
+  name: Str,
+  text: Str,
+  links: [Link],
+  contacts: [Contact],
+  vocabulary: Vocabulary,
+) -> Bool {
+  parts = spelling.sound_parts(text, contacts, vocabulary.without(name)) else return false
+  others = links_of(parts, vocabulary) else panic("a sound reading joins its atoms")
+
+  // The readings soon fall into step, and comparing long chains is slow, so the rest is left out.
+  var common = 0
+  while common < min(links.size, others.size)
+      and links[links.size - 1 - common] == others[others.size - 1 - common] {
+    common += 1
+  }
+
+  not matching.are_same(
+    marked(links[..links.size - common], common > 0, contacts, vocabulary),
+    marked(others[..others.size - common], common > 0, contacts, vocabulary),
+  )
+}
+
 // Adds the atoms of a label that starts at `place`, and the bonds inside it. `contacts` has the
 // strokes at each of its characters.
 pub fn add(
@@ -225,7 +269,14 @@ pub fn add(
   may_be_chain = links.size > 1 or parts.any(part => vocabulary.is_compound(part.name))
   has_several_centers =
     links.size > 1 or parts.any(part => vocabulary.abbreviation(part.name) is not none)
-  var label = Label { atom_at: [], demands: [] }, previous: Size? = none
+  var label = Label {}, previous: Size? = none
+  first = parts[0].name
+  if is_sound
+      and vocabulary.abbreviation(first)?.naming == :backward
+      and depends_on(first, text, links, contacts, vocabulary) {
+    label.doubtful_name = first
+  }
+
   for at, link in links {
     invariant every element: Text {
       count_of_element(molecule.atoms, element)

@@ -80,7 +80,7 @@ table Chain | label: Str       | with_dashes: Str {
   hydroxy   | "OHCH2-Cl"       | "HO-CH2-Cl"
   nitrile   | "Me3CNHCH2CN"    | "tBu-NH-CH2-C#N"
   sulfoxide | "CH3SOCH3"       | "Me2S=O"
-  formate   | "OHCOCH3"        | "O=CH-O-CH3"
+  formyl    | "OHCCH2OCH3"     | "O=CH-CH2-O-CH3"
 }
 
 fn is_same(one: Molecule, other: Molecule) -> Bool { matching.compare(one, other) is :same(_) }
@@ -162,9 +162,10 @@ test "a label is reported if its longest names give a reading that no chemist me
 test "a label is reported if it's another sound molecule without its backward name" {
   expect outcome("OHCH2COOH")
     == "1:1: this label is another molecule if OHC isn't a group, so draw it with strokes"
-  expect outcome(each("OHCH2COCH3", "HOOCH2COCH3", "OHCH2CO-CH3")).contains("another molecule")
+  expect outcome(each("OHCH2COCH3", "HOOCH2COCH3", "OHCH2CO-CH3", "OHCOCH3"))
+    .contains("another molecule")
   expect outcome("CH3SOCH3", "CH3SO: CH3-S-O-*").contains("if CH3SO isn't a group")
-  expect outcome("C", "X: OHCH2CO-*").starts_with("1:6: this label is another molecule")
+  expect outcome("C", "X: OHCH2CO-*").starts_with("1:4: this label is another molecule")
 }
 
 test "a backward name stands if the label is unsound without it, or the same molecule" {

@@ -192,6 +192,11 @@ pub fn compare(left: Molecule, right: Molecule) -> Verdict {
   :same(partners)
 }
 
+// Unlike `compare`, this spends no time on how two molecules differ.
+pub fn are_same(left: Molecule, right: Molecule) -> Bool {
+  search(left, right, :everything) is not none
+}
+
 fn difference(left: Molecule, right: Molecule) -> Difference {
   if search(left, right, :all_but_hydrogens) is not none { return :hydrogens }
   if search(left, right, :skeleton) is not none { return :bond_kinds }

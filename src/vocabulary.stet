@@ -33,6 +33,10 @@ pub fn Vocabulary.is_compound(self, name: Str) -> Bool {
   @is_in_capitals(name) or (@abbreviation(name) is not none and capitals > 1)
 }
 
+pub fn Vocabulary.without(self, abbreviation: Str) -> Vocabulary {
+  Vocabulary { ..self, abbreviations: @abbreviations.filter((name, _) => name != abbreviation) }
+}
+
 // Returns the names that can be read at a position in a label, with the longest first. Only a
 // compound one gives way to shorter ones.
 //

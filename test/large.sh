@@ -49,6 +49,22 @@ code=0
 [ "$code" = 4 ]
 expect_line 'overloaded: C at 1:200004 makes 5 bonds, more than 4'
 
+# Each of these is sound with and without its backward name. Comparing the whole of two long chains
+# that are the same would take far too long, and so would reading the drawing again for each label.
+{ printf H3CO; repeat 100000 CH2; echo H; } > same
+"$PROGRAM" same > out
+expect_line 'formula C100001H200004O'
+
+{ repeat 10000 'H3CO  '; echo; repeat 10000 '   |  '; echo; printf '   C'; repeat 9999 '-----C'; echo; } > ethers
+"$PROGRAM" ethers > out
+expect_line 'formula C20000H40002O10000'
+
+{ printf OHCH2CO; repeat 100000 CH2; echo H; } > doubtful
+code=0
+"$PROGRAM" doubtful 2> out || code=$?
+[ "$code" = 3 ]
+expect_line "doubtful:1:1: this label is another molecule if OHC isn't a group, so draw it with strokes"
+
 # Each of sixty rings can be paired in two ways, and every atom of Fused has the same surroundings
 # as its counterpart in Spiro. A search that went back over the rings would never finish.
 cat > groups <<'END'

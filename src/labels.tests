@@ -177,3 +177,13 @@ test "a backward name stands if the label is unsound without it, or the same mol
   expect is_same(drawn(each("OHCH2COH", "OHCH2CO-H")), drawn("HO-CH2-CHO"))
   expect is_same(drawn(each("HOOCH2COOH", "HOOCH2CO-OH")), drawn("HO-O-CH2-COOH"))
 }
+
+test "a chain that's only sound with dashes is reported, and not called overloaded" {
+  expect outcome("F3CH2CO-CH3")
+    == "1:3: its label overloads this C, but would be sound with dashes between its groups"
+  expect outcome(each("CH3H2COH", "F3CH2CNH2", "CH3Me2COH", "CH3CHCNH2COH", "CHOHClCOCH2H2COH"))
+    .contains("would be sound with dashes")
+  expect outcome("C", "X: F3CH2CO-*").starts_with("1:6: its label overloads this C")
+  expect outcome("F3C-H2C-O-CH3") == "C3H5F3O"
+  expect outcome("CH3-H2C-OH") == "C2H6O"
+}

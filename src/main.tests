@@ -576,3 +576,7 @@ test "a label that only has readings which no chemist means is reported" with sc
 test "glycolic acid typed as OHCH2COOH is reported, in a drawing or a job" with scenarios {
   with_tool(() => expect_reported("OHCH2COOH\n"))
 }
+
+test "a chain that's only sound with dashes is reported, in a drawing or a job" with scenarios {
+  with_tool(() => expect_reported(each("F3CH2CO-CH3\n", "CH3H2COH\n")))
+}

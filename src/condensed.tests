@@ -2,7 +2,7 @@
 import random
 import ./abbreviations
 import ./drawing
-import ./helpers { is_same }
+import ./helpers { is_same, outcome }
 import ./hydrogens
 import ./matching
 import ./model
@@ -203,6 +203,60 @@ test "a sound chain that's typed with its hydrogens first is never called overlo
       }
     }
   }
+}
+
+// Middle groups with their pendants on either side, or on both.
+const turned_groups = "CH2 H2C HCH ClHC HClC CHCl Me2C F2C CHCN HN NH MeN O S CO SO SO2 CHOH"
+
+test "a sound chain is never called overloaded, whichever of its dashes are left out" {
+  set_time_limit(120s)
+  vocabulary = abbreviations.standard()
+  var rng = random.new(1), reported = 0
+  for _ in 0..4000 {
+    var text = "{pick(first_groups, edit rng)}"
+    for _ in 0..1 + rng.below(4) {
+      text.add("{pick("- + + +", edit rng)}{pick(turned_groups, edit rng)}")
+    }
+
+    text = "{text}{pick("- + +", edit rng)}{pick(last_groups, edit rng)}".replace("+", "")
+    molecule = read(text, vocabulary) else {
+      reported += 1
+      continue
+    }
+
+    if not hydrogens.overloaded(molecule, vocabulary.valences).is_empty() {
+      panic("flagged: {text}")
+    }
+  }
+
+  expect 1000 < reported < 3500
+}
+
+test "a label with no sound reading is flagged, unless some dashes would make it sound" {
+  set_time_limit(120s)
+  vocabulary = abbreviations.standard()
+  var rng = random.new(1), flagged = 0, reported = 0
+  for _ in 0..3000 {
+    label = pick("CH3 F3C Cl Ph HO CH2 H3CO", edit rng)
+      + [0; 2].map(_ => pick("CH2 CH3 H2C H3C CH Me2C ClHC H NH HN O", edit rng)).join("")
+      + pick("OH O-CH3 NH2 OCH3 Cl SOH", edit rng)
+    text = label.cut('-').0
+    var strokes = List.filled(text.size, 0)
+    strokes[text.size - 1] = Int(text != label)
+    if not model.sound_readings(text, strokes, vocabulary).is_empty() { continue }
+
+    answer = outcome(label)
+    if model.is_sound_with_dashes(text, strokes, vocabulary) {
+      if read(label, vocabulary) is not none { panic("not reported: {label}") }
+      reported += 1
+    } else if answer.contains("sound with dashes") {
+      panic("not flagged: {label}")
+    } else if read(label, vocabulary) is some(molecule) {
+      flagged += Int(not hydrogens.overloaded(molecule, vocabulary.valences).is_empty())
+    }
+  }
+
+  expect flagged > 200 and reported > 100
 }
 
 test "a forward chain with a hydrogen too many has just that atom flagged" {

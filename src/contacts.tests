@@ -109,7 +109,8 @@ test "a label's reading depends on the letters that its strokes touch, and not o
       molecule = built(parts, arms, vocabulary)
       other = model.without_backward_name(readings).map(rival => built(rival, arms, vocabulary))
       if other is none or is_same(other, molecule) { some(molecule) } else { none }
-    } else if model.is_unmeant(label, strokes, vocabulary) {
+    } else if model.is_unmeant(label, strokes, vocabulary)
+        or model.is_sound_with_dashes(label, strokes, vocabulary) {
       none
     } else {
       read(drawings[0], vocabulary)

@@ -90,3 +90,19 @@ pub fn without_backward_name(readings: [List<Part>]) -> List<Part>? {
   if not is_backward(name) { return none }
   readings.first_where(parts => parts[0].name != name)
 }
+
+// Whether there's any way to put dashes in a label that leaves each piece with a sound reading.
+pub fn is_sound_with_dashes(label: Str, strokes: [Int], vocabulary: Vocabulary) -> Bool {
+  if not sound_readings(label, strokes, vocabulary).is_empty() { return true }
+  for dash in 1..label.size {
+    var before = copy strokes[..dash], after = copy strokes[dash..]
+    before[dash - 1] += 1
+    after[0] += 1
+    if not sound_readings(label[..dash], before, vocabulary).is_empty()
+        and is_sound_with_dashes(label[dash..], after, vocabulary) {
+      return true
+    }
+  }
+
+  false
+}

@@ -1,11 +1,10 @@
 # Notes
 
 ## Open questions
-- **Should a backward chain be reported if its overloaded atom has no hydrogens before it?**
-  `F3CH2CO-CH3` and `CH3H2COH` are sound with dashes, so rules 5 and 7 would have them reported. But
-  the owner's rule only reports an atom with hydrogens on both sides, and has any other label with
-  no sound reading flagged as its longest names read. Here that narrower rule is followed, so
-  they're flagged, with exit 4.
+- **Should a word such as `I` or `OK` count as a label beside the lines that `--lines` chooses?**
+  Here it does, since it's made of known names. So `I meant this`, right above `/\OH`, gets the
+  drawing refused, though ordinary prose is meant to change nothing. Letting it pass would also let
+  a real iodine be cut off, against rule 8. A blank line between the two gets around it.
 
 ## Rules that must always hold
 1. I'm told "match" only if both have the same atoms, joined by the same kinds of bond.
@@ -19,6 +18,7 @@
    between its groups, or else it's reported. The one exception is where its letters also spell
    another sound molecule, as in `CH3SOCH3`.
 8. If `--lines` leaves out part of my drawing that a stroke joins to the rest, I get no formula.
+9. A sound straight chain is never called overloaded, with or without its dashes.
 
 ## Other rules
 - No chemistry package's own input format is read as a job.
@@ -40,6 +40,8 @@
   unless it has several centers, or an abbreviation such as `CN` or `MeO`.
 - A label with several centers, such as `CH2CH2OH`, is a straight chain of single bonds, and takes
   each stroke at the atom that it touches. If that leaves an atom short of a bond, it's reported.
+- A label is sound with dashes if each of its groups then makes just a normal number of bonds, with
+  no hydrogens filled in. So `CH3H2COH` is reported, and `CH3H2CNH2CH3` is flagged.
 - An element that can make one bond or more, as after `Hg 1 2` in a valences file, is never a center
   of a label. If it could be a link of the chain, as in `CH3HgCl`, the label is reported.
 - A count is one digit.

@@ -99,10 +99,10 @@ stdin:1:6: this stroke's right endpoint is uncertain: it ends at no atom
 - A label that starts with a backward name, such as `OHC`, `HOOC` or one of your own, is reported if
   it's also sound without that name, and is then another molecule. So `OHCH2COOH` and `OHCOCH3` need
   dashes. `H3COCH3` is the same both ways, and `OHCH2CH2OH` is only sound one way, so they don't.
-- A chain that's typed backward, such as `H3CH2CO-CH3`, isn't read. In a label with several centers,
-  where an abbreviation counts as one, an atom that has hydrogens typed on both sides and would be
-  overloaded is reported, not flagged. If they're only on one side, as in `F3CH2CO-CH3`, it's
-  flagged.
+- A chain that's typed backward, such as `H3CH2CO-CH3`, isn't read. A label with no sound reading is
+  reported, and never flagged, if it would be sound with dashes between its groups, as `CH3H2COH`
+  would. So is a label with several centers, where an abbreviation counts as one, if an atom has
+  hydrogens typed on both sides and would be overloaded. `CH3CH3COCH3` is flagged.
 - Parentheses, charges and a circle inside a ring aren't read, and are reported.
 
 `--lines` is refused if it cuts through a drawing, so that a stroke on one side points at, touches or
@@ -173,8 +173,9 @@ tested.
 - A reading that's taken as sound is sound. With the strokes that were found at its letters, each of
   its names makes a number of bonds that the tables allow.
 - Which split is chosen is only tested, though it can change the formula. That covers finding and
-  using a sound reading, the longest names, backward names, and the limits on counts and hydrogens.
-  It's also only tested that the label's atoms are then joined as its reading says.
+  using a sound reading, the longest names, the readings that are never taken, backward names, and
+  the limits on counts and hydrogens. It's also only tested that the label's atoms are then joined
+  as its reading says, and that one which is doubtful, or only sound with dashes, is reported.
 
 **The rest is only tested.** That includes choosing a drawing's lines, finding its labels and
 strokes, deciding what each stroke joins or that it's uncertain, and reading job files and tables.
@@ -186,7 +187,7 @@ So it's only tested that turning a drawing gives the same molecule. The tests:
 - draw skeletons that double back on themselves, and check for a carbon at each turn of the ink
 - put supplied names such as `MeO` and `COCl` inside longer labels
 - aim strokes at the letters of generated labels from every side, and compare the reading with a
-  trial of every way to split the label
+  trial of every way to split the label, or to put dashes in it
 - compare generated chains with and without their dashes, and the search with one that tries every
   pairing
 

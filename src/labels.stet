@@ -37,6 +37,8 @@ pub type Rule =
   // In a backward chain such as H3CH2CO, the hydrogens after the first atom belong to the next. To
   // call that atom overloaded would be to flag a sound molecule.
   | not_backward
+  // The same goes for any label that would be sound with dashes, such as F3CH2COH.
+  | not_missing_dashes
   // A second stroke on Ph mustn't quietly take the place of a hydrogen.
   | as_defined(abbreviation: Text, inner_bonds: Int, open_bonds: Int)
 
@@ -266,7 +268,10 @@ pub fn add(
     }
   }
 
-  may_be_chain = links.size > 1 or parts.any(part => vocabulary.is_compound(part.name))
+  needs_dashes =
+    not is_sound and parts.size > 1 and spelling.is_sound_with_dashes(text, contacts, vocabulary)
+  may_be_chain =
+    needs_dashes or links.size > 1 or parts.any(part => vocabulary.is_compound(part.name))
   has_several_centers =
     links.size > 1 or parts.any(part => vocabulary.abbreviation(part.name) is not none)
   var label = Label {}, previous: Size? = none
@@ -295,6 +300,8 @@ pub fn add(
 
     if has_several_centers and link.has_hydrogens_on_both_sides() {
       label.demands.push(Demand { atom: center, rule: :not_backward })
+    } else if needs_dashes {
+      label.demands.push(Demand { atom: center, rule: :not_missing_dashes })
     }
   }
 
@@ -311,6 +318,10 @@ pub fn Rule.complaint(self, element: Str, load: Int, vocabulary: Vocabulary) -> 
     :not_backward => {
       if vocabulary.valences.normal(element).any(valence => valence >= load) { return none }
       "the hydrogens on both sides would overload this {element}, so draw the group with strokes"
+    }
+    :not_missing_dashes => {
+      if vocabulary.valences.normal(element).any(valence => valence >= load) { return none }
+      "its label overloads this {element}, but would be sound with dashes between its groups"
     }
     :as_defined(name, inner_bonds, open_bonds) => {
       made = load - inner_bonds

@@ -215,3 +215,59 @@ pub fn sound_parts(label: Str, contacts: [Contact], vocabulary: Vocabulary) -> L
 
   none
 }
+
+// Returns the ways to go on with the first part of a group, whose dash, if any, is in `before`.
+fn Search.start_group(self, before: Progress, part: Part) -> List<Progress> {
+  var ways = List<Progress>()
+  is_pendant = @vocabulary.is_pendant(part.name)
+  has_stray_dash = is_pendant and part.start > 0 and part.keeps_strokes(@vocabulary)
+  if not has_stray_dash and @advance(before, part) is some(after) { ways.push(after) }
+
+  // A pendant can also be a group by itself, as at either end of Cl-H2C-CHO.
+  if is_pendant and part.count == 1 {
+    ways.push(Progress {
+      end: part.end,
+      center: part.name,
+      bonds: before.bonds + @stroke_bonds(part),
+    })
+  }
+
+  ways
+}
+
+// Whether a label would be sound with dashes between its groups. After a dash, as at the start of a
+// label, pendants can come before their center, and a name can be backward.
+pub fn is_sound_with_dashes(label: Str, contacts: [Contact], vocabulary: Vocabulary) -> Bool {
+  require contacts.size == label.size
+
+  search = Search { label, contacts, vocabulary }
+  most_bonds = vocabulary.most_bonds()
+
+  // As in `sound_parts`, nothing is followed twice. The Bool says whether a group starts there.
+  var steps: List<(Progress, Bool)> = [(Progress { end: 0, center: none, bonds: 0 }, true)]
+  var tried = Set<(Progress, Bool)>()
+  while steps.pop() is some((before, starts_group)) {
+    if before.bonds > most_bonds or not tried.add((before, starts_group)) { continue }
+
+    is_at_end = before.end == label.size
+    if before.center is some(center)
+        and vocabulary.is_normal(center, before.bonds + Int(not is_at_end)) {
+      if is_at_end { return true }
+      if not contacts[before.end].is_shared {
+        steps.push((Progress { end: before.end, center: none, bonds: 1 }, true))
+      }
+    }
+
+    for name in vocabulary.written_at(label, before.end, allows_backward: starts_group) {
+      part = part_at(label, before.end, name) else continue
+      if part.has_unclear_count(vocabulary) { continue }
+      if starts_group {
+        for after in search.start_group(before, part) { steps.push((after, false)) }
+      } else if search.advance(before, part) is some(after) {
+        steps.push((after, false))
+      }
+    }
+  }
+
+  false
+}

@@ -37,6 +37,21 @@ pub fn Vocabulary.without(self, abbreviation: Str) -> Vocabulary {
   Vocabulary { ..self, abbreviations: @abbreviations.filter((name, _) => name != abbreviation) }
 }
 
+// Returns every name that's written at a position in a label.
+pub fn Vocabulary.written_at(self, label: Str, start: Size, allows_backward: Bool) -> List<Text> {
+  claim every name in result { @knows(name) and appears_at(label, name, start) }
+
+  rest = label[start..]
+  var names = @valences.elements().filter(name => rest.starts_with(name))
+  for name, group in @abbreviations {
+    if rest.starts_with(name) and (allows_backward or group.naming != :backward) {
+      names.push_unique(name)
+    }
+  }
+
+  names
+}
+
 // Returns the names that can be read at a position in a label, with the longest first. Only a
 // compound one gives way to shorter ones.
 //
@@ -45,14 +60,7 @@ pub fn Vocabulary.without(self, abbreviation: Str) -> Vocabulary {
 pub fn Vocabulary.names_at(self, label: Str, start: Size) -> List<Text> {
   claim every name in result { @knows(name) and appears_at(label, name, start) }
 
-  rest = label[start..]
-  var names = @valences.elements().filter(name => rest.starts_with(name))
-  for name, group in @abbreviations {
-    if rest.starts_with(name) and (start == 0 or group.naming != :backward) {
-      names.push_unique(name)
-    }
-  }
-
+  var names = @written_at(label, start, allows_backward: start == 0)
   names.sort_by(name => -name.size)
   longest = names.first() else return []
   if not @is_compound(longest) { return [longest] }

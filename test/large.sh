@@ -49,6 +49,13 @@ code=0
 [ "$code" = 4 ]
 expect_line 'overloaded: C at 1:200004 makes 5 bonds, more than 4'
 
+# This is only sound with dashes, which could go in many places.
+{ printf CH3; repeat 100000 SO; echo CH2H2COH; } > dashless
+code=0
+"$PROGRAM" dashless 2> out || code=$?
+[ "$code" = 3 ]
+expect_line 'dashless:1:200004: its label overloads this C, but would be sound with dashes between its groups'
+
 # Each of these is sound with and without its backward name. Comparing the whole of two long chains
 # that are the same would take far too long, and so would reading the drawing again for each label.
 { printf H3CO; repeat 100000 CH2; echo H; } > same

@@ -41,7 +41,7 @@
 - A label with several centers, such as `CH2CH2OH`, is a straight chain of single bonds, and takes
   each stroke at the atom that it touches. If that leaves an atom short of a bond, it's reported.
 - A label is sound with dashes if each of its groups then makes just a normal number of bonds, with
-  no hydrogens filled in. So `CH3H2COH` is reported, and `CH3H2CNH2CH3` is flagged.
+  no hydrogens filled in. So `CH3H2COH` is reported, and `CH3HCOH` is flagged.
 - An element that can make one bond or more, as after `Hg 1 2` in a valences file, is never a center
   of a label. If it could be a link of the chain, as in `CH3HgCl`, the label is reported.
 - A count is one digit.

@@ -105,11 +105,11 @@ stdin:1:6: this stroke's right endpoint is uncertain: it ends at no atom
   hydrogens typed on both sides and would be overloaded. `CH3CH3COCH3` is flagged.
 - Parentheses, charges and a circle inside a ring aren't read, and are reported.
 
-`--lines` is refused if it cuts through a drawing, so that a stroke on one side points at, touches or
-makes a corner with a stroke or a label on the other. Outside the chosen lines, words that aren't
+`--lines` is refused if it cuts through a drawing, so that a stroke on one side points at, touches
+or makes a corner with a stroke or a label on the other. Outside the chosen lines, words that aren't
 made of known names don't count, nor do lines that are quoted differently. So prose can lie right
-beside a drawing, unless a stroke reaches a word such as `I` or `OK`. And it goes unnoticed if all
-that's left out is a misspelled label.
+beside a drawing, unless a stroke reaches a word such as `I` or `OK`, or a dash that doesn't link
+two words. And it goes unnoticed if all that's left out is a misspelled label.
 
 ## Job files
 A job's structure is an atom-and-bond list like the one above, or a drawing. It's the whole file,

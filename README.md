@@ -71,8 +71,8 @@ stdin:1:6: this stroke's right endpoint is uncertain: it ends at no atom
   /\OH     /  \     |  ||
            \__/      \\/
   ```
-- Free ends that point at one blank make a corner there, as in `\ /`. **That can close a ring**, with
-  no warning. The first of these is cyclopentane, and not a bent hexane. The second is two rings:
+- Free ends that point at one blank make a corner there, as in `\ /`. **That can close a ring**,
+  with no warning. The first here is cyclopentane, and not a bent hexane. The second is two rings:
 
   ```text
    / \      / \ / \

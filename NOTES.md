@@ -1,13 +1,14 @@
 # Notes
 
 ## Open questions
-- **Should a word such as `I` or `OK` count as a label beside the lines that `--lines` chooses?**
-  Here it does, since it's made of known names. So `I meant this`, right above `/\OH`, gets the
-  drawing refused, though ordinary prose is meant to change nothing. Letting it pass would also let
-  a real iodine be cut off, against rule 8. A blank line between the two gets around it.
+- **Should more kinds of damaged atom line be reported at the ends of a run of coordinates?** One
+  such as `H x1 0 0` doesn't begin with a symbol and a number, or end with three numbers, so it's
+  passed over. Unless the first line gives a count, the job then seems to lack that atom, and could
+  match a drawing that lacks it too. Reporting it would also refuse some titles.
 
 ## Rules that must always hold
 1. I'm told "match" only if both have the same atoms, joined by the same kinds of bond.
+   Coordinates have any kinds that give every atom a normal number of bonds.
 2. Rotating or rearranging my drawing never changes its formula or its match.
 3. A stroke with an uncertain endpoint is reported, and I get no formula or match from a guess.
 4. Each atom gets just the hydrogens that bring it up to a normal number of bonds, and nothing that
@@ -19,13 +20,16 @@
    another sound molecule, as in `CH3SOCH3`.
 8. If `--lines` leaves out part of my drawing that a stroke joins to the rest, I get no formula.
 9. A sound straight chain is never called overloaded, with or without its dashes.
+10. Coordinates match only if every atom in them pairs off with one of mine, with the same element
+    and joins.
+11. An uncertain distance is reported, and I get no verdict from a guess.
+12. Reordering the coordinate lines never changes whether they match.
 
 ## Other rules
-- No chemistry package's own input format is read as a job.
 - A stroke's free end is a carbon only if the stroke starts at an unlabeled corner and nothing lies
   near its end, as in `/\OH`. The dash in `CH3-O-` is reported.
 - The two ways to place a ring's double bonds are different bonds, so the two drawings of
-  ortho-xylene don't match.
+  ortho-xylene don't match each other. Both match its coordinates.
 - A formula is in Hill order: C, H and then the rest by alphabet, or all by alphabet if there's no
   C.
 - A drawing is one molecule. A piece that no stroke joins to the rest is reported.
@@ -61,15 +65,29 @@
 - A stroke at a one-bond group in capitals inside a longer label, as in `OCN-`, is reported, unless
   the label is sound with those capitals as elements.
 - Hydrogen always makes one bond, and a valences file can't change that.
-- In a list or a valences file, `#` starts a comment. In an abbreviations file, it only does so at
-  the start of a line.
+- In a list, a valences file or a radii file, `#` starts a comment. In an abbreviations file, it
+  only does so at the start of a line.
 - An atom in a job's list may have any word for a name. Its element needn't be in the table, and is
   then never flagged.
 - Quoting is left out only if every line of the drawing has the same marks, followed by a space.
 - Outside the lines that `--lines` chooses, a word includes its apostrophes and accented letters, so
   `I'm` isn't iodine. Punctuation doesn't count there, nor do strokes that only link two words of
   prose, as in `well-known`, `and/or` or `yes - no`. Any other stroke does, as in `--lines`.
+- Words made of known names, such as `I` and `OK`, count as labels beside those lines, since a real
+  iodine could otherwise be cut off.
 - Tabs stop every eight columns. In every file, no-break spaces, long dashes and subscript digits
   count as plain ones. A reported column counts the characters of the line as it is in the file.
 - Problems are reported in stages: labels, then strokes, then the whole. Mending one stage's may
   bring up the next one's. A cut by `--lines` comes before them all.
+- A blank line, or one with only a comment, ends a run of coordinate lines.
+- Beside the run, a symbol and three words that each start as a number does are reported too, as in
+  `H 0,96 0 0` or `H 9.6D-1 0 0`.
+- If a job has a `structure` block, coordinates outside it are passed over, and the count of atoms
+  is the block's first line. A title that's just `structure` is a title if no `end` line follows.
+- A number that's halfway between two millionths is rounded away from zero. A coordinate of 1e30
+  ångströms or more is reported.
+- A radii file spells an element as a valences file does, and lists it once. A radius is above zero
+  and under 1e12 ångströms.
+- Problems with coordinates come in stages too: lines, then radii, then distances, then pieces. A
+  line is reported for just the first earlier atom whose distance from it is in doubt.
+- An atom with no neighbors is described as `joined to nothing`.

@@ -1,10 +1,18 @@
-// Reads the structure in a user's job file.
+// Reads the structure in a user's job file, and compares a drawing with it.
+import ./coordinates
 import ./drawing
 import ./hydrogens
+import ./joins
 import ./listing
+import ./matching { Verdict }
 import ./molecule { Molecule }
+import ./radii { Radii }
 import ./source { Line, unreadable }
+import ./valences { Valences }
 import ./vocabulary { Vocabulary }
+
+// Coordinates show no kinds of bond, so their molecule has a single bond for each join.
+pub data Job { molecule: Molecule, is_coordinates: Bool = false }
 
 // Returns the lines between `structure` and `end`, or all of them if there's no such block.
 fn structure_lines(lines: [Line]) -> [Line] {
@@ -14,8 +22,12 @@ fn structure_lines(lines: [Line]) -> [Line] {
     fail unreadable(second.start(), "a job file has only one structure")
   }
 
-  size = rest.find_where(line => line.words() is ["end"])
-    else fail unreadable(lines[start].start(), "this structure has no end line")
+  size = rest.find_where(line => line.words() is ["end"]) else {
+    // The word may just be an XYZ file's title.
+    if start == 1 and coordinates.have_title(lines) and coordinates.are_in(rest) { return lines }
+    fail unreadable(lines[start].start(), "this structure has no end line")
+  }
+
   if size == 0 {
     fail unreadable(lines[start].start(), "this structure is empty")
   }
@@ -23,9 +35,24 @@ fn structure_lines(lines: [Line]) -> [Line] {
   rest[..size]
 }
 
-// A list is taken as it stands. Filling it in would hide a hydrogen that the job has left out.
-pub fn read(lines: [Line], vocabulary: Vocabulary) -> Molecule {
+// Only a drawing is filled in. Elsewhere, that would hide a hydrogen that the job has left out.
+pub fn read(lines: [Line], vocabulary: Vocabulary, radii: Radii) -> Job {
   structure = structure_lines(lines)
-  if listing.is_listing(structure) { return listing.read(structure) }
-  hydrogens.fill(drawing.read(structure, vocabulary), vocabulary.valences)
+  if coordinates.are_in(structure) {
+    sites = coordinates.read(structure)
+    return Job { molecule: joins.molecule_of(sites, radii), is_coordinates: true }
+  }
+
+  if listing.is_listing(structure) { return Job { molecule: listing.read(structure) } }
+  Job { molecule: hydrogens.fill(drawing.read(structure, vocabulary), vocabulary.valences) }
+}
+
+// `drawn` already has its hydrogens, so unless it's overloaded, its kinds of bond give every atom a
+// normal number of bonds. Coordinates with the same joins can then have those kinds too.
+pub fn Job.compare(self, drawn: Molecule, valences: Valences) -> Verdict {
+  if not @is_coordinates { return matching.compare(drawn, @molecule) }
+
+  verdict = matching.compare_joins(drawn, @molecule)
+  is_sound = hydrogens.overloaded(drawn, valences).is_empty()
+  if verdict is :same(_) and not is_sound { :different(:bond_kinds) } else { verdict }
 }

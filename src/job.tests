@@ -5,15 +5,15 @@ import ./report
 
 // Returns the formula of the job's structure, or else its first problem.
 fn outcome(text: Str) -> Text {
-  molecule = read(source.lines(text), abbreviations.standard()) catch bad {
+  found = read(source.lines(text), abbreviations.standard(), Radii.standard()) catch bad {
     return "{bad.problems[0].place.line}: {bad.problems[0].message}"
   }
 
-  formula.of(molecule.atoms)
+  formula.of(found.molecule.atoms)
 }
 
-test "the structure is a list or a drawing, alone or among the job's other lines" {
-  structure = each("HCl", "bond h cl single  # acid\n\natom h H\natom cl Cl")
+test "the structure is a list, a drawing or coordinates, alone or among the job's other lines" {
+  structure = each("HCl", "bond h cl single  # acid\n\natom h H\natom cl Cl", "H 0 0 0\nCl 1.3 0 0")
   expect outcome(structure) == "ClH"
   expect outcome("queue short\nstructure\n{structure}\nend\nhours 2\nend\n") == "ClH"
 }
@@ -25,7 +25,8 @@ test "a list gets no hydrogens, and may have elements that aren't in the table" 
 test "the command's own output is a job file for the same molecule" {
   molecule = drawn("Ph-C#C-CHO")
   vocabulary = abbreviations.standard()
-  back = read(source.lines(report.on(molecule, none, vocabulary.valences).text), vocabulary)
+  output = report.on(molecule, none, vocabulary.valences).text
+  back = read(source.lines(output), vocabulary, Radii.standard()).molecule
   expect back.atoms.map(atom => atom.element) == molecule.atoms.map(atom => atom.element)
   expect Set.of(back.bonds) == Set.of(molecule.bonds)
 }
@@ -39,6 +40,18 @@ test "a broken block is refused" {
   expect outcome("x\nstructure\nend") == "2: this structure is empty"
   expect outcome("structure\nC\nend\nstructure\nN\nend") == "4: a job file has only one structure"
   expect outcome("") == "1: there's no drawing"
+}
+
+test "coordinates outside a block are passed over, and a block can have its own count" {
+  expect outcome("C 0 0 0\nstructure\n{each("HCl", "H 0 0 0\nCl 1.3 0 0")}\nend\nC 1 0 0") == "ClH"
+  expect outcome("7\nstructure\n1\nN 0 0 0\nC 0 0 0\nend") == "C"
+  expect outcome("x\nstructure\n2\n\nC 0 0 0\nend").starts_with("3: this isn't the count")
+}
+
+test "a title isn't taken for the start of a block or a list" {
+  expect outcome("1\n{each("structure", "end", "atom 1 N")}\nC 0 0 0") == "C"
+  expect outcome(each("1\nstructure\nC", "x\nstructure\nC 0 0 0"))
+    == "2: this structure has no end line"
 }
 
 test "no line of a list is passed over" {
@@ -73,12 +86,16 @@ table Scrap  | text: Str {
   accent     | "é"
   name       | "X:"
   star       | "*"
+  site       | "\nC 0 0 "
+  exponent   | "e"
 }
 
 test "no file makes a reader panic" (scraps: List<Scrap>, tail: Text?) {
   lines = source.lines(scraps.map(scrap => scrap.text).join("") + (tail else ""))
   var vocabulary = abbreviations.standard()
-  _ = read(lines, vocabulary) catch _ {}
+  var supplied = Radii.standard()
+  supplied.read(lines) catch _ {}
+  _ = read(lines, vocabulary, supplied) catch _ {}
   abbreviations.define(edit vocabulary, lines) catch _ {}
   vocabulary.valences.read(lines) catch _ {}
 }

@@ -6,8 +6,9 @@ import ./abbreviations
 import ./drawing
 import ./excerpt
 import ./hydrogens
-import ./job
+import ./job { Job }
 import ./molecule { Molecule }
+import ./radii { Radii }
 import ./report { Outcome, Report }
 import ./source { Line, LineRange, Problem, Unreadable }
 
@@ -19,6 +20,7 @@ data Options {
   lines: LineRange?,         // read only these lines of DRAWING, as in 5-9
   abbreviations: cli.File?,  // add to the abbreviations that labels can use
   valences: cli.File?,       // add to the table of how many bonds each element makes
+  radii: cli.File?,          // add to the table of radii, which join a job's coordinates
 }
 
 Options is cli.Cli {
@@ -26,7 +28,8 @@ Options is cli.Cli {
   job as "--job FILE",
   lines as "--lines FIRST-LAST",
   abbreviations as "--abbreviations FILE",
-  valences as "--valences FILE"
+  valences as "--valences FILE",
+  radii as "--radii FILE"
 }
 
 data BadFile { name: Text, problems: List<Problem>, advice: Text }
@@ -56,7 +59,7 @@ fn run(options: Options) -> Report {
   }
 
   claim before report.on(_, expected, _) {
-    expected is none or any read_file<Molecule>(file, _, _) returned listed {
+    expected is none or any read_file<Job>(file, _, _) returned listed {
       identical(file, options.job) and identical(expected, some(listed))
     }
   }
@@ -73,6 +76,9 @@ fn run(options: Options) -> Report {
     read_file(file, lines => abbreviations.define(edit vocabulary, lines))
   }
 
+  var known_radii = Radii.standard()
+  if options.radii is some(file) { read_file(file, lines => known_radii.read(lines)) }
+
   drawn = read_file(options.drawing, if_prose: "choose the drawing's lines with --lines", lines => {
     chosen = if options.lines is some(range) { excerpt.of(lines, range, vocabulary) } else { lines }
     drawing.read(chosen, vocabulary)
@@ -80,7 +86,7 @@ fn run(options: Options) -> Report {
 
   expected = options.job.map(file => {
     if_prose = "put the drawing between a `structure` line and an `end` line"
-    read_file(file, if_prose, lines => job.read(lines, vocabulary))
+    read_file(file, if_prose, lines => job.read(lines, vocabulary, known_radii))
   })
 
   report.on(hydrogens.fill(drawn, vocabulary.valences), expected, vocabulary.valences)

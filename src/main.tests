@@ -580,3 +580,147 @@ test "glycolic acid typed as OHCH2COOH is reported, in a drawing or a job" with 
 test "a chain that's only sound with dashes is reported, in a drawing or a job" with scenarios {
   with_tool(() => expect_reported(each("F3CH2CO-CH3\n", "CH3H2COH\n")))
 }
+
+const ethanol = """
+  C   1.1879  -0.3829   0.0000
+  C   0.0000   0.5526   0.0000
+  O  -1.1867  -0.2472   0.0000
+  H  -1.9237   0.3850   0.0000
+  H   2.0985   0.2306   0.0000
+  H   1.1184  -1.0093   0.8869
+  H   1.1184  -1.0093  -0.8869
+  H  -0.0227   1.1812   0.8852
+  H  -0.0227   1.1812  -0.8852
+
+  """
+
+fn gaussian_job(atoms: Str) -> Text {
+  "%chk=ethanol.chk\n#p B3LYP/6-31G(d) opt\n\nbond lengths of ethanol\n\n0 1\n{atoms}\n"
+}
+
+// Expects the drawing's own report, and then the job's formula, the note and the lines in `ending`.
+fn expect_compared(drawing: Str, job: Str, exit_code: u8, job_formula: Str, ending: [Str]) {
+  write_file("job", job)
+  stdout = run_command("", input: drawing).stdout
+    + "job formula {job_formula}\n"
+    + "note on the job: kinds of bond are taken from the valences\n"
+    + ending.join("\n")
+    + "\n"
+  expect run_command("--job job", input: drawing) == CommandResult { exit_code, stdout }
+}
+
+test "a drawing matches the coordinates in a Gaussian, XYZ or ORCA job" with scenarios {
+  job = each(gaussian_job(ethanol), "9\n\n{ethanol}", "! Opt\n* xyz 0 1\n{ethanol}*\n")
+  with_tool(() => expect_compared("CH3CH2OH\n", job, 0, "C2H6O", ["match: yes"]))
+}
+
+test "both ways to place a ring's double bonds match its coordinates" with scenarios {
+  job = """
+    12
+    E -1151.4 0 1
+    C1     1.3950   0.0000  0.0e+00
+    C2     0.6975   1.2081  0.0e+00
+    C3    -0.6975   1.2081  0.0e+00
+    C4    -1.3950   0.0000  0.0e+00
+    C5    -0.6975  -1.2081  0.0e+00
+    C6     0.6975  -1.2081  0.0e+00
+    CL1    3.1300   0.0000  0.0e+00
+    cl2    1.5650   2.7107  0.0e+00
+    H     -1.2400   2.1477  0.0e+00
+    H     -2.4800   0.0000  0.0e+00
+    H     -1.2400  -2.1477  0.0e+00
+    H      1.2400  -2.1477  0.0e+00
+
+    """
+  ring = each(
+    "    Cl\n    |\n   / \\\\__Cl\n  ||  |\n   \\ //\n",
+    "C-C=C-Cl\n||  |\nC-C=C-Cl",
+    "C=C-C-Cl\n|   ||\nC=C-C-Cl",
+  )
+  with_tool(() => expect_compared(ring, job, 0, "C6H4Cl2", ["match: yes"]))
+}
+
+test "an overloaded drawing doesn't match coordinates with the same joins" with scenarios {
+  job = """
+    queue short
+    structure
+    C 0 0 0.765
+    C 0 0 -0.765
+    H 1.019 0 1.158
+    H -0.5095 0.8825 1.158
+    H -0.5095 -0.8825 1.158
+    H -1.019 0 -1.158
+    H 0.5095 0.8825 -1.158
+    H 0.5095 -0.8825 -1.158
+    end
+
+    """
+  with_tool(() => {
+    expect_compared("H3C=CH3\n", job, 1, "C2H6", [
+      "match: no, the skeleton is the same, but the kinds of bond differ",
+    ])
+  })
+}
+
+test "each join counts as one bond toward an overload in the job" with scenarios {
+  with_tool(() => {
+    expect_compared("H3O", "H 1 0 0\nO 0 0 0\nH 0 1 0\nH 0 0 1", 1, "H3O", [
+      "overloaded in the job: O at 2:1 makes 3 bonds, more than 2",
+      "match: no, the skeleton is the same, but the kinds of bond differ",
+    ])
+  })
+}
+
+test "the user's radii are used, and a problem in them names their file" with scenarios {
+  with_tool(() => {
+    write_file("job", "Cl -2.54 0 0\nHg 0.1 0 0  # the center\nCl 2.35 0 0\n")
+    write_file("valences", "Hg 2\n")
+    write_file("radii", "Hg 1.32\n")
+    write_file("bad", "Hg 1.32\nHg 1.4\n")
+    (command, input) = ("--job job --valences valences", "Cl-Hg-Cl\n")
+    stdout = """
+      formula Cl2Hg
+      structure
+        atom 1 Cl  # at 1:1
+        atom 2 Hg  # at 1:4
+        atom 3 Cl  # at 1:7
+        bond 1 2 single
+        bond 2 3 single
+      end
+      job formula Cl2Hg
+      note on the job: kinds of bond are taken from the valences
+      match: yes
+
+      """
+    expect run_command("{command} --radii radii", input: input) == CommandResult { stdout }
+    expect run_command("{command} --radii bad", input: input)
+      == CommandResult { exit_code: 3, stderr: "bad:2:1: Hg is listed twice\n" }
+    stderr = "job:2:1: Hg has no radius, so give it one with --radii\n"
+    expect run_command(command, input: input) == CommandResult { exit_code: 3, stderr }
+  })
+}
+
+test "coordinates that are in doubt give no formula or verdict" with scenarios {
+  (drawing, job, problem) = each(
+    (
+      "H2O\n",
+      "O 0 0 0\nH 0.96 0 0\nH 0 1.35 0\n",
+      "3:1: this H is 1.350 Å from the O on line 1, so it's uncertain whether they're joined",
+    ),
+    (
+      "H2O\n",
+      "O 0 0 0\nH 1.81 0 0\nH 0 1.81 0\n",
+      "2:1: nothing joins this to the piece at 1:1. Is the job in ångströms?",
+    ),
+    (
+      "CH3CH2OH\n",
+      gaussian_job(ethanol.replace("1.1812  -", "1,1812  -")),
+      "15:1: this line is beside the coordinates, but isn't just a symbol and three numbers",
+    ),
+  )
+  with_tool(() => {
+    write_file("job", job)
+    expect run_command("--job job", input: drawing)
+      == CommandResult { exit_code: 3, stderr: "job:{problem}\n" }
+  })
+}

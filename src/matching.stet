@@ -192,6 +192,11 @@ pub fn compare(left: Molecule, right: Molecule) -> Verdict {
   :same(partners)
 }
 
+// Compares which atoms are joined, whatever the kinds of bond.
+pub fn compare_joins(left: Molecule, right: Molecule) -> Verdict {
+  compare(left.with_single_bonds(), right.with_single_bonds())
+}
+
 // Unlike `compare`, this spends no time on how two molecules differ.
 pub fn are_same(left: Molecule, right: Molecule) -> Bool {
   search(left, right, :everything) is not none

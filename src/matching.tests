@@ -56,3 +56,11 @@ test "the check refuses a wrong pairing" {
   expect not confirms(left, right, [2, 1]) and not confirms(left, right, [3, 1, 0])
   expect not confirms(left, drawn("O=N=Cl"), [2, 1, 0])
 }
+
+test "a comparison of joins pays no attention to the kinds of bond" {
+  expect compare_joins(drawn("HS#SH"), drawn("HS-SH")) is :same(_)
+  expect compare_joins(drawn("C=C-O"), drawn("C-C=O")) == :different(:hydrogens)
+  expect compare_joins(drawn("C-C"), drawn("C=C")) == :different(:hydrogens)
+  expect compare_joins(drawn("C-C-O"), drawn("C-O-C")) == :different(:arrangement)
+  expect compare_joins(drawn("C-C-O"), drawn("C-C-N")) == :different(:atoms)
+}

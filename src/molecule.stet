@@ -38,6 +38,10 @@ pub fn Molecule.add_all(edit self, other: Molecule, place: Place) -> Size {
   start
 }
 
+pub fn Molecule.with_single_bonds(self) -> Molecule {
+  Molecule { atoms: @atoms, bonds: @bonds.map(bond => Bond { ..bond, kind: :single }) }
+}
+
 pub fn Bond.between(one: Size, other: Size, kind: BondKind) -> Bond {
   Bond { low: min(one, other), high: max(one, other), kind }
 }

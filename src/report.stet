@@ -1,6 +1,7 @@
 // What the command says about a molecule.
 import ./formula
 import ./hydrogens { is_overloaded }
+import ./job { Job }
 import ./listing
 import ./matching { Verdict }
 import ./molecule { Molecule, load_of }
@@ -92,12 +93,16 @@ spec fn verdict_line(verdict: Verdict) -> [u8] {
   }
 }
 
+const kinds_note = "note on the job: kinds of bond are taken from the valences\n"
+
 // `molecule` already has its hydrogens.
-pub fn on(molecule: Molecule, job: Molecule?, valences: Valences) -> Report {
+pub fn on(molecule: Molecule, job: Job?, valences: Valences) -> Report {
   claim (result.outcome == :mismatch)
-    == (job is some(expected) and matching.compare(molecule, expected) is :different(_))
-  claim (result.outcome == :mismatch)
-    == (job is some(expected) and not matching.can_match(molecule, expected))
+    == (job is some(expected) and expected.compare(molecule, valences) is :different(_))
+  claim if job is some(expected) and not expected.is_coordinates {
+    (result.outcome == :mismatch) == (not matching.can_match(molecule, expected.molecule))
+  }
+
   claim if result.outcome == :fine { hydrogens.overloaded(molecule, valences).is_empty() }
   claim if result.outcome != :mismatch {
     is_sound = every at, _ in molecule.atoms { not is_overloaded(molecule, at, valences) }
@@ -114,11 +119,12 @@ pub fn on(molecule: Molecule, job: Molecule?, valences: Valences) -> Report {
       + flag_lines("overloaded", molecule, valences)
       + if job is some(expected) {
         "job formula "
-          + formula.of(expected.atoms).bytes
+          + formula.of(expected.molecule.atoms).bytes
           + "\n"
-          + short_label_notes("note on the job", expected).bytes
-          + flag_lines("overloaded in the job", expected, valences)
-          + verdict_line(matching.compare(molecule, expected))
+          + (if expected.is_coordinates { kinds_note.bytes } else { [] })
+          + short_label_notes("note on the job", expected.molecule).bytes
+          + flag_lines("overloaded in the job", expected.molecule, valences)
+          + verdict_line(expected.compare(molecule, valences))
       } else {
         []
       }
@@ -129,10 +135,11 @@ pub fn on(molecule: Molecule, job: Molecule?, valences: Valences) -> Report {
   text.add(flags)
 
   if job is some(expected) {
-    text.add("job formula {formula.of(expected.atoms)}\n")
-    text.add(short_label_notes("note on the job", expected))
-    text.add(overload_flags("overloaded in the job", expected, valences))
-    if matching.compare(molecule, expected) is :different(difference) {
+    text.add("job formula {formula.of(expected.molecule.atoms)}\n")
+    if expected.is_coordinates { text.add(kinds_note) }
+    text.add(short_label_notes("note on the job", expected.molecule))
+    text.add(overload_flags("overloaded in the job", expected.molecule, valences))
+    if expected.compare(molecule, valences) is :different(difference) {
       return Report { text: "{text}match: no, {difference.message}\n", outcome: :mismatch }
     }
 

@@ -662,6 +662,50 @@ test "an overloaded drawing doesn't match coordinates with the same joins" with 
   })
 }
 
+test "a hydrogen that the coordinates have lost is pointed out" with scenarios {
+  atoms = ethanol.replace("H   2.0985   0.2306   0.0000\n", "")
+  with_tool(() => {
+    expect_compared("CH3-CH2-OH\n", "! B3LYP def2-SVP Opt\n* xyz 0 1\n{atoms}*\n", 1, "C2H5O", [
+      "more in the drawing: C joined to C H H H, at 1:1",
+      "more in the job: C joined to C H H, at 3:1",
+      "match: no, only the hydrogens differ",
+    ])
+  })
+}
+
+test "the atoms that are joined differently in an isomer are pointed out" with scenarios {
+  with_tool(() => {
+    expect_compared("CH3-O-CH3\n", "9\n\n{ethanol}", 1, "C2H6O", [
+      "more in the drawing: C joined to H H H O, at 1:1 1:7",
+      "more in the drawing: O joined to C C, at 1:5",
+      "more in the job: C joined to C H H H, at 3:1",
+      "more in the job: C joined to C H H O, at 4:1",
+      "more in the job: O joined to C H, at 5:1",
+      "match: no, the same atoms are joined differently",
+    ])
+  })
+}
+
+test "where to look comes after the job's overloaded atoms" with scenarios {
+  with_tool(() => {
+    expect_compared("HF", "F 0 0 0\nH 1.1 0 0\nF 2.2 0 0", 1, "F2H", [
+      "overloaded in the job: H at 2:1 makes 2 bonds, more than 1",
+      "more in the job: F joined to H, at 1:1 3:1",
+      "match: no, the atoms differ",
+    ])
+  })
+}
+
+test "a lone atom in the job is joined to nothing" with scenarios {
+  with_tool(() => {
+    expect_compared("H2O", "O 0 0 0", 1, "O", [
+      "more in the drawing: O joined to H H, at 1:3",
+      "more in the job: O joined to nothing, at 1:1",
+      "match: no, only the hydrogens differ",
+    ])
+  })
+}
+
 test "each join counts as one bond toward an overload in the job" with scenarios {
   with_tool(() => {
     expect_compared("H3O", "H 1 0 0\nO 0 0 0\nH 0 1 0\nH 0 0 1", 1, "H3O", [

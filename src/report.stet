@@ -5,6 +5,7 @@ import ./job { Job }
 import ./listing
 import ./matching { Verdict }
 import ./molecule { Molecule, load_of }
+import ./neighbors { where_to_look }
 import ./source { place_text }
 import ./valences { Valences }
 
@@ -124,6 +125,11 @@ pub fn on(molecule: Molecule, job: Job?, valences: Valences) -> Report {
           + (if expected.is_coordinates { kinds_note.bytes } else { [] })
           + short_label_notes("note on the job", expected.molecule).bytes
           + flag_lines("overloaded in the job", expected.molecule, valences)
+          + (if expected.is_coordinates and result.outcome == :mismatch {
+            where_to_look(molecule, expected.molecule).bytes
+          } else {
+            []
+          })
           + verdict_line(expected.compare(molecule, valences))
       } else {
         []
@@ -140,6 +146,7 @@ pub fn on(molecule: Molecule, job: Job?, valences: Valences) -> Report {
     text.add(short_label_notes("note on the job", expected.molecule))
     text.add(overload_flags("overloaded in the job", expected.molecule, valences))
     if expected.compare(molecule, valences) is :different(difference) {
+      if expected.is_coordinates { text.add(where_to_look(molecule, expected.molecule)) }
       return Report { text: "{text}match: no, {difference.message}\n", outcome: :mismatch }
     }
 

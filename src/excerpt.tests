@@ -31,6 +31,10 @@ test "a stroke or a label still counts if it has prose beside it" {
   expect problems("{above}\n    /  \\\n    \\__/", 2, 3) != ""
 }
 
+test "a word of prose counts if it's made of known names" {
+  expect problems("{each("I meant this", " OK then")}\n/\\OH", 2, 2) != ""
+}
+
 test "strands that are too uneven to make a stroke still count" {
   expect problems(each("||\n|\nC", "\n||||\n C"), 3, 3) != ""
 }

@@ -6,6 +6,7 @@
 // that have no bearing on each other, so a wrong guess in one never undoes the work on another.
 part proofs/pairing
 
+import ./depths
 import ./graphs { Graph, can_pair, has_edge, is_pairing }
 import ./pieces { Piece, are_adjacent, is_piece, is_split, pieces_of }
 import ./refining { is_mirrored, refined }
@@ -176,6 +177,10 @@ fn by_guessing(left: Graph, right: Graph) -> List<Size>? {
       not is_pairing(left, right, partners)
         or every tried in 0..at { partners[node] != guesses[tried] }
     }
+
+    // Refining may have to go all around a large ring to refute a guess, and depths are far
+    // quicker. The first guess is usually right, so it's spared the cost.
+    if at > 0 and not depths.are_alike(left, node, right, guess) { continue }
 
     guessed = singling_out(right, guess)
     if find(marked, guessed) is some(partners) { return partners }

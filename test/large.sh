@@ -102,3 +102,55 @@ code=0
 "$PROGRAM" fused --job spiro --abbreviations groups > out || code=$?
 [ "$code" = 1 ]
 expect_line 'match: no, the same atoms are joined differently'
+
+# Compares a drawing with the coordinates in the file job, and checks the exit code.
+expect_with_job() {
+  code=0
+  timeout 60 "$PROGRAM" "$1" --job job > out 2>&1 || code=$?
+  [ "$code" = "$2" ] || { echo "$1: expected exit code $2, but got $code: $(tail -1 out)"; exit 1; }
+}
+
+# A chain with hydrogens only at its ends is the longest that 3,000 atoms can make.
+{ repeat 2997 'S-'; echo S; } > sulfane
+awk 'BEGIN { for (at = 0; at < 2998; at++) print "S", 2 * at, 0, 0; print "H -1 0 0\nH 5995 0 0" }' > chain
+sort chain > job
+expect_with_job sulfane 0
+expect_line 'formula H2S2998'
+
+sed '$d' chain > job
+expect_with_job sulfane 1
+expect_line 'more in the job: S joined to S, at 2998:1'
+expect_line 'match: no, only the hydrogens differ'
+
+# Each of the four million pairs is too close, but each line is only reported once.
+repeat 3000 'C 0 0 0\n' > job
+expect_with_job sulfane 3
+[ "$(wc -l < out)" -eq 2999 ]
+
+# A band of 1,500 rungs, with and without a twist. Every atom has the same surroundings in both, and
+# refining would take minutes to refute all 3,000 guesses.
+rung_row() { printf '%s' "$1"; repeat 747 "$2"; printf '%s\n' "$3"; }
+{
+  rung_row 'N-----' 'N-' 'N-----N'
+  rung_row '|\    ' '| ' '|    /|'
+  rung_row '| N---' 'N-' 'N---N |'
+  rung_row '| |   ' '  ' '    | |'
+  rung_row '| N---' 'N-' 'N---N |'
+  rung_row '|/    ' '| ' '|    \|'
+  rung_row 'N-----' 'N-' 'N-----N'
+} > band
+band_job() {
+  awk -v twist="$1" 'BEGIN {
+    for (rung = 0; rung < 1500; rung++) for (side = -0.72; side < 1; side += 1.44) {
+      angle = rung * atan2(0, -1) / 750
+      radius = 346 + side * cos(angle * twist)
+      printf "N %f %f %f\n", radius * cos(angle), radius * sin(angle), side * sin(angle * twist)
+    }
+  }' > job
+}
+band_job 0
+expect_with_job band 0
+expect_line 'formula N3000'
+band_job 0.5
+expect_with_job band 1
+expect_line 'match: no, the same atoms are joined differently'

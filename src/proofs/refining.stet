@@ -90,18 +90,34 @@ proof fn recoloring_is_finer(
   }
 }
 
+// `one` and `other` have a value for each node, such as its color.
+pub proof fn paired_values_permute(
+  left: Graph,
+  right: Graph,
+  partners: [Size],
+  one: [Int],
+  other: [Int],
+) {
+  require is_pairing(left, right, partners), one.size == partners.size, other.size == partners.size
+  require every node, partner in partners { one[node] == other[partner] }
+
+  claim is_permutation(one, other)
+
+  graphs.pairing_reverses(left, right, partners)
+  nodes = range_list(0, partners.size)
+  reordered = partners.map(partner => Int(partner))
+  same_members_permute(reordered, nodes)
+  prove reordered.map(node => other.get(node) else 0) == one
+  prove nodes.map(node => other.get(node) else 0) == other
+}
+
 pub proof fn pairing_needs_same_colors(left: Graph, right: Graph) {
   claim if can_pair(left, right) { is_permutation(left.colors, right.colors) }
 
   prove every partners: List<Size> {
     if is_pairing(left, right, partners) { is_permutation(left.colors, right.colors) }
   } by {
-    graphs.pairing_reverses(left, right, partners)
-    nodes = range_list(0, partners.size)
-    reordered = partners.map(partner => Int(partner))
-    same_members_permute(reordered, nodes)
-    prove reordered.map(node => right.colors.get(node) else 0) == left.colors
-    prove nodes.map(node => right.colors.get(node) else 0) == right.colors
+    paired_values_permute(left, right, partners, left.colors, right.colors)
   }
 }
 

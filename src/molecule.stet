@@ -38,6 +38,13 @@ pub fn Molecule.add_all(edit self, other: Molecule, place: Place) -> Size {
   start
 }
 
+// Whether there's a bond of any kind between two atoms.
+pub spec fn has_join(bonds: [Bond], one: Int, other: Int) -> Bool {
+  any bond in bonds {
+    (bond.low == one and bond.high == other) or (bond.low == other and bond.high == one)
+  }
+}
+
 pub fn Molecule.with_single_bonds(self) -> Molecule {
   Molecule { atoms: @atoms, bonds: @bonds.map(bond => Bond { ..bond, kind: :single }) }
 }

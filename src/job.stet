@@ -1,7 +1,7 @@
 // Reads the structure in a user's job file, and compares a drawing with it.
 import ./coordinates
 import ./drawing
-import ./hydrogens
+import ./hydrogens { is_overloaded }
 import ./joins
 import ./listing
 import ./matching { Verdict }
@@ -47,9 +47,17 @@ pub fn read(lines: [Line], vocabulary: Vocabulary, radii: Radii) -> Job {
   Job { molecule: hydrogens.fill(drawing.read(structure, vocabulary), vocabulary.valences) }
 }
 
+pub spec fn Job.is_matched_by(self, drawn: Molecule, valences: Valences) -> Bool {
+  if not @is_coordinates { return matching.can_match(drawn, @molecule) }
+  matching.can_pair_off(drawn, @molecule)
+    and every at, _ in drawn.atoms { not is_overloaded(drawn, at, valences) }
+}
+
 // `drawn` already has its hydrogens, so unless it's overloaded, its kinds of bond give every atom a
 // normal number of bonds. Coordinates with the same joins can then have those kinds too.
 pub fn Job.compare(self, drawn: Molecule, valences: Valences) -> Verdict {
+  claim (result is :same(_)) == @is_matched_by(drawn, valences)
+
   if not @is_coordinates { return matching.compare(drawn, @molecule) }
 
   verdict = matching.compare_joins(drawn, @molecule)

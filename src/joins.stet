@@ -1,6 +1,9 @@
 // Finds which atoms are joined, from how far apart they are.
+part proofs/joins
+
 import graph { UnionFind }
 import ./lengths { Length }
+import ./matching { can_pair_off, pairs_off }
 import ./molecule { Atom, Bond, Molecule, has_join }
 import ./radii { Radii, Radius }
 import ./source { Problem, Unreadable, unreadable }

@@ -1,7 +1,7 @@
 // Decides whether two molecules are the same, and says how they differ if they aren't.
 import ./formula { count_of_element }
 import ./graphs { Graph, has_edge }
-import ./molecule { Atom, Bond, BondKind, Molecule }
+import ./molecule { Atom, Bond, BondKind, Molecule, has_join }
 import ./pairing
 
 spec fn are_joined(molecule: Molecule, one: Int, other: Int, kind: BondKind) -> Bool {
@@ -192,9 +192,72 @@ pub fn compare(left: Molecule, right: Molecule) -> Verdict {
   :same(partners)
 }
 
+// Like `is_match`, but partners only have to be joined alike, by bonds of any kind.
+pub spec fn pairs_off(left: Molecule, right: Molecule, partners: [Size]) -> Bool {
+  partners.size == left.atoms.size
+    and partners.size == right.atoms.size
+    and (every at, partner in partners {
+      partner < right.atoms.size and left.atoms[at].element == right.atoms[partner].element
+    })
+    and every one in 0..partners.size {
+      every other in 0..partners.size {
+        (one == other or partners[one] != partners[other])
+          and has_join(left.bonds, one, other)
+            == has_join(right.bonds, partners[one], partners[other])
+      }
+    }
+}
+
+pub spec fn can_pair_off(left: Molecule, right: Molecule) -> Bool {
+  any partners: List<Size> { pairs_off(left, right, partners) }
+}
+
+// Whether `plain` is `molecule` with a single bond for each join.
+spec fn has_only_joins_of(plain: Molecule, molecule: Molecule) -> Bool {
+  plain.atoms == molecule.atoms and every one: Int {
+    every other: Int {
+      every kind: BondKind {
+        are_joined(plain, one, other, kind)
+          == (kind == :single and has_join(molecule.bonds, one, other))
+      }
+    }
+  }
+}
+
 // Compares which atoms are joined, whatever the kinds of bond.
 pub fn compare_joins(left: Molecule, right: Molecule) -> Verdict {
-  compare(left.with_single_bonds(), right.with_single_bonds())
+  claim if result is :same(partners) { pairs_off(left, right, partners) }
+  claim if result is :different(_) { not can_pair_off(left, right) }
+
+  (one, other) = (left.with_single_bonds(), right.with_single_bonds())
+  prove has_only_joins_of(one, left) and has_only_joins_of(other, right)
+  prove every partners: List<Size> {
+    is_match(one, other, partners) == pairs_off(left, right, partners)
+  } by {
+    single_bonds_match(left, right, one, other, partners)
+  }
+
+  compare(one, other)
+}
+
+proof fn single_bonds_match(
+  left: Molecule,
+  right: Molecule,
+  one: Molecule,
+  other: Molecule,
+  partners: [Size],
+) {
+  require has_only_joins_of(one, left), has_only_joins_of(other, right)
+
+  claim is_match(one, other, partners) == pairs_off(left, right, partners)
+
+  prove every from in 0..partners.size {
+    every to in 0..partners.size {
+      are_joined(one, from, to, :single) == has_join(left.bonds, from, to)
+        and are_joined(other, partners[from], partners[to], :single)
+          == has_join(right.bonds, partners[from], partners[to])
+    }
+  }
 }
 
 // Unlike `compare`, this spends no time on how two molecules differ.

@@ -100,10 +100,8 @@ const kinds_note = "note on the job: kinds of bond are taken from the valences\n
 pub fn on(molecule: Molecule, job: Job?, valences: Valences) -> Report {
   claim (result.outcome == :mismatch)
     == (job is some(expected) and expected.compare(molecule, valences) is :different(_))
-  claim if job is some(expected) and not expected.is_coordinates {
-    (result.outcome == :mismatch) == (not matching.can_match(molecule, expected.molecule))
-  }
-
+  claim (result.outcome == :mismatch)
+    == (job is some(expected) and not expected.is_matched_by(molecule, valences))
   claim if result.outcome == :fine { hydrogens.overloaded(molecule, valences).is_empty() }
   claim if result.outcome != :mismatch {
     is_sound = every at, _ in molecule.atoms { not is_overloaded(molecule, at, valences) }

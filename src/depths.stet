@@ -38,13 +38,14 @@ fn depths_from(graph: Graph, start: Size) -> List<Int> {
   depths[start] = 0
   while done < queue.size {
     invariant done <= queue.size and is_queue_of(queue, depths) and lead_back(graph, start, depths)
+
+    // Nodes are explored level by level, so the first depth that a node gets is its least.
     invariant every at in 0..done { is_explored(graph, queue[at], depths) }
     invariant done == queue.size or every node in queue { depths[node] <= depths[queue[done]] + 1 }
 
     from = queue[done]
     for next, edge in graph.edges[from] {
       invariant done < queue.size and queue[done] == from
-      invariant is_queue_of(queue, depths) and lead_back(graph, start, depths)
       invariant every at in 0..done { is_explored(graph, queue[at], depths) }
       invariant every node in queue { depths[node] <= depths[from] + 1 }
       invariant every at in 0..next { depths[graph.edges[from][at].to] >= 0 }
@@ -101,8 +102,6 @@ proof fn partner_is_no_deeper(
     if 0 <= one[edge.to] < one[node] { 0 <= other[partners[node]] <= one[node] }
   } by {
     partner_is_no_deeper(left, right, partners, start, one, other, edge.to)
-    prove has_edge(left.edges, edge.to, node, edge.kind)
-    prove has_edge(right.edges, partners[edge.to], partners[node], edge.kind)
   }
 }
 

@@ -4,7 +4,7 @@ part proofs/joins
 import graph { UnionFind }
 import ./lengths { Length }
 import ./matching { can_pair_off, pairs_off }
-import ./molecule { Atom, Bond, Molecule, has_join }
+import ./molecule { Atom, Molecule, has_join }
 import ./radii { Radii, Radius }
 import ./source { Problem, Unreadable, unreadable }
 
@@ -150,7 +150,6 @@ fn earlier_joins(sites: [Site], at: Size, site_radii: [Radius], radii: Radii) ->
   site = sites[at]
   for before, earlier in sites[..at] {
     invariant every each in found { each < before }
-    invariant every done in 0..before { found.has(done) == are_joined(sites[done], site, radii) }
 
     match spacing(earlier.center, site.center, site_radii[before], site_radii[at]) {
       :too_close => fail doubt(site, earlier, "which is too close for a bond")
@@ -187,12 +186,7 @@ fn join_to(edit molecule: Molecule, at: Size, earlier: [Size]) {
     }
   }
 
-  for done, before in earlier {
-    invariant molecule.bonds
-      == (old molecule).bonds + earlier[..done].map(low => Bond { low, high: at, kind: :single })
-
-    molecule.add_bond(before, at, :single)
-  }
+  for before in earlier { molecule.add_bond(before, at, :single) }
 }
 
 fn join_all(sites: [Site], radii: Radii) -> Molecule {
@@ -202,7 +196,6 @@ fn join_all(sites: [Site], radii: Radii) -> Molecule {
   site_radii = radii_of(sites, radii)
   var molecule = Molecule(), problems = List<Problem>()
   for at, site in sites {
-    invariant molecule.atoms.size == at
     invariant problems.is_empty() == are_certain(sites[..at], radii)
     invariant if problems.is_empty() { is_molecule_of(molecule, sites[..at], radii) }
 

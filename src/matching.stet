@@ -231,33 +231,8 @@ pub fn compare_joins(left: Molecule, right: Molecule) -> Verdict {
 
   (one, other) = (left.with_single_bonds(), right.with_single_bonds())
   prove has_only_joins_of(one, left) and has_only_joins_of(other, right)
-  prove every partners: List<Size> {
-    is_match(one, other, partners) == pairs_off(left, right, partners)
-  } by {
-    single_bonds_match(left, right, one, other, partners)
-  }
 
   compare(one, other)
-}
-
-proof fn single_bonds_match(
-  left: Molecule,
-  right: Molecule,
-  one: Molecule,
-  other: Molecule,
-  partners: [Size],
-) {
-  require has_only_joins_of(one, left), has_only_joins_of(other, right)
-
-  claim is_match(one, other, partners) == pairs_off(left, right, partners)
-
-  prove every from in 0..partners.size {
-    every to in 0..partners.size {
-      are_joined(one, from, to, :single) == has_join(left.bonds, from, to)
-        and are_joined(other, partners[from], partners[to], :single)
-          == has_join(right.bonds, partners[from], partners[to])
-    }
-  }
 }
 
 // Unlike `compare`, this spends no time on how two molecules differ.

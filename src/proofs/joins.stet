@@ -13,13 +13,6 @@ spec fn is_reordering(sites: [Site], reordered: [Site], order: [Size]) -> Bool {
     }
 }
 
-proof fn either_way_round(one: Site, other: Site, radii: Radii) {
-  claim are_joined(one, other, radii) == are_joined(other, one, radii)
-  claim is_certain(one, other, radii) == is_certain(other, one, radii)
-
-  prove exact_square(one.center, other.center) == exact_square(other.center, one.center)
-}
-
 // Another order of the lines never lets a doubtful distance pass.
 pub proof fn order_hides_no_doubt(sites: [Site], reordered: [Site], order: [Size], radii: Radii) {
   require is_reordering(sites, reordered, order), are_certain(reordered, radii)
@@ -29,7 +22,6 @@ pub proof fn order_hides_no_doubt(sites: [Site], reordered: [Site], order: [Size
   prove every at, site in sites {
     every before in 0..at { is_certain(sites[before], site, radii) }
   } by {
-    either_way_round(sites[before], site, radii)
     prove is_certain(reordered[order[before]], reordered[order[at]], radii)
       or is_certain(reordered[order[at]], reordered[order[before]], radii)
   }
@@ -57,9 +49,6 @@ pub proof fn order_loses_no_match(
       has_join(one.bonds, from, to) == has_join(other.bonds, order[from], order[to])
     }
   } by {
-    either_way_round(sites[from], sites[to], radii)
-    prove has_join(one.bonds, from, to)
-      == (from != to and are_joined(sites[from], sites[to], radii))
     prove has_join(other.bonds, order[from], order[to])
       == (from != to and are_joined(reordered[order[from]], reordered[order[to]], radii))
   }

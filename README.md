@@ -5,6 +5,7 @@ hydrogens, flags overloaded atoms, writes the formula and an atom-and-bond list,
 job file has the same molecule.
 
     molecule [DRAWING] [--job FILE] [--lines FIRST-LAST] [--abbreviations FILE] [--valences FILE]
+             [--radii FILE]
 
 Build it with `stet build`, which writes tmp/main. The examples call that program `molecule`.
 
@@ -112,16 +113,52 @@ beside a drawing, unless a stroke reaches a word such as `I` or `OK`, or a dash 
 two words. And it goes unnoticed if all that's left out is a misspelled label.
 
 ## Job files
-A job's structure is an atom-and-bond list like the one above, or a drawing. It's the whole file,
-or else the part between a `structure` line and an `end` line. So the command's output is a job
-file too. A list gets no implied hydrogens, so one that has lost a hydrogen doesn't match.
+A job's structure is an atom-and-bond list like the one above, a drawing, or coordinates. It's the
+whole file, or else the part between a `structure` line and an `end` line. So the command's output
+is a job file too. Lists and coordinates get no implied hydrogens, so a job that has lost a hydrogen
+doesn't match.
 
 A match means the same atoms joined by the same kinds of bond. It says nothing about shape, so cis
 and trans forms match.
 
-## Your own abbreviations and valences
+### Coordinates
+An XYZ, Gaussian or ORCA job is read by its coordinate lines. **Charge, spin, Z-matrices and units
+other than ångströms aren't read.**
+
+```console
+$ cat job
+! B3LYP def2-SVP Opt
+* xyz 0 1
+O  0     0  0
+H  0.96  0  0
+*
+$ echo H2O | molecule --job job | tail -5
+job formula HO
+note on the job: kinds of bond are taken from the valences
+more in the drawing: O joined to H H, at 1:3
+more in the job: O joined to H, at 3:1
+match: no, only the hydrogens differ
+```
+
+- A coordinate line is a symbol and three numbers. The symbol is one or two letters in either case,
+  perhaps followed by digits, as in `CL2`. A number may have a sign, a point and an exponent, and
+  counts to the nearest millionth. `#` starts a comment.
+- Other lines are passed over. If the first is just a whole number, it has to be the count of atoms,
+  and the second is a title. A second run of coordinate lines is reported. So is a line right beside
+  the run that begins with a symbol and a number, or ends with three numbers.
+- Two atoms are joined at up to 0.30 beyond the sum of their [radii](tables/radii.txt), and apart
+  from 0.45 beyond it. A distance in between, or under half the sum, is reported. So are an element
+  with no radius, and a job in several pieces.
+- Coordinates show no kinds of bond. They match just when the atoms, hydrogens included, pair off
+  with the same elements and joins, and the drawing has no overloaded atom. So both drawings of
+  ortho-xylene match its coordinates. For `overloaded in the job`, each join counts as one bond.
+- After a mismatch, each atom other than H is described by its neighbors. A `more in` line gives a
+  description that's commoner on one side, and the places of all the atoms there that it fits.
+
+## Your own abbreviations, valences and radii
 These files add to the standard ones in [tables/](tables/), and replace entries of the same name. In
-an abbreviation's drawing, each `*` marks a bond to the rest of the molecule.
+an abbreviation's drawing, each `*` marks a bond to the rest of the molecule. A radii file has lines
+such as `Hg 1.32`, in ångströms.
 
 ```console
 $ cat valences
@@ -137,9 +174,9 @@ formula C2H3NO2
 ```
 
 ## What's proved and what's tested
-The proofs start from the atoms and bonds that were read, and from the valences and abbreviations
-that were read. They cover every run that finishes. That a run finishes, and doesn't panic, is only
-tested.
+The proofs start from the atoms, bonds and coordinates that were read, and from the valences,
+abbreviations and radii that were read. They cover every run that finishes. That a run finishes, and
+doesn't panic, is only tested.
 
 **Hydrogens and overloaded atoms**
 - Each atom is filled up to the least of its normal numbers of bonds that has room for what was
@@ -148,11 +185,23 @@ tested.
   all of that element's normal numbers. Filling never changes that for an atom that was drawn.
 
 **Matches**
-- Two molecules are said to match just when their atoms pair off one to one, with the same elements
-  and the same kinds of bond. So the search misses no match, and the order of the atoms makes no
-  difference. A match is also checked at run time, before it's reported.
-- Molecules that match are given the very same formula.
-- The reason that's given for a mismatch is only tested.
+- A drawing is said to match a list or another drawing just when their atoms pair off one to one,
+  with the same elements and the same kinds of bond. So the search misses no match, and the order of
+  the atoms makes no difference. A match is also checked at run time, before it's reported.
+- Molecules that match in that way are given the very same formula.
+- The reason that's given for a mismatch is only tested. So is what the `more in` lines say.
+
+**Coordinates**
+- The job has just the atoms that were read, and two are joined just when their distance says so.
+  Each limit is exact.
+- The job is refused if an atom has no radius, or any two are neither joined nor apart. Otherwise
+  only the check for several pieces can refuse those atoms.
+- A drawing is said to match just when the atoms pair off one to one, with the same elements and
+  joins, and none of the drawing's is overloaded.
+- The order of the atoms changes neither whether a distance is in doubt, nor whether they pair off
+  with a drawing's.
+- Finding the coordinate lines, rounding their numbers, the check for several pieces, and the places
+  and words of each problem are only tested.
 
 **What's written**
 - The formula has each element once, in Hill order, with the number of its atoms.
@@ -164,7 +213,8 @@ tested.
   just when the job differs, and otherwise an overload's just when the drawing has an overloaded
   atom. That those codes are 1 and 4 is only tested.
 - If a problem is found in the drawing or the job, no report is printed. Finding the problems is
-  only tested. So are the `note` lines, and that a job's drawing gets its hydrogens.
+  only tested, apart from distances and missing radii. So are the notes on short labels, and that a
+  job's drawing gets its hydrogens.
 
 **Labels**
 - A label that isn't reported is split into known names and counts that account for each of its
@@ -190,6 +240,9 @@ So it's only tested that turning a drawing gives the same molecule. The tests:
   trial of every way to split the label, or to put dashes in it
 - compare generated chains with and without their dashes, and the search with one that tries every
   pairing
+- write generated molecules as coordinates, turned and shuffled, and with an atom lost, changed or
+  moved
 
 The time to compare two chains grows with the square of their length. For 2,000 carbons it's under
-two seconds, and for 5,000 about ten.
+two seconds, and for 5,000 about ten. Chains, rings and sheets of 3,000 atoms in coordinates take
+about a second at most.

@@ -37,6 +37,20 @@ fn structure_lines(lines: [Line]) -> [Line] {
 
 // Only a drawing is filled in. Elsewhere, that would hide a hydrogen that the job has left out.
 pub fn read(lines: [Line], vocabulary: Vocabulary, radii: Radii) -> Job {
+  // Coordinates give the very molecule that their distances do, or else no job at all.
+  claim if succeeds {
+    coordinates.read never failed and joins.molecule_of never failed
+  }
+
+  claim before joins.molecule_of(sites, used) {
+    identical(used, radii) and any coordinates.read(_) returned found { found == sites }
+  }
+
+  claim if succeeds { result.is_coordinates == (coordinates.read called) }
+  claim if succeeds and result.is_coordinates {
+    any joins.molecule_of(_, _) returned made { identical(made, result.molecule) }
+  }
+
   structure = structure_lines(lines)
   if coordinates.are_in(structure) {
     sites = coordinates.read(structure)

@@ -26,8 +26,11 @@ test "atoms that share a place are each counted, but the place is given once" {
 }
 
 test "a neighbor counts once, whatever its bond, and hydrogens aren't described" {
-  expect where_to_look(drawn("O=C=O"), drawn("H-H"))
-    == "more in the drawing: C joined to O O, at 1:3\nmore in the drawing: O joined to C, at 1:1 1:5\n"
+  expect where_to_look(drawn("O=C=O"), drawn("H-H")) == """
+    more in the drawing: C joined to O O, at 1:3
+    more in the drawing: O joined to C, at 1:1 1:5
+
+    """
 }
 
 test "molecules can differ though no description is commoner" {

@@ -1,10 +1,8 @@
 # Notes
 
 ## Open questions
-- **Should more kinds of damaged atom line be reported at the ends of a run of coordinates?** One
-  such as `H x1 0 0` doesn't begin with a symbol and a number, or end with three numbers, so it's
-  passed over. Unless the first line gives a count, the job then seems to lack that atom, and could
-  match a drawing that lacks it too. Reporting it would also refuse some titles.
+- **Should other metals make `NO2` a nitrite too?** Only H, Li, Na and K do. So if a valences file
+  adds `Ag 1`, `AgNO2` is read with a nitro group.
 
 ## Rules that must always hold
 1. I'm told "match" only if both have the same atoms, joined by the same kinds of bond.
@@ -13,7 +11,7 @@
 3. A stroke with an uncertain endpoint is reported, and I get no formula or match from a guess.
 4. Each atom gets just the hydrogens that bring it up to a normal number of bonds, and nothing that
    I drew is changed.
-5. Every overloaded atom is flagged, and no other.
+5. Every overloaded atom is flagged, and no other. A nitro group is sound.
 6. The formula counts every atom in the list, once.
 7. A sound straight chain gives the same molecule whether I type it as one label or with dashes
    between its groups, or else it's reported. The one exception is where its letters also spell
@@ -24,6 +22,7 @@
     and joins.
 11. An uncertain distance is reported, and I get no verdict from a guess.
 12. Reordering the coordinate lines never changes whether they match.
+13. A nitro group gives the same formula and match, whether I type `NO2` or `O2N` or draw it out.
 
 ## Other rules
 - A stroke's free end is a carbon only if the stroke starts at an unlabeled corner and nothing lies
@@ -64,6 +63,14 @@
   use those defined before it, and can't have the name of an element in the table.
 - A stroke at a one-bond group in capitals inside a longer label, as in `OCN-`, is reported, unless
   the label is sound with those capitals as elements.
+- A nitro group's N is known by its own bonds: a double one to each of two O atoms, and a single
+  one. If one of those O atoms has a further bond, only the O is flagged.
+- A nitro group's N is never flagged, whatever a valences file says. Otherwise the file applies to
+  the group as to any atoms, so `N 3 6` would give it a hydrogen.
+- A label that would join the standard `NO2` or `O2N` to its own H, Li, Na or K is reported, in
+  either order. A supplied `NO2` has no such limit, and leaves the standard `O2N` as it is.
+- A nitro group that's drawn out can have its N in a longer label, as in `H3CN`, if both double
+  bonds touch that letter.
 - Hydrogen always makes one bond, and a valences file can't change that.
 - In a list, a valences file or a radii file, `#` starts a comment. In an abbreviations file, it
   only does so at the start of a line.
@@ -82,6 +89,9 @@
 - A blank line, or one with only a comment, ends a run of coordinate lines.
 - Beside the run, a symbol and three words that each start as a number does are reported too, as in
   `H 0,96 0 0` or `H 9.6D-1 0 0`.
+- So is a line there that begins with the whole symbol of an element that has a radius, standard or
+  supplied. A symbol is whole if no letter follows it and its digits. So a title such as `N2`,
+  `I'm done` or `K-points` is reported, unless it follows a count of atoms, and `Köln` isn't.
 - If a job has a `structure` block, coordinates outside it are passed over, and the count of atoms
   is the block's first line. A title that's just `structure` is a title if no `end` line follows.
 - A number that's halfway between two millionths is rounded away from zero. A coordinate of 1e30

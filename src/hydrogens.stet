@@ -1,5 +1,6 @@
 // Fills in implied hydrogens, and finds the atoms that have too many bonds.
 import ./molecule { Atom, Bond, Molecule, load_of }
+import ./nitro
 import ./valences { Valences }
 
 // Whether an atom that was drawn with `drawn` bonds should end up with `filled`. It gets the least
@@ -88,9 +89,10 @@ fn add_hydrogens(drawn: Molecule, counts: [Int]) -> Molecule {
 }
 
 // Whether an atom makes more bonds than its element ever normally does. Nothing is known of an
-// element that isn't in the table, so it isn't flagged.
+// element that isn't in the table, so it isn't flagged. Nor is the N of a nitro group.
 pub spec fn is_overloaded(molecule: Molecule, at: Int, valences: Valences) -> Bool {
   0 <= at < molecule.atoms.size
+    and not nitro.is_center(molecule, at)
     and not valences.normal(molecule.atoms[at].element).is_empty()
     and every valence in valences.normal(molecule.atoms[at].element) {
       load_of(molecule.bonds, at) > valence
@@ -104,10 +106,11 @@ pub fn overloaded(molecule: Molecule, valences: Valences) -> List<Int> {
     == range_list(0, molecule.atoms.size).filter(at => is_overloaded(molecule, at, valences))
 
   var found = List<Int>()
-  loads = molecule.loads()
+  (loads, is_nitro) = (molecule.loads(), nitro.centers(molecule))
   for at, atom in molecule.atoms {
     invariant found == range_list(0, at).filter(done => is_overloaded(molecule, done, valences))
 
+    if is_nitro[at] { continue }
     if valences.normal(atom.element).max() is some(most) and loads[at] > most { found.push(at) }
   }
 

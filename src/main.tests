@@ -768,3 +768,90 @@ test "coordinates that are in doubt give no formula or verdict" with scenarios {
       == CommandResult { exit_code: 3, stderr: "job:{problem}\n" }
   })
 }
+
+test "a nitro group that's drawn out is sound, and matches its coordinates" with scenarios {
+  job = """
+    7
+    nitromethane
+    C   0.000   0.000  -1.327
+    N   0.000   0.000   0.162
+    O   1.086   0.000   0.727
+    O  -1.086   0.000   0.727
+    H   0.000   1.030  -1.660
+    H   0.890  -0.515  -1.660
+    H  -0.890  -0.515  -1.660
+
+    """
+  stdout = """
+    formula CH3NO2
+    structure
+      atom 1 O   # at 1:5
+      atom 2 C   # at 3:3
+      atom 3 H   # at 3:3
+      atom 4 H   # at 3:3
+      atom 5 H   # at 3:3
+      atom 6 N   # at 3:5
+      atom 7 O   # at 3:7
+      bond 1 6 double
+      bond 2 3 single
+      bond 2 4 single
+      bond 2 5 single
+      bond 2 6 single
+      bond 6 7 double
+    end
+    job formula CH3NO2
+    note on the job: kinds of bond are taken from the valences
+    match: yes
+
+    """
+  with_tool(() => {
+    write_file("job", job)
+    expect run_command("--job job", input: "    O\n    ||\nH3C-N=O\n") == CommandResult { stdout }
+  })
+}
+
+test "a nitro group in a list is sound, and isn't a nitrite" with scenarios {
+  job = """
+    structure
+    atom c C
+    atom n N
+    atom o1 O
+    atom o2 O
+    atom h1 H
+    atom h2 H
+    atom h3 H
+    bond c n single
+    bond n o1 double
+    bond n o2 double
+    bond c h1 single
+    bond c h2 single
+    bond c h3 single
+    end
+
+    """
+  stdout = """
+    formula CH3NO2
+    structure
+      atom 1 C   # at 1:1
+      atom 2 H   # at 1:1
+      atom 3 H   # at 1:1
+      atom 4 H   # at 1:1
+      atom 5 O   # at 1:5
+      atom 6 N   # at 1:7
+      atom 7 O   # at 1:9
+      bond 1 2 single
+      bond 1 3 single
+      bond 1 4 single
+      bond 1 5 single
+      bond 5 6 single
+      bond 6 7 double
+    end
+    job formula CH3NO2
+    match: no, the same atoms are joined differently
+
+    """
+  with_tool(() => {
+    write_file("job", job)
+    expect run_command("--job job", input: "CH3-O-N=O\n") == CommandResult { exit_code: 1, stdout }
+  })
+}

@@ -15,6 +15,7 @@ pub fn standard() -> Vocabulary {
     panic("the standard abbreviations can be read")
   }
 
+  for name in ["NO2", "O2N"] { vocabulary.abbreviations[name].is_standard_nitro = true }
   vocabulary
 }
 

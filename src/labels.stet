@@ -184,6 +184,21 @@ fn could_be_center(
     .any(valence => if is_sound { valence == bonds } else { valence > 1 })
 }
 
+// HNO2 and NaNO2 usually mean nitrites, whose H or metal isn't on the N.
+fn may_be_nitrite(links: [Link], vocabulary: Vocabulary) -> Bool {
+  for at, link in links {
+    if link.center.name is not "H" | "Li" | "Na" | "K" { continue }
+
+    beside = links[..at].last_items(1) + links[at + 1..].first_items(1)
+    joined = link.pendants + beside.map(other => other.center)
+    if joined.any(part => vocabulary.abbreviation(part.name)?.is_standard_nitro == true) {
+      return true
+    }
+  }
+
+  false
+}
+
 // Builds the first links of a sound label, with a marker in place of each bond that leaves them.
 fn marked(links: [Link], has_more: Bool, contacts: [Contact], vocabulary: Vocabulary) -> Molecule {
   var molecule = Molecule(), label = Label {}
@@ -266,6 +281,10 @@ pub fn add(
       message = "{text} doesn't show what {pendant.name} joins, so draw the group with strokes"
       fail unreadable(place, message)
     }
+  }
+
+  if may_be_nitrite(links, vocabulary) {
+    fail unreadable(place, "{text} may be a nitrite, so draw it with strokes")
   }
 
   needs_dashes =

@@ -36,7 +36,7 @@ test "a chain that would need more hydrogens isn't guessed at" {
 }
 
 test "a bare formula or an unknown name is reported" {
-  label = each("C2H6O", "NO2", "H3", "HClF")
+  label = each("C2H6O", "NO3", "H3", "HClF")
   expect outcome(label) == "1:1: {label} doesn't show how its atoms are joined"
   expect outcome(each("Hello", "CH0", "CH12", "2C", "ch3")).contains("isn't made of known")
 }

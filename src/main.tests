@@ -855,3 +855,111 @@ test "a nitro group in a list is sound, and isn't a nitrite" with scenarios {
     expect run_command("--job job", input: "CH3-O-N=O\n") == CommandResult { exit_code: 1, stdout }
   })
 }
+
+test "NO2 needs no files" with scenarios {
+  stdout = """
+    formula CH3NO2
+    structure
+      atom 1 C   # at 1:1
+      atom 2 H   # at 1:1
+      atom 3 H   # at 1:1
+      atom 4 H   # at 1:1
+      atom 5 O   # at 1:5
+      atom 6 N   # at 1:5
+      atom 7 O   # at 1:5
+      bond 1 2 single
+      bond 1 3 single
+      bond 1 4 single
+      bond 1 6 single
+      bond 5 6 double
+      bond 6 7 double
+    end
+
+    """
+  with_tool(() => {
+    expect run_command("", input: "CH3-NO2\n") == CommandResult { stdout }
+  })
+}
+
+test "O2N at the start of a label matches NO2 at the end of one" with scenarios {
+  stdout = """
+    formula C2H5NO2
+    structure
+      atom 1 C   # at 1:4
+      atom 2 O   # at 1:4
+      atom 3 N   # at 1:4
+      atom 4 O   # at 1:4
+      atom 5 H   # at 1:4
+      atom 6 H   # at 1:4
+      atom 7 C   # at 1:7
+      atom 8 H   # at 1:7
+      atom 9 H   # at 1:7
+      atom 10 H   # at 1:7
+      bond 1 3 single
+      bond 1 5 single
+      bond 1 6 single
+      bond 1 7 single
+      bond 2 3 double
+      bond 3 4 double
+      bond 7 8 single
+      bond 7 9 single
+      bond 7 10 single
+    end
+    job formula C2H5NO2
+    match: yes
+
+    """
+  with_tool(() => {
+    write_file("job", "CH3CH2NO2\n")
+    expect run_command("--job job", input: "O2NCH2CH3\n") == CommandResult { stdout }
+  })
+}
+
+test "NO2 on an oxygen makes a nitrate" with scenarios {
+  stdout = """
+    formula CH3NO3
+    structure
+      atom 1 C   # at 1:1
+      atom 2 H   # at 1:1
+      atom 3 H   # at 1:1
+      atom 4 H   # at 1:1
+      atom 5 O   # at 1:4
+      atom 6 O   # at 1:4
+      atom 7 N   # at 1:4
+      atom 8 O   # at 1:4
+      bond 1 2 single
+      bond 1 3 single
+      bond 1 4 single
+      bond 1 5 single
+      bond 5 7 single
+      bond 6 7 double
+      bond 7 8 double
+    end
+
+    """
+  with_tool(() => {
+    expect run_command("", input: "CH3ONO2\n") == CommandResult { stdout }
+  })
+}
+
+test "a nitro group has to make one single bond" with scenarios {
+  with_tool(() => {
+    stderr = "stdin:1:5: NO2 is defined to make 1 bond, but makes 2 here\n"
+    expect run_command("", input: "CH2=NO2\n") == CommandResult { exit_code: 3, stderr }
+  })
+}
+
+test "a lone NO2 or a nitrite is reported, in a drawing or a job" with scenarios {
+  with_tool(() => expect_reported(each("NO2\n", "O2N\n", "HNO2\n", "NaNO2\n")))
+}
+
+test "the files that nitro used to need still work, and change nothing" with scenarios {
+  with_tool(() => {
+    write_file("valences", "N 3 5\n")
+    write_file("groups", "NO2, O2N:\n      O\n      ||\n    *-N=O\n")
+    input = each("CH3-NO2", "O2NCH2CH2ONO2", "H-NO2")
+    result = run_command("", input: input)
+    expect result.exit_code == 0
+    expect run_command("--valences valences --abbreviations groups", input: input) == result
+  })
+}

@@ -9,7 +9,9 @@ fn normal(name: Str, vocabulary: Vocabulary) -> List<Int> {
 
 fn is_capital_group(name: Str) -> Bool { name.size > 1 and name == name.upper_ascii() }
 
-fn is_backward(name: Str) -> Bool { name != "H" and (name.starts_with("H") or name == "OHC") }
+fn is_backward(name: Str) -> Bool {
+  name != "H" and (name.starts_with("H") or name is "OHC" | "O2N")
+}
 
 // Those with longer names come first.
 fn splits(label: Str, start: Size, vocabulary: Vocabulary) -> List<List<Part>> {

@@ -1,4 +1,6 @@
-import ./helpers { drawn }
+import ./abbreviations
+import ./drawing
+import ./helpers { drawn, is_same, outcome }
 import ./hydrogens
 import ./molecule { Atom, BondKind }
 import ./source { Place }
@@ -52,4 +54,53 @@ test "of all atoms with too many bonds, only the N of a nitro group is let off" 
   }
 
   expect nitro_groups == if element == "N" and size == 3 { 9 } else { 0 }
+}
+
+test "NO2 and O2N are the group that's drawn out, with a dash or without" {
+  typed = each("CH3-NO2", "CH3NO2", "H3CNO2", "MeNO2", "NO2-CH3", "NO2CH3", "O2NCH3", "CH3-O2N")
+  expect is_same(drawn(typed), drawn("  O\n  ||\nO=N-CH3"))
+}
+
+test "NO2 and O2N have the limits of other abbreviations in capitals" {
+  expect outcome("CH3-NO2-CH3") == "1:5: NO2 is defined to make 1 bond, but makes 2 here"
+  expect outcome("CH3-CHNO2").starts_with("1:5: its label leaves this C short")
+  expect outcome("CH2NO22").contains("isn't made of known")
+  expect outcome("CH3O2N").contains("doesn't show how its atoms are joined")
+  expect outcome("PhNO2CH2").contains("doesn't show what NO2 joins")
+  expect outcome("CH3NO2-CH3").starts_with("1:1: NO2 is defined to make 1 bond")
+}
+
+test "a label that would join the group to its own H or alkali metal is reported" {
+  (atom, group) = (each("H", "Li", "Na", "K", "H1"), each("NO2", "O2N"))
+  label = each("{atom}NO2", "{group}{atom}")
+  expect outcome(label) == "1:1: {label} may be a nitrite, so draw it with strokes"
+  expect outcome("CH3-{label}").starts_with("1:5: {label} may be a nitrite")
+  expect outcome("C", "X: *-{label}").starts_with("1:6: {label} may be a nitrite")
+  expect is_same(drawn("{atom}-{group}"), drawn("  O\n  ||\nO=N-{atom}"))
+}
+
+test "a nitrite is reported even if the table makes its metal a center" {
+  var vocabulary = abbreviations.standard()
+  vocabulary.valences.read(source.lines("Na 0 1 2"))
+  expect drawing.read(
+    source.lines(each("NaNO2", "O2NNa", "ClNaNO2")),
+    vocabulary,
+  ) fails source.Unreadable { .. }
+}
+
+test "a label's H or metal may be joined to another of its atoms" {
+  expect outcome("HONO2") == "HNO3"
+  expect outcome("NaCH2NO2") == "CH2NNaO2"
+  expect outcome("O2NNH2") == "H2N2O2"
+  expect outcome("ClNO2") == "ClNO2"
+}
+
+test "a supplied NO2 replaces the standard one, and can be joined to its label's H" {
+  // This isn't joined by its N, so it's a backward name, which only counts at a label's start.
+  nitrite = "NO2: *-O-N=O"
+  expect is_same(drawn("CH3-NO2", nitrite), drawn("CH3-O-N=O"))
+  expect is_same(drawn("NO2Na", nitrite), drawn("Na-O-N=O"))
+  expect is_same(drawn("HNO2", "NO2: *-NO2"), drawn("H-NO2"))
+  expect is_same(drawn("O2NCH3", nitrite), drawn("CH3NO2"))
+  expect outcome("O2NH", nitrite).contains("may be a nitrite")
 }

@@ -7,8 +7,13 @@ import ./valences { Valences }
 pub type Naming = forward | backward | arbitrary
 
 // What a name stands for. All its bonds to the rest of a molecule leave from the `head` atom.
-pub data Group { molecule: Molecule, head: Size, open_bonds: Int, naming: Naming = :arbitrary }
-  where head < molecule.atoms.size
+pub data Group {
+  molecule: Molecule,
+  head: Size,
+  open_bonds: Int,
+  naming: Naming = :arbitrary,
+  is_standard_nitro: Bool = false,
+} where head < molecule.atoms.size
 
 pub data Vocabulary { valences: Valences, abbreviations: Map<Text, Group> }
 

@@ -41,6 +41,10 @@ CHO, OHC: *-CH=O
 COOH, CO2H, HOOC, HO2C: *-CO-OH
 CN: *-C#N
 SO3H, HO3S: *-SO2-OH
+NO2, O2N:
+        O
+        ||
+      *-N=O
 
 # With this, H3CO is never taken for three hydrogens on a CO, even in a label that isn't sound.
 H3CO: *-O-CH3

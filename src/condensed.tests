@@ -93,9 +93,11 @@ test "a longer label with a name that's made of other names has just the atoms t
 }
 
 // Groups that make one bond at the left of a chain, two in its middle, and one at its right.
-const first_groups = "H Cl CH3 H3C HO OH H2N HS Cl2CH Me2CH Me3C F3C Ph C2H5 H3CO OHC HOOC CHO CN"
+const first_groups =
+  "H Cl CH3 H3C HO OH H2N HS Cl2CH Me2CH Me3C F3C Ph C2H5 H3CO OHC HOOC CHO CN O2N NO2"
+
 const middle_groups = "CH2 O NH S CO SO SO2 CHOH CHCl CMe2 NMe"
-const last_groups = "H Na CH3 OH NH2 SH CN CHO COOH SO3H Ph"
+const last_groups = "H Na CH3 OH NH2 SH CN CHO COOH SO3H Ph NO2"
 
 // Whether `holds` is true for some label of a chain, given the bonds that its dashes make.
 fn any_label(text: Str, holds: fn(Str, [Int]) -> Bool) -> Bool {

@@ -6,6 +6,7 @@ import ./hydrogens
 import ./labels { Demand }
 import ./matching
 import ./molecule { Atom, Molecule }
+import ./nitro
 import ./source { Line, Place, Problem, Unreadable, unreadable }
 import ./strokes
 import ./vocabulary { Vocabulary }
@@ -137,8 +138,10 @@ fn Reading.add_strokes(edit self, layout: Layout, atom_at: Map<Cell, Size>) {
 }
 
 fn Reading.check_demands(edit self, vocabulary: Vocabulary) {
-  loads = @molecule.loads()
+  (loads, is_nitro) = (@molecule.loads(), nitro.centers(@molecule))
   for demand in @demands {
+    if is_nitro[demand.atom] and demand.rule is :not_missing_dashes { continue }
+
     atom = @molecule.atoms[demand.atom]
     if demand.rule.complaint(atom.element, loads[demand.atom], vocabulary) is some(message) {
       @problems.push(Problem { place: atom.place, message })

@@ -3,7 +3,7 @@
 // An end that points straight at a label is settled. The others are gathered into junctions of ends
 // that meet, and all the ends in a junction share an endpoint.
 import graph { UnionFind }
-import ./grid { Cell, Grid }
+import ./grid { Cell, Grid, right }
 import ./source { Problem, Unreadable }
 import ./strokes { End, Stroke, is_stroke, step_along }
 
@@ -11,8 +11,9 @@ import ./strokes { End, Stroke, is_stroke, step_along }
 pub type Endpoint = atom(Size) | corner(Size)
 
 // The strokes at one character of a label. A stroke that touches several characters has its bonds
-// counted at the first, and the others are marked as shared.
-pub data Contact { bonds: Int = 0, is_shared: Bool = false }
+// counted at the first, and the others are marked as shared. `oxygens` counts the double strokes
+// whose other end is at a label that's just O.
+pub data Contact { bonds: Int = 0, is_shared: Bool = false, oxygens: Int = 0 }
 
 table Doubt | message: Str {
   loose     | "it ends at no atom"
@@ -141,14 +142,21 @@ fn Layout.cells_at(self, junction: [Size]) -> List<Cell> {
   })
 }
 
+fn Layout.is_double_to_oxygen(self, end: Size) -> Bool {
+  @strokes[end / 2].kind == :double and @cells_at(@junction_of(end ^ 1)).any(cell => {
+    @grid.at(cell) == 'O' and label_cells(@grid, [cell.minus(right), cell.plus(right)]).is_empty()
+  })
+}
+
 // Has the characters that strokes touch, even where a stroke will turn out to be uncertain.
 pub fn Layout.contacts(self) -> Map<Cell, Contact> {
   var contacts = Map<Cell, Contact>()
   for _, junction in @junctions {
     cells = @cells_at(junction)
     first = cells.min_by(cell => (cell.y, cell.x)) else continue
-    bonds = junction.sum(end => Int(@strokes[end / 2].kind.order))
-    contacts.get_or_insert(first, Contact {}).bonds += bonds
+    edit contact = contacts.get_or_insert(first, Contact {})
+    contact.bonds += junction.sum(end => Int(@strokes[end / 2].kind.order))
+    contact.oxygens += junction.count(end => @is_double_to_oxygen(end))
     for cell in cells {
       if cell != first { contacts.get_or_insert(cell, Contact {}).is_shared = true }
     }

@@ -33,6 +33,8 @@ table Group     | structure: Str    | spellings: Str {
   acetic        | "C(*)C(=O)O"      | "CH2COOH:000.... HOOCCH2:....000"
   nitrile       | "C(*)#N"          | "CN"
   sulfonic      | "S(*)(=O)(=O)O"   | "SO3H HO3S SO2OH:000.."
+  nitro         | "N(*)(=O)=O"      | "NO2 O2N"
+  nitrate       | "O(*)N(=O)=O"     | "ONO2:0... O2NO:...0"
   oxo           | "O=*"             | "O"
   methylidene   | "C=*"             | "CH2 H2C C"
   oxime         | "N(=*)O"          | "NOH:0.. HON:..0"
@@ -149,6 +151,12 @@ fn random_plan(first: Group, edit rng: random.Rng) -> Plan {
   plan
 }
 
+fn is_nitro(symbols: [Char], bonds: [(Size, Size, BondKind)], at: Size) -> Bool {
+  own = bonds.filter(bond => bond.0 == at or bond.1 == at)
+  to_oxygen = own.count(bond => bond.2 == :double and symbols[bond.0 + bond.1 - at] == 'O')
+  symbols[at] == 'N' and own.size == 3 and to_oxygen == 2 and own.any(bond => bond.2 == :single)
+}
+
 // Returns the molecule with all its hydrogens, and the positions of its overloaded atoms.
 fn Plan.expected(self) -> (Molecule, List<Int>) {
   var symbols = List<Char>(), bonds = List<(Size, Size, BondKind)>(), starts = List<Size>()
@@ -167,7 +175,7 @@ fn Plan.expected(self) -> (Molecule, List<Int>) {
   var overloaded = List<Int>()
   for at, symbol in copy symbols {
     load = bonds.filter(bond => bond.0 == at or bond.1 == at).sum(bond => Int(bond.2.order))
-    if load > valence(symbol) { overloaded.push(at) }
+    if load > valence(symbol) and not is_nitro(symbols, bonds, at) { overloaded.push(at) }
     for _ in load..valence(symbol) {
       bonds.push((at, symbols.size, :single))
       symbols.push('H')

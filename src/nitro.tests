@@ -5,6 +5,7 @@ import ./hydrogens
 import ./molecule { Atom, BondKind }
 import ./source { Place }
 import ./valences { Valences }
+import ./vocabulary { Vocabulary }
 
 fn flagged(molecule: Molecule, valences: Valences = Valences.standard()) -> List<Text> {
   hydrogens.overloaded(molecule, valences).map(at => molecule.atoms[at].element)
@@ -103,4 +104,60 @@ test "a supplied NO2 replaces the standard one, and can be joined to its label's
   expect is_same(drawn("HNO2", "NO2: *-NO2"), drawn("H-NO2"))
   expect is_same(drawn("O2NCH3", nitrite), drawn("CH3NO2"))
   expect outcome("O2NH", nitrite).contains("may be a nitrite")
+}
+
+// Returns none if the drawing is reported.
+fn read(text: Str, vocabulary: Vocabulary) -> Molecule? {
+  molecule = drawing.read(source.lines(text), vocabulary) catch _ { return none }
+  hydrogens.fill(molecule, vocabulary.valences)
+}
+
+// These give the last letter of `before`, or the first of `after`, a nitro group's oxygens.
+fn drawn_out_last(before: Str) -> Text {
+  indent = " ".repeat(before.size - 1)
+  "{indent}O\n{indent}||\n{before}=O"
+}
+
+fn drawn_out_first(after: Str) -> Text { "  O\n ||\nO={after}" }
+
+test "a nitro group that's drawn out can have its N in a longer label" {
+  before = each("H3C", "Me3C", "Cl3C", "Me3CO", "OHCH2CH2", "Cl2CHOCH2", "H3CNH")
+  expect is_same(drawn(drawn_out_last("{before}N")), drawn("{before}NO2"))
+}
+
+test "a chain that's only sound with dashes is reported, and its nitro group isn't blamed" {
+  expect outcome(drawn_out_last("CH3H2CON"))
+    == "3:1: its label overloads this C, but would be sound with dashes between its groups"
+  expect outcome(drawn_out_first("NH2CCH3")).starts_with("3:3: its label overloads this N")
+}
+
+test "an N in a longer label only makes five bonds for two oxygens" {
+  far = each("C", "S", "OH")
+  expect outcome("   O\n   ||\nH3CN={far}").contains("doesn't show how its atoms are joined")
+}
+
+test "a chain is the same whether its nitro group is typed either way or drawn out" {
+  set_time_limit(120s)
+  vocabulary = abbreviations.standard()
+  var compared = 0
+  for middle in ["", "CH2", "O", "NH", "S", "CO", "SO", "SO2", "CHOH", "CMe2", "CH2O", "OCH2"] {
+    for first in "Cl CH3 H3C HO OH H2N Cl2CH Me3C F3C Ph H3CO OHC HOOC CN O2N".words() {
+      typed = read("{first}{middle}NO2", vocabulary)
+      if not is_same(read(drawn_out_last("{first}{middle}N"), vocabulary), typed) {
+        panic("misread: {first}{middle}N")
+      }
+
+      compared += Int(typed is some(molecule) and flagged(molecule).is_empty())
+    }
+
+    for last in "Cl CH3 OH NH2 SH CN CHO COOH Ph NO2".words() {
+      expected = drawn("NO2{middle}{last}")
+      expect flagged(expected).is_empty()
+      for text in ["O2N{middle}{last}", drawn_out_first("N{middle}{last}")] {
+        if not is_same(read(text, vocabulary), expected) { panic("misread:\n{text}") }
+      }
+    }
+  }
+
+  expect compared > 170
 }

@@ -2,6 +2,7 @@
 part proofs/spelling
 
 import ./endpoints { Contact }
+import ./nitro
 import ./soundness {
   all_hang, bonds_from, bonds_of_center, drawn_at, has_stray_stroke, is_center_until,
   is_sound_chain, is_sound_pair, shares_stroke,
@@ -93,7 +94,13 @@ pub fn is_made_of_names(word: Str, vocabulary: Vocabulary) -> Bool {
 
 // How far a reading has come: its latest center, if it has reached one, and that center's bonds so
 // far. Nothing else about the earlier parts matters to the later ones.
-data Progress { end: Size, center: Text?, bonds: Int, has_hydrogen: Bool = false }
+data Progress {
+  end: Size,
+  center: Text?,
+  bonds: Int,
+  has_hydrogen: Bool = false,
+  may_be_nitro: Bool = false,
+}
 
 // A part that's yet to be tried, after the first `depth` parts of the current reading.
 data Choice { part: Part, depth: Size, before: Progress }
@@ -107,6 +114,14 @@ fn Search.stroke_bonds(self, part: Part) -> Int {
 
 // Whether a stroke would be uncertain if this part stood for another atom than the one before it.
 fn Search.splits_stroke(self, part: Part) -> Bool { @contacts[part.start].is_shared }
+
+// Whether a reading has a center, which is sound once it makes `more` bonds. The N of a nitro group
+// that's drawn out is, or H3CN couldn't be read with its oxygens as H3CNO2 is.
+fn Search.completes(self, progress: Progress, more: Int) -> Bool {
+  center = progress.center else return false
+  bonds = progress.bonds + more
+  @vocabulary.is_normal(center, bonds) or (progress.may_be_nitro and bonds == nitro.bonds)
+}
 
 // Returns the choices with the longest name last.
 fn Search.choices(self, before: Progress, depth: Size) -> List<Choice> {
@@ -136,15 +151,14 @@ fn Search.advance(self, before: Progress, part: Part) -> Progress? {
   }
 
   if part.count > 1 { return none }
-  previous = before.center else return Progress {
-    ..before,
-    end: part.end,
-    center: part.name,
-    bonds: before.bonds + strokes,
+  may_be_nitro = part.name == "N" and @contacts[part.start].oxygens == nitro.oxygens
+  after = Progress { end: part.end, center: part.name, bonds: 1 + strokes, may_be_nitro }
+  if before.center is none {
+    return Progress { ..after, bonds: before.bonds + strokes, has_hydrogen: before.has_hydrogen }
   }
 
-  if @splits_stroke(part) or not @vocabulary.is_normal(previous, before.bonds + 1) { return none }
-  Progress { end: part.end, center: part.name, bonds: 1 + strokes }
+  if @splits_stroke(part) or not @completes(before, 1) { return none }
+  after
 }
 
 // Whether a chemist could mean a part that has brought a reading to `after`.
@@ -208,7 +222,7 @@ pub fn sound_parts(label: Str, contacts: [Contact], vocabulary: Vocabulary) -> L
       if progress.bonds <= most_bonds and tried.add(progress) {
         choices.append(search.choices(progress, parts.size))
       }
-    } else if progress.center is some(center) and vocabulary.is_normal(center, progress.bonds) {
+    } else if search.completes(progress, 0) {
       return parts
     }
   }
@@ -250,8 +264,7 @@ pub fn is_sound_with_dashes(label: Str, contacts: [Contact], vocabulary: Vocabul
     if before.bonds > most_bonds or not tried.add((before, starts_group)) { continue }
 
     is_at_end = before.end == label.size
-    if before.center is some(center)
-        and vocabulary.is_normal(center, before.bonds + Int(not is_at_end)) {
+    if search.completes(before, Int(not is_at_end)) {
       if is_at_end { return true }
       if not contacts[before.end].is_shared {
         steps.push((Progress { end: before.end, center: none, bonds: 1 }, true))

@@ -5,8 +5,8 @@ import ./model
 test "the search finds the reading that a trial of every split prefers" {
   set_time_limit(120s)
   vocabulary = abbreviations.standard()
-  starts = ["", "", "H", "H3", "Cl2", "Me3", "O", "HO", "OH"]
-  pieces = "C O N S H H H2 H3 Cl Na 2 CH CH2 CH3 OH CO SO CN CHO".words().list()
+  starts = ["", "", "H", "H3", "Cl2", "Me3", "O", "HO", "OH", "O2N"]
+  pieces = "C O N S H H H2 H3 Cl Na 2 CH CH2 CH3 OH CO SO CN CHO NO2".words().list()
   var rng = random.new(1), sound = 0, not_longest = 0
   for _ in 0..8000 {
     label = starts[rng.below(starts.size)]

@@ -1,5 +1,6 @@
 // The names that a label can use.
 import ./molecule { Molecule }
+import ./nitro
 import ./valences { Valences }
 
 // A name may spell its group's atoms from the head on, as COOH does, or from elsewhere, as HOOC and
@@ -102,9 +103,9 @@ pub fn Vocabulary.is_normal(self, name: Str, bonds: Int) -> Bool {
   @valences.normal(name).any(valence => valence == bonds)
 }
 
-// No name normally makes more bonds than this.
+// No name makes more bonds than this in a sound label.
 pub fn Vocabulary.most_bonds(self) -> Int {
-  var most = @valences.most()
+  var most = max(@valences.most(), nitro.bonds)
   for _, group in @abbreviations { most = max(most, group.open_bonds) }
   most
 }

@@ -1,7 +1,9 @@
 // Finds the atoms in a job that gives coordinates, as XYZ, Gaussian and ORCA files do.
+import unicode
 import ./joins { Point, Site }
 import ./lengths { Length, is_number }
 import ./molecule { Atom }
+import ./radii { Radii }
 import ./source { Line, Problem, Unreadable, unreadable }
 
 const digits = ascii_set("0123456789")
@@ -31,17 +33,30 @@ fn starts_as_number(word: Str) -> Bool {
   word.trim_start_chars(signs_and_point).get(0) is some('0'..='9')
 }
 
+// Returns the element whose whole symbol starts a word, as in H,0,0,1 or cl2(Iso=37) but not H2O.
+fn leading_element(word: Str) -> Text? {
+  var symbol = ""
+  for char in word.chars {
+    if not char.is_digit() and not unicode.is_letter(char) { break }
+    symbol.push_char(char)
+  }
+
+  element_of(symbol)
+}
+
 // Whether a line could be a damaged atom, which would be lost if it were passed over.
-fn resembles_atom(line: Line) -> Bool {
+fn resembles_atom(line: Line, radii: Radii) -> Bool {
   words = line.words()
+  first = words.first() else return false
+  if leading_element(first) is some(element) and radii.get(element) is not none { return true }
   if words.size >= 3 and words.last_items(3).all(is_number) { return true }
   words.size >= 2
-    and element_of(words[0]) is not none
+    and element_of(first) is not none
     and (is_number(words[1]) or (words.size == 4 and words[1..].all(starts_as_number)))
 }
 
 // Returns the one run of coordinate lines.
-fn run_of(lines: [Line]) -> [Line] {
+fn run_of(lines: [Line], radii: Radii) -> [Line] {
   body = if have_title(lines) { lines[2..] } else { lines }
   start = body.find_where(is_coordinate_line)
     else fail unreadable(lines[0].start(), "no atoms follow this count and its title")
@@ -54,7 +69,8 @@ fn run_of(lines: [Line]) -> [Line] {
     problems.push(Problem { place: lines[0].start(), message })
   }
 
-  for line in (before.last_items(1) + after.first_items(1)).filter(resembles_atom) {
+  beside = before.last_items(1) + after.first_items(1)
+  for line in beside.filter(line => resembles_atom(line, radii)) {
     message = "this line is beside the coordinates, but isn't just a symbol and three numbers"
     problems.push(Problem { place: line.start(), message })
   }
@@ -75,8 +91,8 @@ fn site_of(line: Line) -> Site {
   Site { atom: Atom { element, place: line.start() }, center: Point { x, y, z } }
 }
 
-pub fn read(lines: [Line]) -> List<Site> {
+pub fn read(lines: [Line], radii: Radii) -> List<Site> {
   require are_in(lines)
 
-  run_of(lines).map(site_of)
+  run_of(lines, radii).map(site_of)
 }

@@ -43,7 +43,7 @@ pub fn read(lines: [Line], vocabulary: Vocabulary, radii: Radii) -> Job {
   }
 
   claim before joins.molecule_of(sites, used) {
-    identical(used, radii) and any coordinates.read(_) returned found { found == sites }
+    identical(used, radii) and any coordinates.read(_, _) returned found { found == sites }
   }
 
   claim if succeeds { result.is_coordinates == (coordinates.read called) }
@@ -53,7 +53,7 @@ pub fn read(lines: [Line], vocabulary: Vocabulary, radii: Radii) -> Job {
 
   structure = structure_lines(lines)
   if coordinates.are_in(structure) {
-    sites = coordinates.read(structure)
+    sites = coordinates.read(structure, radii)
     return Job { molecule: joins.molecule_of(sites, radii), is_coordinates: true }
   }
 

@@ -744,6 +744,22 @@ test "the user's radii are used, and a problem in them names their file" with sc
   })
 }
 
+// Without its last atom, this would match water.
+const hydronium_job = """
+  #p HF/6-31G opt
+
+  hydronium
+
+  1 1
+  O  0     0     0
+  H  0.96  0     0
+  H -0.48  0.83  0
+  H  x1   -0.83  0
+
+  x1=-0.48
+
+  """
+
 test "coordinates that are in doubt give no formula or verdict" with scenarios {
   (drawing, job, problem) = each(
     (
@@ -760,6 +776,11 @@ test "coordinates that are in doubt give no formula or verdict" with scenarios {
       "CH3CH2OH\n",
       gaussian_job(ethanol.replace("1.1812  -", "1,1812  -")),
       "15:1: this line is beside the coordinates, but isn't just a symbol and three numbers",
+    ),
+    (
+      "H2O\n",
+      hydronium_job,
+      "9:1: this line is beside the coordinates, but isn't just a symbol and three numbers",
     ),
   )
   with_tool(() => {

@@ -10,6 +10,8 @@ const standard_table: [u8] = embed "../tables/abbreviations.txt"
 
 // The standard abbreviations are read with the standard valences, which a user's can't spoil.
 pub fn standard() -> Vocabulary {
+  claim if succeeds { drawing.read never failed }
+
   var vocabulary = Vocabulary { valences: Valences.standard(), abbreviations: Map() }
   define(edit vocabulary, source.lines(standard_table.utf8_lossy())) catch _ {
     panic("the standard abbreviations can be read")

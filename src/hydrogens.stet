@@ -105,6 +105,14 @@ pub fn overloaded(molecule: Molecule, valences: Valences) -> List<Int> {
   claim result
     == range_list(0, molecule.atoms.size).filter(at => is_overloaded(molecule, at, valences))
 
+  // The exception for nitro groups hides no other element's overload, and no other number of bonds.
+  claim every at, atom in molecule.atoms {
+    load = load_of(molecule.bonds, at)
+    if valences.normal(atom.element).max() is some(most) and load > most {
+      result.has(at) or (atom.element == "N" and load == 5)
+    }
+  }
+
   var found = List<Int>()
   (loads, is_nitro) = (molecule.loads(), nitro.centers(molecule))
   for at, atom in molecule.atoms {
@@ -122,4 +130,19 @@ pub proof fn filling_keeps_flags(drawn: Molecule, valences: Valences, at: Int) {
   require 0 <= at < drawn.atoms.size
 
   claim is_overloaded(fill(drawn, valences), at, valences) == is_overloaded(drawn, at, valences)
+
+  filling_keeps_oxygens(drawn, fill(drawn, valences), at)
+}
+
+proof fn filling_keeps_oxygens(drawn: Molecule, filled: Molecule, at: Int) {
+  require only_adds_hydrogens(drawn, filled), 0 <= at < drawn.atoms.size
+
+  claim nitro.oxygens_at(filled, at) == nitro.oxygens_at(drawn, at)
+
+  added = filled.bonds[drawn.bonds.size..]
+  prove filled.bonds == drawn.bonds + added
+  prove every bond in added { not nitro.is_double_to_oxygen(filled, bond, at) }
+  prove every bond in drawn.bonds {
+    nitro.is_double_to_oxygen(filled, bond, at) == nitro.is_double_to_oxygen(drawn, bond, at)
+  }
 }

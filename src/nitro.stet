@@ -5,16 +5,20 @@ import ./molecule { Bond, Molecule, load_of }
 pub const oxygens = 2
 pub const bonds = 5
 
-spec fn is_double_to_oxygen(molecule: Molecule, bond: Bond, from: Int) -> Bool {
+pub spec fn is_double_to_oxygen(molecule: Molecule, bond: Bond, from: Int) -> Bool {
   bond.kind == :double
     and ((bond.low == from and molecule.atoms.get(bond.high)?.element == "O")
       or (bond.high == from and molecule.atoms.get(bond.low)?.element == "O"))
 }
 
+pub spec fn oxygens_at(molecule: Molecule, at: Int) -> Int {
+  molecule.bonds.count(bond => is_double_to_oxygen(molecule, bond, at))
+}
+
 // Whether an atom is the N of a nitro group.
 pub spec fn is_center(molecule: Molecule, at: Int) -> Bool {
   molecule.atoms.get(at)?.element == "N"
-    and molecule.bonds.count(bond => is_double_to_oxygen(molecule, bond, at)) == 2
+    and oxygens_at(molecule, at) == 2
     and load_of(molecule.bonds, at) == 2 + 2 + 1
 }
 
@@ -24,7 +28,11 @@ pub fn centers(molecule: Molecule) -> List<Bool> {
   claim every at, is_found in result { is_found == is_center(molecule, at) }
 
   var to_oxygen = List.filled(molecule.atoms.size, 0)
-  for bond in molecule.bonds {
+  for done, bond in molecule.bonds {
+    invariant every at, count in to_oxygen {
+      count == molecule.bonds[..done].count(each => is_double_to_oxygen(molecule, each, at))
+    }
+
     if bond.kind != :double { continue }
     if molecule.atoms[bond.high].element == "O" { to_oxygen[bond.low] += 1 }
     if molecule.atoms[bond.low].element == "O" { to_oxygen[bond.high] += 1 }

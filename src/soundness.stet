@@ -53,6 +53,22 @@ pub spec fn has_stray_stroke(part: Part, contacts: [Contact], vocabulary: Vocabu
     and (drawn_at(part, contacts) > 0 or shares_stroke(part, contacts))
 }
 
+// Whether a center is an N that has a double stroke to each of two oxygens.
+pub spec fn has_nitro_oxygens(center: Part, contacts: [Contact]) -> Bool {
+  center.name == "N" and contacts.get(center.start)?.oxygens == 2
+}
+
+// Whether a center may make this many bonds. A nitro group's N makes one more than its oxygens
+// take.
+pub spec fn may_make(
+  center: Part,
+  bonds: Int,
+  contacts: [Contact],
+  vocabulary: Vocabulary,
+) -> Bool {
+  vocabulary.allows(center.name, bonds) or (has_nitro_oxygens(center, contacts) and bonds == 5)
+}
+
 // Whether each center is a single one, and makes a normal number of bonds. Pendants make their one.
 pub spec fn is_sound_chain(parts: [Part], contacts: [Contact], vocabulary: Vocabulary) -> Bool {
   if any part in parts { has_stray_stroke(part, contacts, vocabulary) } { return false }
@@ -61,9 +77,11 @@ pub spec fn is_sound_chain(parts: [Part], contacts: [Contact], vocabulary: Vocab
       has_next = end < parts.size and not vocabulary.hangs(parts[end].name)
       if is_center_until(parts, at, end, vocabulary) and (has_next or end == parts.size) {
         center.count == 1
-          and vocabulary.allows(
-            center.name,
+          and may_make(
+            center,
             bonds_of_center(parts, at, end, contacts, vocabulary) + Int(has_next),
+            contacts,
+            vocabulary,
           )
           and not (has_next and shares_stroke(parts[end], contacts))
       }

@@ -4,8 +4,8 @@ part proofs/spelling
 import ./endpoints { Contact }
 import ./nitro
 import ./soundness {
-  all_hang, bonds_from, bonds_of_center, drawn_at, has_stray_stroke, is_center_until,
-  is_sound_chain, is_sound_pair, shares_stroke,
+  all_hang, bonds_from, bonds_of_center, drawn_at, has_nitro_oxygens, has_stray_stroke,
+  is_center_until, is_sound_chain, is_sound_pair, may_make, shares_stroke,
 }
 import ./vocabulary { Vocabulary }
 
@@ -118,6 +118,8 @@ fn Search.splits_stroke(self, part: Part) -> Bool { @contacts[part.start].is_sha
 // Whether a reading has a center, which is sound once it makes `more` bonds. The N of a nitro group
 // that's drawn out is, or H3CN couldn't be read with its oxygens as H3CNO2 is.
 fn Search.completes(self, progress: Progress, more: Int) -> Bool {
+  claim result == is_complete(progress, more, @vocabulary)
+
   center = progress.center else return false
   bonds = progress.bonds + more
   @vocabulary.is_normal(center, bonds) or (progress.may_be_nitro and bonds == nitro.bonds)

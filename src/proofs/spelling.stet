@@ -1,6 +1,12 @@
 // Why the reading that the search takes as sound is sound.
 part of spelling
 
+spec fn is_complete(progress: Progress, more: Int, vocabulary: Vocabulary) -> Bool {
+  bonds = progress.bonds + more
+  progress.center is some(center)
+    and (vocabulary.allows(center, bonds) or (progress.may_be_nitro and bonds == 5))
+}
+
 // How one more part changes a reading's progress.
 spec fn is_step(
   before: Progress,
@@ -12,13 +18,16 @@ spec fn is_step(
   drawn = drawn_at(part, contacts)
   if after.end != part.end or has_stray_stroke(part, contacts, vocabulary) { return false }
   if vocabulary.hangs(part.name) {
-    return after.center == before.center and after.bonds == before.bonds + part.count + drawn
+    return after.center == before.center
+      and after.may_be_nitro == before.may_be_nitro
+      and after.bonds == before.bonds + part.count + drawn
   }
 
+  if after.may_be_nitro != has_nitro_oxygens(part, contacts) { return false }
   part.count == 1 and after.center == part.name and match before.center {
     none => after.bonds == before.bonds + drawn
-    some(previous) => after.bonds == 1 + drawn
-      and vocabulary.allows(previous, before.bonds + 1)
+    some(_) => after.bonds == 1 + drawn
+      and is_complete(before, 1, vocabulary)
       and not shares_stroke(part, contacts)
   }
 }
@@ -41,10 +50,12 @@ spec fn has_reached(
           bonds = bonds_of_center(parts, at, end, contacts, vocabulary)
           center.count == 1
             and if end == parts.size {
-              progress.center == center.name and progress.bonds == bonds
+              progress.center == center.name
+                and progress.bonds == bonds
+                and progress.may_be_nitro == has_nitro_oxygens(center, contacts)
             } else {
               vocabulary.hangs(parts[end].name)
-                or (vocabulary.allows(center.name, bonds + 1)
+                or (may_make(center, bonds + 1, contacts, vocabulary)
                   and not shares_stroke(parts[end], contacts))
             }
         }
@@ -64,9 +75,7 @@ proof fn step_is_sound(
   require is_step(before, parts[parts.size - 1], after, contacts, vocabulary)
 
   claim has_reached(parts, after, contacts, vocabulary)
-  claim if after.center is some(center) and vocabulary.allows(center, after.bonds) {
-    is_sound_chain(parts, contacts, vocabulary)
-  }
+  claim if is_complete(after, 0, vocabulary) { is_sound_chain(parts, contacts, vocabulary) }
 
   last = parts.size - 1
   earlier = parts[..last]

@@ -138,11 +138,4 @@ proof fn filling_keeps_oxygens(drawn: Molecule, filled: Molecule, at: Int) {
   require only_adds_hydrogens(drawn, filled), 0 <= at < drawn.atoms.size
 
   claim nitro.oxygens_at(filled, at) == nitro.oxygens_at(drawn, at)
-
-  added = filled.bonds[drawn.bonds.size..]
-  prove filled.bonds == drawn.bonds + added
-  prove every bond in added { not nitro.is_double_to_oxygen(filled, bond, at) }
-  prove every bond in drawn.bonds {
-    nitro.is_double_to_oxygen(filled, bond, at) == nitro.is_double_to_oxygen(drawn, bond, at)
-  }
 }

@@ -72,6 +72,15 @@ code=0
 [ "$code" = 3 ]
 expect_line "doubtful:1:1: this label is another molecule if OHC isn't a group, so draw it with strokes"
 
+# Nitro groups are found in one pass over the bonds, whether they're typed or drawn out.
+{ printf O2N; repeat 50000 CHNO2; echo Cl; } > nitro
+"$PROGRAM" nitro > out
+expect_line 'formula C50000H50000ClN50001O100002'
+
+{ repeat 10000 'O=N=O '; echo; repeat 10000 '  |   '; echo; printf '  C'; repeat 9999 '-----C'; echo; } > drawn_out
+"$PROGRAM" drawn_out > out
+expect_line 'formula C10000H10002N10000O20000'
+
 # Each of sixty rings can be paired in two ways, and every atom of Fused has the same surroundings
 # as its counterpart in Spiro. A search that went back over the rings would never finish.
 cat > groups <<'END'

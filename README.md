@@ -104,6 +104,10 @@ stdin:1:6: this stroke's right endpoint is uncertain: it ends at no atom
   reported, and never flagged, if it would be sound with dashes between its groups, as `CH3H2COH`
   would. So is a label with several centers, where an abbreviation counts as one, if an atom has
   hydrogens typed on both sides and would be overloaded. `CH3CH3COCH3` is flagged.
+- `NO2` and `O2N` are the nitro group: an N with a double bond to each of two O atoms, and one
+  single bond to the rest. It's sound, and isn't flagged, whether it's typed, drawn out or in a
+  job's list. `HNO2` and `NaNO2` usually mean nitrites, so a label that would join the group to its
+  own H, Li, Na or K is reported. `H-NO2` is read.
 - Parentheses, charges and a circle inside a ring aren't read, and are reported.
 
 `--lines` is refused if it cuts through a drawing, so that a stroke on one side points at, touches
@@ -145,7 +149,9 @@ match: no, only the hydrogens differ
   counts to the nearest millionth. `#` starts a comment.
 - Other lines are passed over. If the first is just a whole number, it has to be the count of atoms,
   and the second is a title. A second run of coordinate lines is reported. So is a line right beside
-  the run that begins with a symbol and a number, or ends with three numbers.
+  the run that begins with a symbol and a number, ends with three numbers, or begins with the whole
+  symbol of an element that has a radius. `H x1 0 0`, `H,0,0,1` and `cl2(Iso=37)` begin with one,
+  and `H2O` and `Cluster` don't. The title after a count is always passed over.
 - Two atoms are joined at up to 0.30 beyond the sum of their [radii](tables/radii.txt), and apart
   from 0.45 beyond it. A distance in between, or under half the sum, is reported. So are an element
   with no radius, and a job in several pieces.
@@ -162,15 +168,15 @@ such as `Hg 1.32`, in ångströms.
 
 ```console
 $ cat valences
-N 3 5
+Te 2 4 6
 $ cat groups
 Vi, Vinyl: *-CH=CH2
-NO2, O2N:
+Tfa:
       O
       ||
-    *-N=O
-$ echo 'Vi-NO2' | molecule --valences valences --abbreviations groups | grep formula
-formula C2H3NO2
+    *-C-CF3
+$ echo 'Vi-Te-Tfa' | molecule --valences valences --abbreviations groups | grep formula
+formula C4H3F3OTe
 ```
 
 ## What's proved and what's tested
@@ -182,7 +188,8 @@ doesn't panic, is only tested.
 - Each atom is filled up to the least of its normal numbers of bonds that has room for what was
   drawn. Nothing but singly bonded hydrogens is added, and nothing that was drawn is changed.
 - An atom of an element in the table is found to be overloaded just when it makes more bonds than
-  all of that element's normal numbers. Filling never changes that for an atom that was drawn.
+  all of that element's normal numbers, and isn't the N of a nitro group. Filling never changes that
+  for an atom that was drawn.
 
 **Matches**
 - A drawing is said to match a list or another drawing just when their atoms pair off one to one,
@@ -221,11 +228,13 @@ doesn't panic, is only tested.
   characters. It adds just the atoms that those stand for, where an abbreviation has those of its
   definition.
 - A reading that's taken as sound is sound. With the strokes that were found at its letters, each of
-  its names makes a number of bonds that the tables allow.
+  its names makes a number of bonds that the tables allow, or five for an N whose strokes were found
+  to join it doubly to two oxygens.
 - Which split is chosen is only tested, though it can change the formula. That covers finding and
   using a sound reading, the longest names, the readings that are never taken, backward names, and
   the limits on counts and hydrogens. It's also only tested that the label's atoms are then joined
-  as its reading says, and that one which is doubtful, or only sound with dashes, is reported.
+  as its reading says, and that one which is doubtful, may be a nitrite, or is only sound with
+  dashes, is reported.
 
 **The rest is only tested.** That includes choosing a drawing's lines, finding its labels and
 strokes, deciding what each stroke joins or that it's uncertain, and reading job files and tables.
@@ -240,6 +249,7 @@ So it's only tested that turning a drawing gives the same molecule. The tests:
   trial of every way to split the label, or to put dashes in it
 - compare generated chains with and without their dashes, and the search with one that tries every
   pairing
+- compare chains whose nitro group is typed as `NO2`, typed as `O2N` and drawn out
 - write generated molecules as coordinates, turned and shuffled, and with an atom lost, changed or
   moved
 

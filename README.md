@@ -180,32 +180,35 @@ formula C4H3F3OTe
 ```
 
 ## What's proved and what's tested
-The proofs start from the atoms, bonds and coordinates that were read, and from the valences,
-abbreviations and radii that were read. They cover every run that finishes. That a run finishes, and
-doesn't panic, is only tested.
+The proofs start from what was read: the atoms, bonds and coordinates, and the tables. **That the
+files are read rightly is only tested,** apart from what's under Labels below. So a misread drawing,
+or an atom's line that's passed over in a job, can still give a wrong formula or a wrong match. That
+a run finishes, and doesn't panic, is only tested too.
 
 **Hydrogens and overloaded atoms**
-- Each atom is filled up to the least of its normal numbers of bonds that has room for what was
-  drawn. Nothing but singly bonded hydrogens is added, and nothing that was drawn is changed.
-- An atom of an element in the table is found to be overloaded just when it makes more bonds than
-  all of that element's normal numbers, and isn't the N of a nitro group. Filling never changes that
-  for an atom that was drawn.
+- Each atom gets the fewest hydrogens that bring it to a normal number of bonds, or none if it's
+  already past them all. Nothing else is added, and nothing that was drawn is changed. That a job's
+  drawing is filled in too is only tested.
+- An atom is flagged just when it makes more bonds than the table allows its element, unless it's
+  the N of a nitro group. An element that isn't in the table is never flagged. Filling in hydrogens
+  never changes whether a drawn atom is flagged.
 
 **Matches**
-- A drawing is said to match a list or another drawing just when their atoms pair off one to one,
-  with the same elements and the same kinds of bond. So the search misses no match, and the order of
-  the atoms makes no difference. A match is also checked at run time, before it's reported.
-- Molecules that match in that way are given the very same formula.
+- A drawing matches a list or another drawing just when their atoms pair off one to one, with the
+  same elements and the same kinds of bond. The order of the atoms makes no difference, and both get
+  the same formula.
+- A drawing matches coordinates just when their atoms pair off one to one, with the same elements
+  and joins, and the drawing has no overloaded atom.
+- For both rules, it's proved that no match is missed. That a match is real is checked on every
+  call: the command would panic rather than print a false `match: yes`.
 - The reason that's given for a mismatch is only tested. So is what the `more in` lines say.
 
 **Coordinates**
-- The job has just the atoms that were read, and two are joined just when their distance says so.
-  Each limit is exact.
-- The job is refused if an atom has no radius, or any two are neither joined nor apart. Otherwise
-  only the check for several pieces can refuse those atoms.
-- A drawing is said to match just when the atoms pair off one to one, with the same elements and
-  joins, and none of the drawing's is overloaded.
-- The order of the atoms changes neither whether a distance is in doubt, nor whether they pair off
+- The job has just the atoms that were read, and two are joined just when their distance says so,
+  even right at a limit.
+- The job is refused if an atom has no radius, or if a distance is uncertain or too short. Once its
+  atoms are read, nothing else can refuse it but the check for several pieces.
+- The order of the atoms changes neither whether a distance is refused, nor whether they pair off
   with a drawing's.
 - Finding the coordinate lines, rounding their numbers, the check for several pieces, and the places
   and words of each problem are only tested.
@@ -215,26 +218,22 @@ doesn't panic, is only tested.
 - The list has one line for each atom and one for each bond, and no others.
 - There's one `overloaded` line for each overloaded atom, with its place and its number of bonds,
   and none for any other. The same goes for the job's atoms.
-- Apart from its help, the command prints just that report, for the drawing with its hydrogens
-  filled in. It exits with the report's code, or with 2 if it can't print. The code is a mismatch's
-  just when the job differs, and otherwise an overload's just when the drawing has an overloaded
-  atom. That those codes are 1 and 4 is only tested.
-- If a problem is found in the drawing or the job, no report is printed. Finding the problems is
-  only tested, apart from distances and missing radii. So are the notes on short labels, and that a
-  job's drawing gets its hydrogens.
+- Apart from its help, standard output gets just one report, on the drawing with its hydrogens
+  filled in. The report's notes on labels that show too few hydrogens are only tested.
+- After a report, the exit code says "mismatch" just when the job differs. Otherwise it says
+  "overloaded" just when the drawing has an overloaded atom. That those codes are 1 and 4 is only
+  tested. If the report can't be printed, the code is 2.
+- A drawing or a job that's refused gets no formula and no verdict. That an uncertain stroke or any
+  other problem gets it refused is only tested, apart from distances and missing radii.
 
 **Labels**
-- A label that isn't reported is split into known names and counts that account for each of its
-  characters. It adds just the atoms that those stand for, where an abbreviation has those of its
-  definition.
-- A reading that's taken as sound is sound. With the strokes that were found at its letters, each of
-  its names makes a number of bonds that the tables allow, or five for an N whose strokes were found
-  to join it doubly to two oxygens.
-- Which split is chosen is only tested, though it can change the formula. That covers finding and
-  using a sound reading, the longest names, the readings that are never taken, backward names, and
-  the limits on counts and hydrogens. It's also only tested that the label's atoms are then joined
-  as its reading says, and that one which is doubtful, may be a nitrite, or is only sound with
-  dashes, is reported.
+- A label that's accepted is split into known elements, abbreviations and counts, with no character
+  left over. It adds just the atoms that those stand for.
+- If a split is taken as sound, each element and abbreviation in it makes a number of bonds that the
+  tables allow, counting the strokes that were found at the label. An N with double strokes to two
+  oxygens may make five.
+- **Which split is chosen is only tested,** though it can change the formula. So is how the label's
+  atoms are then joined, and which labels are reported, such as those that may be nitrites.
 
 **The rest is only tested.** That includes choosing a drawing's lines, finding its labels and
 strokes, deciding what each stroke joins or that it's uncertain, and reading job files and tables.

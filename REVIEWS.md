@@ -64,3 +64,80 @@ These follow the documents or look deliberate, but could hurt a user.
    and exit 0. `N 3 5` does no harm.
 6. **A Gaussian job whose title is `structure` is refused,** with "this structure has no end line".
    NOTES.md says that such a title is a title, but that only holds after a count of atoms.
+
+## 2027-01-09, at 7f464fc
+
+The code hasn't changed since the review above, so its two bugs are still open.
+
+### What was tried
+- 20,000 labels built from known molecules, including those whose double and triple bonds are left
+  out, and compared with the same molecules drawn with strokes. About 90 more used supplied names
+  that overlap with elements, such as `SiPr`.
+- 35,000 skeletons generated on four styles of hexagonal grid, with no room kept between branches,
+  and compared with the molecule that each was drawn from. 226 were read as another. I looked at 30
+  of the smallest, and each closes a ring at a blank, as README.md warns, or at a label that two
+  strokes touch. 90 hand-made drawings gave no new fault.
+- 80 jobs with odd encodings, extreme numbers, Z-matrices, basis sets or two structures. Damaged
+  tables, wrong options, and mail that's wrapped, quoted with tabs or in quoted-printable.
+- Polymers, large rings, ladders, sheets and a dendrimer of thousands of atoms, against shuffled
+  lists with and without two bonds swapped, and 5,000 abbreviations. Each took under a second.
+  Nothing panicked.
+
+### Bugs
+**1. A label that leaves out a double or triple bond can be read as an isomer, with no warning.**
+
+| Input | What a chemist means | What it listed, with exit 0 |
+|-|-|-|
+| `CH2CHOCH3` | methyl vinyl ether, `CH2=CH-O-CH3` | propanal, `CH3-CH2-CH=O` |
+| `CH2CHOCOCH3`, `CH2CHOAc` | vinyl acetate, `CH2=CH-OAc` | `Ac-CH2-CH=O` |
+| `OCNCH3` | methyl isocyanate, `O=C=N-CH3` | methyl cyanate, `CH3-O-C#N` |
+| `SCNPh` | phenyl isothiocyanate, `S=C=N-Ph` | phenyl thiocyanate, `Ph-S-C#N` |
+| `CH3CCNH2` | an aminoalkyne, `CH3-C#C-NH2` | propionitrile, `CH3-CH2-C#N` |
+
+- Right answer: exit 3, or the molecule that's meant. `CH3OCHCH2` and `CH3NCO` are the first and
+  third typed from the other end, and are reported. So are `CH2CHOH` and `OCN-CH3`.
+- What it did: the formula is right, but the atoms are joined wrongly. `CH2CHOCH3` gets `match: yes`
+  against a job of propanal, and `match: no` against its own. So do `OCNCH3` and `CH3CCNH2`, against
+  the two molecules in their rows.
+- These readings do give each atom a normal number of bonds, as README.md asks. I count them as a
+  bug because nobody types those isomers that way, and a wrong job is passed.
+
+**2. A Z-matrix job with a bond constraint is read as one atom of boron.**
+
+```text
+#p HF/6-31G opt=modredundant
+
+water
+
+0 1
+O
+H 1 0.96
+H 1 0.96 2 104.5
+
+B 1 2 1.10
+```
+- The drawing is `H2O`. The job's last line sets the length of the bond between atoms 1 and 2.
+- Right answer: exit 3 and no verdict, as without that line. README.md says that Z-matrices aren't
+  read, and this job is water.
+- What it did: `job formula B` and `match: no, the atoms differ`, with exit 1. It's rare, and the
+  formula makes it easy to notice.
+
+### For the owner to decide
+These follow the documents or look deliberate, but could hurt a user.
+
+1. **A `structure` block hides the coordinates that the job will really run.** A job with a block of
+   `H2O` and coordinates of H2S gives `match: yes` for `H2O`. So does a mismatched job once the
+   command's own report has been appended to it. Should a job that has both be reported?
+2. **A stroke at the `Ph` of a longer label goes to another atom.** `Cl-PhS-CH3`, meant as
+   chlorothioanisole, is listed with the Cl and an added H on the S: `C7H9ClS`, exit 0 and no note.
+   `Cl-PhOH` is called overloaded, while `Cl-Ph-OH` is reported.
+3. **A name is the same group from either side.** `CN-Ph` usually means the isocyanide, but matches
+   a job of `Ph-C#N`. With `NCO: *-N=C=O` supplied, the cyanate `NCO-Ph` is read as the isocyanate.
+4. **An ester or acid chloride that's typed backward isn't always reported.** `MeOOCOMe` is read as
+   a peroxide and `ClOCOEt` as a hypochlorite, with exit 0. `EtOOCNH2` is listed with a `CN` group,
+   and called overloaded.
+5. **A mistyped `Cl` becomes a carbon.** `Ph-C1`, with the digit, is toluene, and `Ph-CI`, with a
+   capital I, is benzyl iodide. Both have exit 0 and no note.
+6. **`--lines` can hide a stroke that's uncertain.** The lines `   OH`, `  |` and ` / \` are
+   reported, since the stroke misses the O by a column. With `--lines 2-3` they give `C4H10` and
+   exit 0.

@@ -984,3 +984,69 @@ test "the files that nitro used to need still work, and change nothing" with sce
     expect run_command("--valences valences --abbreviations groups", input: input) == result
   })
 }
+
+test "benzene with a circle is reported, in a drawing, a job or a definition" with scenarios {
+  benzene = "  __\n /O \\\n \\__/\n"
+  message = "this O is a circle inside a ring, and circles aren't read, so draw the double bonds"
+  with_tool(() => {
+    write_file("job", "Ph-H\n")
+    expect run_command("--job job", input: benzene)
+      == CommandResult { exit_code: 3, stderr: "stdin:2:3: {message}\n" }
+
+    write_file("job", benzene)
+    expect run_command("--job job", input: "Ph-H\n")
+      == CommandResult { exit_code: 3, stderr: "job:2:3: {message}\n" }
+
+    write_file("groups", "Ar:\n  __\n /O \\__*\n \\__/\n")
+    expect run_command("--abbreviations groups", input: "Ar-H\n")
+      == CommandResult { exit_code: 3, stderr: "groups:3:3: {message}\n" }
+  })
+}
+
+test "an O inside a ring is an atom if it has its own strokes" with scenarios {
+  stdout = """
+    formula C6H10O
+    structure
+      atom 1 C   # at 1:3
+      atom 2 C   # at 3:1
+      atom 3 C   # at 3:5
+      atom 4 O   # at 4:3
+      atom 5 C   # at 5:1
+      atom 6 C   # at 5:5
+      atom 7 C   # at 7:3
+      atom 8 H   # implied
+      atom 9 H   # implied
+      atom 10 H   # implied
+      atom 11 H   # implied
+      atom 12 H   # implied
+      atom 13 H   # implied
+      atom 14 H   # implied
+      atom 15 H   # implied
+      atom 16 H   # implied
+      atom 17 H   # implied
+      bond 1 2 single
+      bond 1 3 single
+      bond 1 4 single
+      bond 1 8 single
+      bond 2 5 single
+      bond 2 9 single
+      bond 2 10 single
+      bond 3 6 single
+      bond 3 11 single
+      bond 3 12 single
+      bond 4 7 single
+      bond 5 7 single
+      bond 5 13 single
+      bond 5 14 single
+      bond 6 7 single
+      bond 6 15 single
+      bond 6 16 single
+      bond 7 17 single
+    end
+
+    """
+  input = "  C\n /|\\\nC | C\n| O |\nC | C\n \\|/\n  C\n"
+  with_tool(() => {
+    expect run_command("", input: input) == CommandResult { stdout }
+  })
+}

@@ -23,6 +23,7 @@
 11. An uncertain distance is reported, and I get no verdict from a guess.
 12. Reordering the coordinate lines never changes whether they match.
 13. A nitro group gives the same formula and match, whether I type `NO2` or `O2N` or draw it out.
+14. A circle inside a ring never becomes an atom.
 
 ## Other rules
 - A stroke's free end is a carbon only if the stroke starts at an unlabeled corner and nothing lies
@@ -39,6 +40,10 @@
 - A stroke that lands on the side of a level or upright one is reported. So are two that meet in a
   straight line, as in `-=`, two between the same atoms, and strands of unequal length.
 - `=` and `#` only run level.
+- A stroke that ends at a ring's corner isn't an O's own, even if it isn't one of the ring's sides,
+  as with a substituent or a fused ring. So an O inside that corner is still a circle.
+- An O is on a ring's outline if the ring doesn't close without it, as in `/O\`, or if just two
+  sides reach it and a single one points straight at it, as at a dent.
 - A label that shows too few hydrogens, such as the `CH` in `CH3-CH-CH3`, is filled, with a note,
   unless it has several centers, or an abbreviation such as `CN` or `MeO`.
 - A label with several centers, such as `CH2CH2OH`, is a straight chain of single bonds, and takes
@@ -84,8 +89,8 @@
   iodine could otherwise be cut off.
 - Tabs stop every eight columns. In every file, no-break spaces, long dashes and subscript digits
   count as plain ones. A reported column counts the characters of the line as it is in the file.
-- Problems are reported in stages: labels, then strokes, then the whole. Mending one stage's may
-  bring up the next one's. A cut by `--lines` comes before them all.
+- Problems are reported in stages: labels, then circles and uneven strokes, then endpoints, then the
+  whole. Mending one stage's may bring up the next one's. A cut by `--lines` comes before them all.
 - A blank line, or one with only a comment, ends a run of coordinate lines.
 - Beside the run, a symbol and three words that each start as a number does are reported too, as in
   `H 0,96 0 0` or `H 9.6D-1 0 0`.

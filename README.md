@@ -108,7 +108,8 @@ stdin:1:6: this stroke's right endpoint is uncertain: it ends at no atom
   single bond to the rest. It's sound, and isn't flagged, whether it's typed, drawn out or in a
   job's list. `HNO2` and `NaNO2` usually mean nitrites, so a label that would join the group to its
   own H, Li, Na or K is reported. `H-NO2` is read.
-- Parentheses, charges and a circle inside a ring aren't read, and are reported.
+- Parentheses, charges and a circle inside a ring aren't read, and are reported. An `O` is a circle
+  if it lies inside a ring and has no stroke of its own, even if the ring's sides touch it.
 
 `--lines` is refused if it cuts through a drawing, so that a stroke on one side points at, touches
 or makes a corner with a stroke or a label on the other. Outside the chosen lines, words that aren't
@@ -243,6 +244,7 @@ So it's only tested that turning a drawing gives the same molecule. The tests:
 - take a label or a piece of a stroke out of such drawings, and check that no other molecule is read
 - cut generated drawings with `--lines` in every way, and put prose right beside them
 - draw skeletons that double back on themselves, and check for a carbon at each turn of the ink
+- put an `O` in every blank in and around rings of many shapes, and in generated fused rings
 - put supplied names such as `MeO` and `COCl` inside longer labels
 - aim strokes at the letters of generated labels from every side, and compare the reading with a
   trial of every way to split the label, or to put dashes in it

@@ -36,8 +36,8 @@ fn pictures_in(text: Str) -> List<Picture> {
   pictures + pictures.map(mirrored)
 }
 
-// A dot is a blank inside a ring. An O is an atom of the ring.
-const rings = [
+// A dot is a blank inside a ring.
+const marked_rings = [
   `
       __  ;  _  ;   ___   ;  /\  ;  / \  ;  ---  ;  __  ; ______ ;   /\
      /..\ ; /.\ ;  /...\  ; |..| ; |...| ; |...| ; |..| ; \..../ ;  /..\
@@ -47,8 +47,8 @@ const rings = [
           ;     ;         ;      ;       ;       ;      ;        ;   \/
     `,
   `
-      __     ;  __      ; \__  ;  __  ;  __  ;  /O\  ;   C   ;  / \ / \  ;  //\__F
-     /..\__F ; /..\__   ; /..\ ; /..\ ; /..O ; |...| ;  / \  ; |...|...| ; |..||
+      __     ;  __      ; \__  ;  __  ;  __  ;  /N\  ;   C   ;  / \ / \  ;  //\__F
+     /..\__F ; /..\__   ; /..\ ; /..\ ; /..O ; |...| ;  /.\  ; |...|...| ; |..||
      \__/    ; \__/..\  ; \__/ ; \N_/ ; \__/ ;  \ /  ; C...C ;  \ / \ /  ;  \\/
              ;    \__/  ;      ;      ;      ;       ; |...| ;           ;
              ;          ;      ;      ;      ;       ; C---O ;           ;
@@ -56,7 +56,7 @@ const rings = [
 ]
 
 test "an O is a circle in any blank inside a ring, and nowhere outside one" {
-  for marked in pictures_in(each(rings)) {
+  for marked in pictures_in(each(marked_rings)) {
     ring = marked.filter((_, char) => char != '.')
     expect not outcome(text_of(ring)).contains(":")
     for y in -1..=6 {
@@ -136,6 +136,10 @@ test "an O inside a ring is an atom if a stroke is its own" {
              ;         ;          ;         ;           ; C---------C
     `
   for picture in pictures_in(pictures) { expect outcome(text_of(picture)).ends_with("O") }
+}
+
+test "an O between two dents is a circle, since an outline only passes it once" {
+  expect circles_in(" /\\/\\\n| O  |\n \\/\\/") == ["2:3:"]
 }
 
 test "no other label is a circle" {

@@ -1,5 +1,6 @@
 // Reads a drawing into the molecule that it shows, before any hydrogens are filled in.
 import graph { UnionFind }
+import ./circles
 import ./endpoints { Contact, Layout }
 import ./grid { Cell, Grid, right }
 import ./hydrogens
@@ -68,6 +69,11 @@ fn Reading.check_characters(edit self, grid: Grid, allows_stars: Bool) {
       @report(mark.place, "'{mark.char}' is neither a stroke nor part of a label")
     }
   }
+}
+
+fn Reading.check_circles(edit self, layout: Layout) {
+  message = "this O is a circle inside a ring, and circles aren't read, so draw the double bonds"
+  for cell in circles.find(layout) { @report(layout.grid.place(cell), message) }
 }
 
 // Returns the atom that each character of a label stands for.
@@ -177,6 +183,7 @@ fn reading_of(
   atom_at = reading.add_labels(layout, vocabulary, ignored)
   reading.end_stage(may_be_prose: true)
   reading.problems.extend(found.problems)
+  reading.check_circles(layout)
   reading.end_stage()
   reading.add_strokes(layout, atom_at)
   reading.end_stage()

@@ -23,7 +23,7 @@ table Doubt | message: Str {
   hits_side | "it runs into the side of another stroke"
 }
 
-fn label_cells(grid: Grid, cells: [Cell]) -> List<Cell> {
+pub fn label_cells(grid: Grid, cells: [Cell]) -> List<Cell> {
   cells.filter(cell => not grid.is_blank(cell) and not is_stroke(grid.at(cell)))
 }
 
@@ -100,7 +100,7 @@ fn meetings(grid: Grid, ends: [End]) -> List<Meeting> {
 pub type Layout {
   pub readonly grid: read Grid,
   pub readonly strokes: [Stroke],
-  ends: List<End>,
+  pub readonly ends: List<End>,
   pointed_at: List<List<Cell>>,
   meets: List<Meeting>,
   first_in_junction: List<Size>,
@@ -142,10 +142,26 @@ fn Layout.cells_at(self, junction: [Size]) -> List<Cell> {
   })
 }
 
-fn Layout.is_double_to_oxygen(self, end: Size) -> Bool {
-  @strokes[end / 2].kind == :double and @cells_at(@junction_of(end ^ 1)).any(cell => {
-    @grid.at(cell) == 'O' and label_cells(@grid, [cell.minus(right), cell.plus(right)]).is_empty()
+// Returns the cells of labels that an end points at, or else those that it touches.
+pub fn Layout.reached_by(self, end: Size) -> List<Cell> {
+  if @pointed_at[end].is_empty() { in_reach(@grid, @ends[end]) } else { @pointed_at[end] }
+}
+
+// Returns the other ends that an end meets, unless both point at labels.
+pub fn Layout.met_by(self, end: Size) -> List<Size> {
+  @meets[end].ends.filter(other => {
+    other != end and (@pointed_at[end].is_empty() or @pointed_at[other].is_empty())
   })
+}
+
+// Whether a cell has a label that's just O.
+pub fn Layout.is_lone_oxygen(self, cell: Cell) -> Bool {
+  @grid.at(cell) == 'O' and label_cells(@grid, [cell.minus(right), cell.plus(right)]).is_empty()
+}
+
+fn Layout.is_double_to_oxygen(self, end: Size) -> Bool {
+  @strokes[end / 2].kind == :double
+    and @cells_at(@junction_of(end ^ 1)).any(cell => @is_lone_oxygen(cell))
 }
 
 // Has the characters that strokes touch, even where a stroke will turn out to be uncertain.

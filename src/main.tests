@@ -1050,3 +1050,73 @@ test "an O inside a ring is an atom if it has its own strokes" with scenarios {
     expect run_command("", input: input) == CommandResult { stdout }
   })
 }
+
+test "a stroke at the Ph or Et of a label that isn't sound is reported" with scenarios {
+  (input, problem) = each(
+    ("Cl-PhS-CH3\n", "1:3: this stroke's right"),
+    ("O2N-PhOH\n", "1:4: this stroke's right"),
+    ("Cl-EtOH\n", "1:3: this stroke's right"),
+    ("CH3-SPh-Cl\n", "1:8: this stroke's left"),
+    ("CH3-CPh-CH3\n", "1:8: this stroke's left"),
+  )
+  reason = "it could end at the abbreviation or at the atom beside it, so draw the group out"
+  with_tool(() => {
+    expect_reported(input)
+    expect run_command("", input: input).stderr
+      == "stdin:{problem} endpoint is uncertain: {reason}\n"
+  })
+}
+
+test "a stroke at Ph goes to its center if the label is sound as typed" with scenarios {
+  stdout = """
+    formula C8H11N
+    structure
+      atom 1 C   # at 1:1
+      atom 2 H   # at 1:1
+      atom 3 H   # at 1:1
+      atom 4 H   # at 1:1
+      atom 5 N   # at 1:5
+      atom 6 C   # at 1:5
+      atom 7 C   # at 1:5
+      atom 8 C   # at 1:5
+      atom 9 C   # at 1:5
+      atom 10 C   # at 1:5
+      atom 11 C   # at 1:5
+      atom 12 C   # at 1:9
+      atom 13 H   # at 1:9
+      atom 14 H   # at 1:9
+      atom 15 H   # at 1:9
+      atom 16 H   # implied
+      atom 17 H   # implied
+      atom 18 H   # implied
+      atom 19 H   # implied
+      atom 20 H   # implied
+      bond 1 2 single
+      bond 1 3 single
+      bond 1 4 single
+      bond 1 5 single
+      bond 5 6 single
+      bond 5 12 single
+      bond 6 7 single
+      bond 6 8 double
+      bond 7 9 double
+      bond 7 16 single
+      bond 8 10 single
+      bond 8 17 single
+      bond 9 11 single
+      bond 9 18 single
+      bond 10 11 double
+      bond 10 19 single
+      bond 11 20 single
+      bond 12 13 single
+      bond 12 14 single
+      bond 12 15 single
+    end
+
+    """
+  with_tool(() => {
+    expect run_command("", input: "CH3-NPh-CH3\n") == CommandResult { stdout }
+    expect run_command("", input: "CH3-CHPh-CH3\n").stdout.starts_with("formula C9H12\n")
+    expect run_command("", input: "NMe3-CH3\n").exit_code == 4
+  })
+}

@@ -110,6 +110,7 @@ test "a label's reading depends on the letters that its strokes touch, and not o
       other = model.without_backward_name(readings).map(rival => built(rival, arms, vocabulary))
       if other is none or is_same(other, molecule) { some(molecule) } else { none }
     } else if model.is_unmeant(label, strokes, vocabulary)
+        or model.has_stroke_at_group(label, strokes, vocabulary)
         or model.is_sound_with_dashes(label, strokes, vocabulary) {
       none
     } else {
@@ -126,4 +127,33 @@ test "a label's reading depends on the letters that its strokes touch, and not o
   }
 
   expect sound > 200 and unsound > 200 and reported > 200
+}
+
+// The same label with an F in the group's place shows whether it's sound as typed.
+test "a stroke at a group in a longer label is reported just if the label is filled or flagged" {
+  set_time_limit(120s)
+  var vocabulary = abbreviations.standard(), rng = random.new(1), sound = 0, reported = 0
+  abbreviations.define(edit vocabulary, source.lines("Ar, R, Tol: *-Ph\nOTs: *-O-SO2-Ph"))
+  groups = "Me Et iPr Ph Bn Ac Ar R Tol OTs".words().list()
+  rests = "N NH NH2 O OH S SH P B Si CH CH2 CH3 CCl2 NMe2 CH2CH2 CH2OH".words().list()
+  for _ in 0..2000 {
+    (group, rest) = (groups[rng.below(groups.size)], rests[rng.below(rests.size)])
+    (before, after) = if rng.below(2) == 0 { (rest, "") } else { ("", rest) }
+    label = before + group + after
+    var arms = random_arms(label, edit rng)
+    arms.push(Arm { letter: before.size + rng.below(group.size), kind: :single, element: "Cl" })
+    text = try_drawing(label, arms, edit rng) else continue
+
+    var strokes = List.filled(rest.size + 1, 0)
+    for arm in arms {
+      strokes[arm.letter - (arm.letter - before.size).clamp(0, group.size - 1)] += arm.kind.order
+    }
+
+    is_sound = not model.sound_readings("{before}F{after}", strokes, vocabulary).is_empty()
+    if is_sound != (read(text, vocabulary) is not none) { panic("misread:\n{text}") }
+    sound += Int(is_sound)
+    reported += Int(not is_sound)
+  }
+
+  expect sound > 100 and reported > 100
 }

@@ -86,6 +86,19 @@ pub fn is_unmeant(label: Str, strokes: [Int], vocabulary: Vocabulary) -> Bool {
     and not is_meant(longest, vocabulary)
 }
 
+// Whether no sound reading is left, and the longest names put a stroke at a one-bond abbreviation that
+// has no count and isn't the whole label.
+pub fn has_stroke_at_group(label: Str, strokes: [Int], vocabulary: Vocabulary) -> Bool {
+  sound_readings(label, strokes, vocabulary).is_empty()
+    and splits(label, 0, vocabulary).first() is some(longest)
+    and longest.size > 1
+    and longest.any(part => {
+      vocabulary.abbreviations.get(part.name)?.open_bonds == 1
+        and label[part.start..part.end] == part.name
+        and strokes[part.start..part.end].sum() > 0
+    })
+}
+
 // If the first of some readings starts with a backward name, returns the next that doesn't use it.
 pub fn without_backward_name(readings: [List<Part>]) -> List<Part>? {
   name = readings[0][0].name

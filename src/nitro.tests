@@ -125,6 +125,10 @@ test "a nitro group that's drawn out can have its N in a longer label" {
   expect is_same(drawn(drawn_out_last("{before}N")), drawn("{before}NO2"))
 }
 
+test "a nitro group is sound as typed, even if a stroke to an oxygen touches an abbreviation" {
+  expect is_same(drawn(each("O=NMe=O", "  O\n ||\nMeN=O", "O\n||\nMeN=O")), drawn("CH3NO2"))
+}
+
 test "a chain that's only sound with dashes is reported, and its nitro group isn't blamed" {
   expect outcome(drawn_out_last("CH3H2CON"))
     == "3:1: its label overloads this C, but would be sound with dashes between its groups"

@@ -67,7 +67,9 @@
 - An abbreviation has to make just as many bonds as its definition does, all from one atom. It can
   use those defined before it, and can't have the name of an element in the table.
 - A stroke at a one-bond group in capitals inside a longer label, as in `OCN-`, is reported, unless
-  the label is sound with those capitals as elements.
+  the label is sound with those capitals as elements. As in `Cl-PhCl`, where there's no center, the
+  message says how many bonds the group makes.
+- A written count of 1 is a count, so a stroke at the `Ph1` of a longer label goes to its center.
 - A nitro group's N is known by its own bonds: a double one to each of two O atoms, and a single
   one. If one of those O atoms has a further bond, only the O is flagged.
 - A nitro group's N is never flagged, whatever a valences file says. Otherwise the file applies to

@@ -92,6 +92,10 @@ stdin:1:6: this stroke's right endpoint is uncertain: it ends at no atom
   beyond those that it shows, so `H3COC-CH3` is reported as short of a bond. A name of your own with
   several capitals, such as `MeO` or `COCl`, has the same limits. Names such as `Me` and `Ph` have
   neither.
+- A stroke at a one-bond abbreviation in a longer label goes to the atom that it hangs from, as in
+  `CH3-NPh-CH3`. Unless the abbreviation has a count, the label then has to be sound as typed, with
+  nothing filled in or overloaded, or the stroke is reported. So `Cl-PhS-CH3`, `O2N-PhOH` and
+  `CH3-CPh-CH3` are reported, and `NMe3-CH3` is flagged.
 - Two kinds of reading are never taken. An abbreviation with those limits only hangs from the atom
   after it if it starts the label, as in `CNCH2CN`. And `SO` and `SO2` have no hydrogen of the same
   label on their sulfur. So `Me2CHOCOCH3` is the ester, and `CH3SOH` is `CH3-S-OH`. If no sound

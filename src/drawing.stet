@@ -1,7 +1,7 @@
 // Reads a drawing into the molecule that it shows, before any hydrogens are filled in.
 import graph { UnionFind }
 import ./circles
-import ./endpoints { Contact, Layout }
+import ./endpoints { Contact, Layout, Letters }
 import ./grid { Cell, Grid, right }
 import ./hydrogens
 import ./labels { Demand }
@@ -76,16 +76,15 @@ fn Reading.check_circles(edit self, layout: Layout) {
   for cell in circles.find(layout) { @report(layout.grid.place(cell), message) }
 }
 
-// Returns the atom that each character of a label stands for.
 fn Reading.add_labels(
   edit self,
   layout: Layout,
   vocabulary: Vocabulary,
   ignored: DoubtfulName?,
-) -> Map<Cell, Size> {
+) -> Letters {
   grid = layout.grid
   contact_at = layout.contacts()
-  var atom_at = Map<Cell, Size>()
+  var letters = Letters {}
   for word in words(grid) {
     contacts = List.filled_by(word.text.size, x => contact_at.get(word.cell(x)) else Contact {})
     place = grid.place(word.start)
@@ -103,22 +102,23 @@ fn Reading.add_labels(
       @doubtful_names.push(DoubtfulName { name, start: word.start })
     }
 
-    for x, atom in label.atom_at { atom_at[word.cell(x)] = atom }
+    for x, atom in label.atom_at { letters.atom_at[word.cell(x)] = atom }
+    for x in label.in_doubt { letters.in_doubt.add(word.cell(x)) }
   }
 
   for cell, mark in grid.marks {
     if mark.char == '*' {
-      atom_at[cell] = @molecule.add_atom(Atom { element: star, place: mark.place })
+      letters.atom_at[cell] = @molecule.add_atom(Atom { element: star, place: mark.place })
     }
   }
 
-  atom_at
+  letters
 }
 
 // Returns two atoms for each stroke, in order.
-fn Reading.add_corners(edit self, layout: Layout, atom_at: Map<Cell, Size>) -> List<Size> {
+fn Reading.add_corners(edit self, layout: Layout, letters: Letters) -> List<Size> {
   var carbons = Map<Size, Size>()
-  layout.resolve(atom_at).map(endpoint => match endpoint {
+  layout.resolve(letters).map(endpoint => match endpoint {
     :atom(atom) => atom
     :corner(end) => carbons.get_or_insert_by(end, () => {
       place = layout.grid.place(layout.strokes[end / 2].ends[end % 2].cells[0])
@@ -127,8 +127,8 @@ fn Reading.add_corners(edit self, layout: Layout, atom_at: Map<Cell, Size>) -> L
   })
 }
 
-fn Reading.add_strokes(edit self, layout: Layout, atom_at: Map<Cell, Size>) {
-  atoms = @add_corners(layout, atom_at)
+fn Reading.add_strokes(edit self, layout: Layout, letters: Letters) {
+  atoms = @add_corners(layout, letters)
   var joined = Set.of(@molecule.bonds.map(bond => (bond.low, bond.high)))
   for at, stroke in layout.strokes {
     (one, other) = (atoms[2 * at], atoms[2 * at + 1])
@@ -180,12 +180,12 @@ fn reading_of(
   layout = Layout(grid, found.strokes)
   var reading = Reading {}
   reading.check_characters(grid, allows_stars)
-  atom_at = reading.add_labels(layout, vocabulary, ignored)
+  letters = reading.add_labels(layout, vocabulary, ignored)
   reading.end_stage(may_be_prose: true)
   reading.problems.extend(found.problems)
   reading.check_circles(layout)
   reading.end_stage()
-  reading.add_strokes(layout, atom_at)
+  reading.add_strokes(layout, letters)
   reading.end_stage()
   reading.check_demands(vocabulary)
   reading.check_in_one_piece()

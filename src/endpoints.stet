@@ -15,9 +15,14 @@ pub type Endpoint = atom(Size) | corner(Size)
 // whose other end is at a label that's just O.
 pub data Contact { bonds: Int = 0, is_shared: Bool = false, oxygens: Int = 0 }
 
+// What the characters of labels stand for. A stroke at one that's `in_doubt` could be meant for its
+// atom or for the abbreviation that it spells.
+pub data Letters { atom_at: Map<Cell, Size> = Map(), in_doubt: Set<Cell> = Set() }
+
 table Doubt | message: Str {
   loose     | "it ends at no atom"
   two_atoms | "it could end at either of two atoms"
+  at_group  | "it could end at the abbreviation or at the atom beside it, so draw the group out"
   near_miss | "it stops near something without reaching it"
   no_turn   | "it meets another stroke, but they make no corner"
   hits_side | "it runs into the side of another stroke"
@@ -232,16 +237,19 @@ fn Layout.check_free_end(self, end: Size) {
   if not is_from_corner { fail Doubt.loose }
 }
 
-fn Layout.endpoint(self, junction: [Size], atom_at: Map<Cell, Size>) -> Endpoint {
+fn Layout.endpoint(self, junction: [Size], letters: Letters) -> Endpoint {
   if junction.any(end => @meets[end].stops_short) { fail Doubt.near_miss }
 
-  first = junction[0]
-  atoms = @cells_at(junction).map(cell => atom_at[cell])
+  (first, cells) = (junction[0], @cells_at(junction))
+  atoms = cells.map(cell => letters.atom_at[cell])
   if atoms.first() is some(atom) {
     if atoms.any(other => other != atom) { fail Doubt.two_atoms }
-    if not @pointed_at[first].is_empty() { return :atom(atom) }
-    if junction.any(end => in_reach(@grid, @ends[end]).is_empty()) { fail Doubt.near_miss }
-    @check_way_is_clear(junction)
+    if @pointed_at[first].is_empty() {
+      if junction.any(end => in_reach(@grid, @ends[end]).is_empty()) { fail Doubt.near_miss }
+      @check_way_is_clear(junction)
+    }
+
+    if cells.any(cell => letters.in_doubt.has(cell)) { fail Doubt.at_group }
     return :atom(atom)
   }
 
@@ -249,12 +257,11 @@ fn Layout.endpoint(self, junction: [Size], atom_at: Map<Cell, Size>) -> Endpoint
   :corner(first)
 }
 
-// Returns two endpoints for each stroke, in order. `atom_at` has the atom that each character of a
-// label stands for.
-pub fn Layout.resolve(self, atom_at: Map<Cell, Size>) -> List<Endpoint> {
+// Returns two endpoints for each stroke, in order.
+pub fn Layout.resolve(self, letters: Letters) -> List<Endpoint> {
   var endpoints = Map<Size, Endpoint>(), problems = List<Problem>()
   for first, junction in @junctions {
-    endpoints[first] = @endpoint(junction, atom_at) catch doubt {
+    endpoints[first] = @endpoint(junction, letters) catch doubt {
       problems.push(uncertain(@grid, @ends[first], doubt))
       continue
     }

@@ -7,6 +7,7 @@ import ./formula { count_of_element }
 import ./hydrogens
 import ./matching
 import ./molecule { Atom, Molecule }
+import ./nitro
 import ./source { Place, unreadable }
 import ./spelling { Part, spell }
 import ./vocabulary { Vocabulary }
@@ -19,6 +20,8 @@ fn Link.has_hydrogens_on_both_sides(self) -> Bool {
   starts = @pendants.filter(pendant => pendant.name == "H").map(pendant => pendant.start)
   starts.any(start => start < @center.start) and starts.any(start => start > @center.start)
 }
+
+fn Link.end(self) -> Size { max(@center.end, @pendants.last()?.end else 0) }
 
 // Whether no chemist would mean a pendant to hang from this center.
 fn Link.refuses(self, pendant: Part, vocabulary: Vocabulary) -> Bool {
@@ -42,10 +45,15 @@ pub type Rule =
   // A second stroke on Ph mustn't quietly take the place of a hydrogen.
   | as_defined(abbreviation: Text, inner_bonds: Int, open_bonds: Int)
 
-// `atom_at` has the atom that each of the label's characters stands for. `doubtful_name` is a
-// backward name that it starts with, if it's also sound without that, and its atoms are then joined
-// differently.
-pub data Label { atom_at: List<Size> = [], demands: List<Demand> = [], doubtful_name: Text? = none }
+// `atom_at` has the atom that each of the label's characters stands for, and `in_doubt` has those
+// at which a stroke would be uncertain. `doubtful_name` is a backward name that it starts with, if
+// it's also sound without that, and its atoms are then joined differently.
+pub data Label {
+  atom_at: List<Size> = [],
+  in_doubt: List<Size> = [],
+  demands: List<Demand> = [],
+  doubtful_name: Text? = none,
+}
 
 // How many atoms of an element a name stands for.
 pub spec fn count_in_name(name: Text, element: Text, vocabulary: Vocabulary) -> Int {
@@ -143,7 +151,7 @@ fn Label.add_link(
   }
 
   center = @add_name(edit molecule, link.center.name, place, vocabulary)
-  @atom_at.grow_to(max(link.center.end, link.pendants.last()?.end else 0), center)
+  @atom_at.grow_to(link.end(), center)
   spec with_center = molecule.atoms
   for at, pendant in link.pendants {
     invariant every element: Text {
@@ -197,6 +205,41 @@ fn may_be_nitrite(links: [Link], vocabulary: Vocabulary) -> Bool {
   }
 
   false
+}
+
+// Whether no center would be filled in or overloaded. Unlike the search for a sound reading, this
+// knows a nitro group whichever letters of its link the strokes to its oxygens touch.
+fn is_sound_as_typed(links: [Link], contacts: [Contact], vocabulary: Vocabulary) -> Bool {
+  for at, link in links {
+    strokes = contacts[if at == 0 { 0 } else { link.center.start }..link.end()]
+    bonds = Int(at > 0)
+      + Int(at < links.size - 1)
+      + link.pendants.sum(pendant => pendant.count)
+      + strokes.sum(contact => contact.bonds)
+    is_nitro = link.center.name == "N"
+      and bonds == nitro.bonds
+      and strokes.sum(contact => contact.oxygens) == nitro.oxygens
+    if not is_nitro and not vocabulary.is_normal(link.center.name, bonds) { return false }
+  }
+
+  true
+}
+
+// A stroke at the Ph of -NPh- goes to the N. But the Ph of Cl-PhS- is meant as a link of the chain,
+// so that's only trusted in a sound label. Returns the characters of such groups in any other.
+fn letters_in_doubt(links: [Link], contacts: [Contact], vocabulary: Vocabulary) -> List<Size> {
+  var letters = List<Size>()
+  if is_sound_as_typed(links, contacts, vocabulary) { return letters }
+  for link in links {
+    for pendant in link.pendants {
+      is_group = vocabulary.abbreviation(pendant.name) is not none
+      if is_group and not pendant.has_count() and not pendant.keeps_strokes(vocabulary) {
+        for x in pendant.start..pendant.end { letters.push(x) }
+      }
+    }
+  }
+
+  letters
 }
 
 // Builds the first links of a sound label, with a marker in place of each bond that leaves them.
@@ -293,7 +336,8 @@ pub fn add(
     needs_dashes or links.size > 1 or parts.any(part => vocabulary.is_compound(part.name))
   has_several_centers =
     links.size > 1 or parts.any(part => vocabulary.abbreviation(part.name) is not none)
-  var label = Label {}, previous: Size? = none
+  var label = Label { in_doubt: letters_in_doubt(links, contacts, vocabulary) }
+  var previous: Size? = none
   first = parts[0].name
   if is_sound
       and vocabulary.abbreviation(first)?.naming == :backward

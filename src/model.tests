@@ -86,8 +86,8 @@ pub fn is_unmeant(label: Str, strokes: [Int], vocabulary: Vocabulary) -> Bool {
     and not is_meant(longest, vocabulary)
 }
 
-// Whether no sound reading is left, and the longest names put a stroke at a one-bond abbreviation that
-// has no count and isn't the whole label.
+// Whether no sound reading is left, and the longest names put a stroke at a one-bond abbreviation
+// that has no count and isn't the whole label.
 pub fn has_stroke_at_group(label: Str, strokes: [Int], vocabulary: Vocabulary) -> Bool {
   sound_readings(label, strokes, vocabulary).is_empty()
     and splits(label, 0, vocabulary).first() is some(longest)

@@ -34,9 +34,11 @@ pub spec fn spell(parts: [Part], label: [u8], end: Int, vocabulary: Vocabulary) 
     }
 }
 
+pub fn Part.has_count(self) -> Bool { @end > @start + @name.size }
+
 // The 2 in CN2 could count the whole group, or just its N.
 pub fn Part.has_unclear_count(self, vocabulary: Vocabulary) -> Bool {
-  @end > @start + @name.size and vocabulary.is_compound(@name)
+  @has_count() and vocabulary.is_compound(@name)
 }
 
 // A stroke at a pendant normally means its center, as in -NMe-. But a name such as CN looks like

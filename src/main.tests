@@ -1120,3 +1120,34 @@ test "a stroke at Ph goes to its center if the label is sound as typed" with sce
     expect run_command("", input: "NMe3-CH3\n").exit_code == 4
   })
 }
+
+test "a double or triple stroke over two groups of a label is reported" with scenarios {
+  (input, column) = each(
+    ("    O\n    ||\nOHCH2C-CH3\n", 5),
+    ("    O\n    ||\nOHCH2N=O\n", 5),
+    ("    O\n    ||\nOHCH2C-OH\n", 5),
+    ("    N\n   |||\nOHCH2C\n", 4),
+    ("     N\n    |||\nOHCH2C\n", 5),
+  )
+  problem = "this stroke's lower endpoint is uncertain: it could end at either of two atoms"
+  with_tool(() => {
+    write_file("job", "HOCH2COCH3\n")
+    expect run_command("--job job", input: input.replace("OHC", each("OHC", "HOC")))
+      == CommandResult { exit_code: 3, stderr: "stdin:2:{column}: {problem}\n" }
+
+    write_file("job", input)
+    expect run_command("--job job", input: "HOCH2COCH3\n")
+      == CommandResult { exit_code: 3, stderr: "job:2:{column}: {problem}\n" }
+
+    write_file("groups", "X:\n    O\n    ||\nOHCH2C-*\n")
+    expect run_command("--abbreviations groups", input: "X-H\n")
+      == CommandResult { exit_code: 3, stderr: "groups:3:5: {problem}\n" }
+  })
+}
+
+test "a double stroke that's over just one group is read" with scenarios {
+  with_tool(() => {
+    write_file("job", "HOCH2COCH3\n")
+    expect run_command("--job job", input: "     O\n     ||\nOHCH2C-CH3\n").exit_code == 0
+  })
+}

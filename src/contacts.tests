@@ -157,3 +157,51 @@ test "a stroke at a group in a longer label is reported just if the label is fil
 
   expect sound > 100 and reported > 100
 }
+
+// Returns what's wrong if a label is read with a stroke of `width` strands over it from `left` on.
+// Any letter under the stroke could be meant, so none may give another sound molecule.
+fn fault_under(label: Str, left: Size, width: Size, last: Str, vocabulary: Vocabulary) -> Text? {
+  (kind, element) = if width == 2 { (BondKind.double, "O") } else { (BondKind.triple, "N") }
+  indent = " ".repeat(left)
+  text = "{indent}{element}\n{indent}{"|".repeat(width)}\n{label}{last}"
+  molecule = try read(text, vocabulary)
+  for letter in left..left + width {
+    var arms: List<Arm> = [Arm { letter, kind, element }]
+    if last == "-F" {
+      arms.push(Arm { letter: label.size - 1, kind: :single, element: "F" })
+    }
+
+    if last == "=S" {
+      arms.push(Arm { letter: label.size - 1, kind: :double, element: "S" })
+    }
+
+    var strokes = List.filled(label.size, 0)
+    for arm in arms { strokes[arm.letter] += arm.kind.order }
+    readings = model.sound_readings(label, strokes, vocabulary)
+    parts = readings.first() else continue
+    for meant in [parts, model.without_backward_name(readings) else parts] {
+      if not is_same(molecule, built(meant, arms, vocabulary)) { return text }
+    }
+  }
+
+  none
+}
+
+test "a wide stroke is reported if one of the letters under it would make another sound molecule" {
+  set_time_limit(120s)
+  vocabulary = abbreviations.standard()
+  for first in "HO OH HOO H3C H3CO Cl Me CN CHO O2N HO3S".words() {
+    for second in ["", "CH2", "CH", "CCl2", "CMe2", "CHCl", "NH", "O", "H2", "CO"] {
+      for third in "C N S P CH CO SO CCH3 SCH3".words() {
+        label = first + second + third
+        for width in [2, 3] {
+          for left in 0..=label.size - width {
+            for last in ["", "-F", "=S"] {
+              expect fault_under(label, left, width, last, vocabulary) is none
+            }
+          }
+        }
+      }
+    }
+  }
+}

@@ -64,6 +64,10 @@
 - `CHOH` is never read as `CHO` and an `H`, so `CH2CHOH` is reported. The same goes for any supplied
   name that's a one-bond group and an `H`.
 - A reading isn't sound if it would leave a stroke between two of the label's atoms.
+- A label may be sound with its backward name only because a wide stroke rules out its other
+  reading, as with a `||` over the `2S` of `OHCH2S-CH3`. That stroke is reported too.
+- If a label is unsound whichever letter a wide stroke means, and the longest names put all those
+  letters in one group, it's flagged as usual.
 - An abbreviation has to make just as many bonds as its definition does, all from one atom. It can
   use those defined before it, and can't have the name of an element in the table.
 - A stroke at a one-bond group in capitals inside a longer label, as in `OCN-`, is reported, unless

@@ -104,6 +104,8 @@ stdin:1:6: this stroke's right endpoint is uncertain: it ends at no atom
 - A label that starts with a backward name, such as `OHC`, `HOOC` or one of your own, is reported if
   it's also sound without that name, and is then another molecule. So `OHCH2COOH` and `OHCOCH3` need
   dashes. `H3COCH3` is the same both ways, and `OHCH2CH2OH` is only sound one way, so they don't.
+- A stroke that lies over two groups of a label is reported, such as a `||` over the `2C` of
+  `HOCH2C-CH3`. So it is in `OHCH2C-CH3`, where they're only two groups if `OHC` isn't one.
 - A chain that's typed backward, such as `H3CH2CO-CH3`, isn't read. A label with no sound reading is
   reported, and never flagged, if it would be sound with dashes between its groups, as `CH3H2COH`
   would. So is a label with several centers, where an abbreviation counts as one, if an atom has
@@ -252,6 +254,8 @@ So it's only tested that turning a drawing gives the same molecule. The tests:
 - put supplied names such as `MeO` and `COCl` inside longer labels
 - aim strokes at the letters of generated labels from every side, and compare the reading with a
   trial of every way to split the label, or to put dashes in it
+- lay double and triple strokes over every stretch of many labels, and check that no letter under
+  them would give another sound molecule
 - compare generated chains with and without their dashes, and the search with one that tries every
   pairing
 - compare chains whose nitro group is typed as `NO2`, typed as `O2N` and drawn out

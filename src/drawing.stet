@@ -104,6 +104,7 @@ fn Reading.add_labels(
 
     for x, atom in label.atom_at { letters.atom_at[word.cell(x)] = atom }
     for x in label.in_doubt { letters.in_doubt.add(word.cell(x)) }
+    if label.seam is some(x) { letters.seams.add(word.cell(x)) }
   }
 
   for cell, mark in grid.marks {

@@ -12,12 +12,28 @@ pub type Endpoint = atom(Size) | corner(Size)
 
 // The strokes at one character of a label. A stroke that touches several characters has its bonds
 // counted at the first, and the others are marked as shared. `oxygens` counts the double strokes
-// whose other end is at a label that's just O.
-pub data Contact { bonds: Int = 0, is_shared: Bool = false, oxygens: Int = 0 }
+// whose other end is at a label that's just O. The `last_` fields count each stroke at its last
+// character instead.
+pub data Contact {
+  bonds: Int = 0,
+  is_shared: Bool = false,
+  oxygens: Int = 0,
+  last_bonds: Int = 0,
+  last_oxygens: Int = 0,
+}
+
+// These give the contact that there'd be if each stroke only touched its first or last character.
+pub fn Contact.at_first(self) -> Contact { Contact { bonds: @bonds, oxygens: @oxygens } }
+pub fn Contact.at_last(self) -> Contact { Contact { bonds: @last_bonds, oxygens: @last_oxygens } }
 
 // What the characters of labels stand for. A stroke at one that's `in_doubt` could be meant for its
-// atom or for the abbreviation that it spells.
-pub data Letters { atom_at: Map<Cell, Size> = Map(), in_doubt: Set<Cell> = Set() }
+// atom or for the abbreviation that it spells. The one before a seam may stand for another atom
+// than the seam does.
+pub data Letters {
+  atom_at: Map<Cell, Size> = Map(),
+  in_doubt: Set<Cell> = Set(),
+  seams: Set<Cell> = Set(),
+}
 
 table Doubt | message: Str {
   loose     | "it ends at no atom"
@@ -175,9 +191,15 @@ pub fn Layout.contacts(self) -> Map<Cell, Contact> {
   for _, junction in @junctions {
     cells = @cells_at(junction)
     first = cells.min_by(cell => (cell.y, cell.x)) else continue
-    edit contact = contacts.get_or_insert(first, Contact {})
-    contact.bonds += junction.sum(end => Int(@strokes[end / 2].kind.order))
-    contact.oxygens += junction.count(end => @is_double_to_oxygen(end))
+    last = cells.max_by(cell => (cell.y, cell.x)) else continue
+    bonds = junction.sum(end => Int(@strokes[end / 2].kind.order))
+    oxygens = junction.count(end => @is_double_to_oxygen(end))
+    edit at_first = contacts.get_or_insert(first, Contact {})
+    at_first.bonds += bonds
+    at_first.oxygens += oxygens
+    edit at_last = contacts.get_or_insert(last, Contact {})
+    at_last.last_bonds += bonds
+    at_last.last_oxygens += oxygens
     for cell in cells {
       if cell != first { contacts.get_or_insert(cell, Contact {}).is_shared = true }
     }
@@ -243,7 +265,8 @@ fn Layout.endpoint(self, junction: [Size], letters: Letters) -> Endpoint {
   (first, cells) = (junction[0], @cells_at(junction))
   atoms = cells.map(cell => letters.atom_at[cell])
   if atoms.first() is some(atom) {
-    if atoms.any(other => other != atom) { fail Doubt.two_atoms }
+    crosses_seam = cells.any(cell => letters.seams.has(cell) and cells.has(cell.minus(right)))
+    if crosses_seam or atoms.any(other => other != atom) { fail Doubt.two_atoms }
     if @pointed_at[first].is_empty() {
       if junction.any(end => in_reach(@grid, @ends[end]).is_empty()) { fail Doubt.near_miss }
       @check_way_is_clear(junction)

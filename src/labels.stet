@@ -45,12 +45,13 @@ pub type Rule =
   // A second stroke on Ph mustn't quietly take the place of a hydrogen.
   | as_defined(abbreviation: Text, inner_bonds: Int, open_bonds: Int)
 
-// `atom_at` has the atom that each of the label's characters stands for, and `in_doubt` has those
-// at which a stroke would be uncertain. `doubtful_name` is a backward name that it starts with, if
-// it's also sound without that, and its atoms are then joined differently.
+// `atom_at` has the atom that each of the label's characters stands for. A stroke is uncertain at
+// those `in_doubt`, or across the start of the `seam`. `doubtful_name` is a backward name that the
+// label starts with, if it's also sound without that, and its atoms are then joined differently.
 pub data Label {
   atom_at: List<Size> = [],
   in_doubt: List<Size> = [],
+  seam: Size? = none,
   demands: List<Demand> = [],
   doubtful_name: Text? = none,
 }
@@ -283,6 +284,27 @@ fn depends_on(
   )
 }
 
+// The H2 of OHCH2C belongs to the C after it if OHC is a group, and else to the one before. A
+// stroke over both rules out the second reading, which may be the one that's meant. Returns the
+// start of the first center if so.
+fn seam_of(text: Str, links: [Link], contacts: [Contact], vocabulary: Vocabulary) -> Size? {
+  (first, seam) = (try links[0].pendants.first(), links[0].center.start)
+  if not (first.start < seam and contacts[seam].is_shared and vocabulary.is_compound(first.name)) {
+    return none
+  }
+
+  is_sound = is_sound_as_typed(links, contacts, vocabulary)
+  is_backward = vocabulary.abbreviation(first.name)?.naming == :backward
+  for narrow in [contacts.map(each => each.at_first()), contacts.map(each => each.at_last())] {
+    if not is_sound and spelling.is_sound_with_dashes(text, narrow, vocabulary) { return seam }
+    if is_sound and is_backward and depends_on(first.name, text, links, narrow, vocabulary) {
+      return seam
+    }
+  }
+
+  none
+}
+
 // Adds the atoms of a label that starts at `place`, and the bonds inside it. `contacts` has the
 // strokes at each of its characters.
 pub fn add(
@@ -336,7 +358,11 @@ pub fn add(
     needs_dashes or links.size > 1 or parts.any(part => vocabulary.is_compound(part.name))
   has_several_centers =
     links.size > 1 or parts.any(part => vocabulary.abbreviation(part.name) is not none)
-  var label = Label { in_doubt: letters_in_doubt(links, contacts, vocabulary) }
+  var label = Label {
+    in_doubt: letters_in_doubt(links, contacts, vocabulary),
+    seam: seam_of(text, links, contacts, vocabulary),
+  }
+
   var previous: Size? = none
   first = parts[0].name
   if is_sound

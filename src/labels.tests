@@ -187,3 +187,16 @@ test "a chain that's only sound with dashes is reported, and not called overload
   expect outcome("F3C-H2C-O-CH3") == "C3H5F3O"
   expect outcome("CH3-H2C-OH") == "C2H6O"
 }
+
+test "a wide stroke is reported if it rules out a reading that would put the label in doubt" {
+  uncertain = "this stroke's lower endpoint is uncertain: it could end at either of two atoms"
+  expect outcome("    O\n    ||\n{each("OHCH2S-CH3", "OHCH2CCl2COH")}") == "2:5: {uncertain}"
+  expect outcome("     O\n     ||\nHOOCH2C-CH3") == "2:6: {uncertain}"
+  expect outcome("     O\n     ||\nMeOCH2C-CH3", "MeOC: *-CO-Me") == "2:6: {uncertain}"
+}
+
+test "a wide stroke over a center and its own pendants is read" {
+  expect outcome("   O\n   ||\nOHCHC") == "C2H2O2"
+  expect is_same(drawn("  O\n  ||\nMeOS-CH3", "MeO: *-O-Me"), drawn("Me-O-SO-Me"))
+  expect hydrogens.overloaded(drawn("    O\n    ||\nOHCH2C=CH2"), Valences.standard()).size == 1
+}

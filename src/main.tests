@@ -1151,3 +1151,13 @@ test "a double stroke that's over just one group is read" with scenarios {
     expect run_command("--job job", input: "     O\n     ||\nOHCH2C-CH3\n").exit_code == 0
   })
 }
+
+test "a Z-matrix with a constraint is reported, and isn't read as boron" with scenarios {
+  job =
+    "#p HF/6-31G opt=modredundant\n\nwater\n\n0 1\nO\nH 1 0.96\nH 1 0.96 2 104.5\n\nB 1 2 1.10\n"
+  stderr = "job:6:1: this starts a Z-matrix, which isn't read, so give the job as coordinates\n"
+  with_tool(() => {
+    write_file("job", job)
+    expect run_command("--job job", input: "H2O\n") == CommandResult { exit_code: 3, stderr }
+  })
+}

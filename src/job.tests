@@ -64,6 +64,64 @@ test "no line of a list is passed over" {
   expect outcome(start + line).starts_with("4: expected a line")
 }
 
+const z_matrix_problem = "this starts a Z-matrix, which isn't read, so give the job as coordinates"
+
+// What else a job may have. None of these makes a whole block, however many there are.
+table Extra  | text: Str {
+  blank      | "\n"
+  count      | "3\n"
+  route      | "#p HF/6-31G opt\n"
+  charge     | "0 1\n"
+  constraint | "B 1 2 1.10\n"
+  site       | "S 0 0 0\n"
+  damaged    | "H x1 0 0\n"
+  listed     | "atom 1 C\n"
+  drawn      | "CH3-OH\n"
+  block      | "structure\n"
+  empty      | "structure\nend\n"
+}
+
+table ZMatrix | text: Str {
+  numbered    | "O\nH 1 0.96\nH 1 0.96 2 104.5\n"
+  named       | "  C1\n  O2 C1 r1\n"
+  small       | "cl # the first\nh\tCL 1.27\n"
+  dummy       | "X\nXe 1 -r\n"
+}
+
+fn text_of(extras: [Extra]) -> Text { extras.map(extra => extra.text).join("") }
+
+test "a Z-matrix is reported once, at its first line, whatever else the job has" (
+  before: List<Extra>,
+  matrix: ZMatrix,
+  after: List<Extra>,
+) {
+  job = text_of(before) + matrix.text + text_of(after) + ZMatrix.numbered.text
+  place = source.Place { line: text_of(before).lines().size + 1, column: 1 }
+  _ = read(source.lines(job), abbreviations.standard(), Radii.standard()) catch bad {
+    expect bad == unreadable(place, z_matrix_problem)
+    return
+  }
+
+  panic("read:\n{job}")
+}
+
+test "a Z-matrix is reported inside a block, but not outside one that holds coordinates" {
+  matrix = each(ZMatrix.all).text
+  expect outcome("structure\n{matrix}{each("", "B 1 2 1.10\n")}end") == "2: {z_matrix_problem}"
+  expect outcome("{matrix}structure\nC 0 0 0\nend\n{matrix}") == "C"
+}
+
+test "lines that only resemble a Z-matrix are passed over" {
+  lines =
+    each("O\nH 2 r", "O\nH N r", "O1\nH O2 r", "O\nH 1", "O\n\nH 1 r", "H2O\nH 1 r", "O\n1 1 r")
+  expect outcome("{lines}\n\nC 0 0 0") == "C"
+}
+
+test "a drawing whose first lines are spelled as a Z-matrix's is still a drawing" {
+  picture = "      C\nC  C  |\n|  |  |\nC--C--C"
+  expect outcome(each(picture, "structure\n{picture}\nend")) == "C6H14"
+}
+
 table Scrap  | text: Str {
   blank      | " "
   tab        | "\t"

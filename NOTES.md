@@ -105,6 +105,9 @@
   `I'm done` or `K-points` is reported, unless it follows a count of atoms, and `Köln` isn't.
 - If a job has a `structure` block, coordinates outside it are passed over, and the count of atoms
   is the block's first line. A title that's just `structure` is a title if no `end` line follows.
+- A Z-matrix's symbols are spelled as in a coordinate line, need no radius, and are compared in
+  either case. It's reported ahead of a broken `structure` block. Lines that can be read as a whole
+  drawing are never a Z-matrix.
 - A number that's halfway between two millionths is rounded away from zero. A coordinate of 1e30
   ångströms or more is reported.
 - A radii file spells an element as a valences file does, and lists it once. A radius is above zero

@@ -159,6 +159,9 @@ match: no, only the hydrogens differ
   the run that begins with a symbol and a number, ends with three numbers, or begins with the whole
   symbol of an element that has a radius. `H x1 0 0`, `H,0,0,1` and `cl2(Iso=37)` begin with one,
   and `H2O` and `Cluster` don't. The title after a count is always passed over.
+- A Z-matrix is reported at its first line, whatever else the job has, unless it's outside a
+  `structure` block. One starts at a line that's just a symbol, if the next has three words: a symbol,
+  then `1` or that first symbol, then any word.
 - Two atoms are joined at up to 0.30 beyond the sum of their [radii](tables/radii.txt), and apart
   from 0.45 beyond it. A distance in between, or under half the sum, is reported. So are an element
   with no radius, and a job in several pieces.

@@ -24,6 +24,25 @@ fn is_coordinate_line(line: Line) -> Bool {
 // Whether some lines are meant as coordinates, and not as a list or a drawing.
 pub fn are_in(lines: [Line]) -> Bool { lines.any(is_coordinate_line) }
 
+// Whether a line is just a symbol, and the next places a second atom by its distance from that one.
+fn starts_z_matrix(lines: [Line], at: Size) -> Bool {
+  [first] = lines[at].words() else return false
+  some([second, origin, _]) = lines.get(at + 1)?.words() else return false
+  element_of(first) is not none
+    and element_of(second) is not none
+    and (origin == "1" or origin.equals_no_case_ascii(first))
+}
+
+// Returns the problem with the first Z-matrix in some lines, if there is one.
+pub fn z_matrix_in(lines: [Line]) -> Unreadable? {
+  message = "this starts a Z-matrix, which isn't read, so give the job as coordinates"
+  for at, line in lines {
+    if starts_z_matrix(lines, at) { return unreadable(line.start(), message) }
+  }
+
+  none
+}
+
 // Whether the first line is a count of atoms, so that the second is a title.
 pub fn have_title(lines: [Line]) -> Bool {
   lines.size > 1 and lines[0].words() is [count] and count.bytes.all(byte => byte.is_digit())

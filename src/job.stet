@@ -51,7 +51,12 @@ pub fn read(lines: [Line], vocabulary: Vocabulary, radii: Radii) -> Job {
     any joins.molecule_of(_, _) returned made { identical(made, result.molecule) }
   }
 
-  structure = structure_lines(lines)
+  structure = structure_lines(lines) catch bad { fail (coordinates.z_matrix_in(lines) else bad) }
+  if coordinates.z_matrix_in(structure) is some(refusal) {
+    // Two rows of a drawing can be spelled that way, but a Z-matrix never makes a drawing.
+    _ = drawing.read(structure, vocabulary) catch _ { fail refusal }
+  }
+
   if coordinates.are_in(structure) {
     sites = coordinates.read(structure, radii)
     return Job { molecule: joins.molecule_of(sites, radii), is_coordinates: true }

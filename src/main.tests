@@ -1161,3 +1161,19 @@ test "a Z-matrix with a constraint is reported, and isn't read as boron" with sc
     expect run_command("--job job", input: "H2O\n") == CommandResult { exit_code: 3, stderr }
   })
 }
+
+test "a block doesn't hide the job's coordinates, even if it's the command's own report"
+    with scenarios {
+  sulfane = "S 0 0 0\nH 1.34 0 0\nH -0.05 1.34 0\n"
+  problem = "this atom is outside the structure block, so keep just the block or the coordinates"
+  with_tool(() => {
+    write_file("job", "structure\nH2O\nend\n{sulfane}")
+    expect run_command("--job job", input: "H2O\n")
+      == CommandResult { exit_code: 3, stderr: "job:4:1: {problem}\n" }
+
+    write_file("job", sulfane)
+    write_file("job", sulfane + run_command("--job job", input: "H2O\n").stdout)
+    expect run_command("--job job", input: "H2O\n")
+      == CommandResult { exit_code: 3, stderr: "job:1:1: {problem}\n" }
+  })
+}

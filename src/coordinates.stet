@@ -21,6 +21,13 @@ fn is_coordinate_line(line: Line) -> Bool {
   words.size == 4 and element_of(words[0]) is not none and words[1..].all(is_number)
 }
 
+// Whether a line has the coordinates of an element with a radius, and isn't a setting like np 4 4 4.
+pub fn is_known_atom(line: Line, radii: Radii) -> Bool {
+  is_coordinate_line(line)
+    and element_of(line.words()[0]) is some(element)
+    and radii.get(element) is not none
+}
+
 // Whether some lines are meant as coordinates, and not as a list or a drawing.
 pub fn are_in(lines: [Line]) -> Bool { lines.any(is_coordinate_line) }
 

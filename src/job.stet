@@ -51,6 +51,11 @@ pub fn read(lines: [Line], vocabulary: Vocabulary, radii: Radii) -> Job {
     any joins.molecule_of(_, _) returned made { identical(made, result.molecule) }
   }
 
+  // A list or a drawing never stands in for coordinates, wherever in the file those are.
+  claim if succeeds and not result.is_coordinates {
+    every line in lines { not coordinates.is_known_atom(line, radii) }
+  }
+
   structure = structure_lines(lines) catch bad { fail (coordinates.z_matrix_in(lines) else bad) }
   if coordinates.z_matrix_in(structure) is some(refusal) {
     // Two rows of a drawing can be spelled that way, but a Z-matrix never makes a drawing.

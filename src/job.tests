@@ -111,6 +111,48 @@ test "a Z-matrix is reported inside a block, but not outside one that holds coor
   expect outcome("{matrix}structure\nC 0 0 0\nend\n{matrix}") == "C"
 }
 
+table Outside | text: Str            | problem: Str {
+  blank       | "\n"                 | ""
+  setting     | "np 4 4 4\n"         | ""
+  no_radius   | "Xe 0 0 0\n"         | ""
+  comment     | "# C 0 0 0\n"        | ""
+  prose       | "queue short\n"      | ""
+  site        | "S 0 0 0\n"          | "this atom is outside the structure block"
+  numbered    | " cl2 1e0 -.5 0 #\n" | "this atom is outside the structure block"
+  z_matrix    | "O\nH 1 0.96\n"      | "this starts a Z-matrix"
+}
+
+test "the first atom or Z-matrix outside a block is reported, unless the block has coordinates" (
+  before: List<Outside>,
+  after: List<Outside>,
+) {
+  (above, below) = (before.map(line => line.text).join(""), after.map(line => line.text).join(""))
+  expect outcome("{above}structure\nC 0 0 0\nend\n{below}") == "C"
+
+  var line = 1, expected = "ClH"
+  for at, outside in before + after {
+    if at == before.size { line += 4 }
+    if not outside.problem.is_empty() {
+      expected = "{line}: {outside.problem}"
+      break
+    }
+
+    line += outside.text.lines().size
+  }
+
+  for structure in ["HCl\n", "atom 1 H\natom 2 Cl"] {
+    expect outcome("{above}structure\n{structure}\nend\n{below}").cut(',').0 == expected
+  }
+}
+
+test "a supplied radius makes its coordinates count outside a block" {
+  lines = source.lines("structure\nHCl\nend\nHg 0 0 0")
+  var supplied = Radii.standard()
+  expect not read(lines, abbreviations.standard(), supplied).is_coordinates
+  supplied.read(source.lines("Hg 1.32"))
+  expect read(lines, abbreviations.standard(), supplied) fails source.Unreadable { .. }
+}
+
 test "lines that only resemble a Z-matrix are passed over" {
   lines =
     each("O\nH 2 r", "O\nH N r", "O1\nH O2 r", "O\nH 1", "O\n\nH 1 r", "H2O\nH 1 r", "O\n1 1 r")

@@ -24,6 +24,7 @@
 12. Reordering the coordinate lines never changes whether they match.
 13. A nitro group gives the same formula and match, whether I type `NO2` or `O2N` or draw it out.
 14. A circle inside a ring never becomes an atom.
+15. A list or drawing in my job never earns a match for coordinates beside it.
 
 ## Other rules
 - A stroke's free end is a carbon only if the stroke starts at an unlabeled corner and nothing lies
@@ -103,8 +104,10 @@
 - So is a line there that begins with the whole symbol of an element that has a radius, standard or
   supplied. A symbol is whole if no letter follows it and its digits. So a title such as `N2`,
   `I'm done` or `K-points` is reported, unless it follows a count of atoms, and `Köln` isn't.
-- If a job has a `structure` block, coordinates outside it are passed over, and the count of atoms
-  is the block's first line. A title that's just `structure` is a title if no `end` line follows.
+- If a job has a `structure` block, the count of atoms is the block's first line. A title that's
+  just `structure` is a title if no `end` line follows.
+- An atom or a Z-matrix outside a block is reported ahead of any problem with the list or the
+  drawing inside it.
 - A Z-matrix's symbols are spelled as in a coordinate line, need no radius, and are compared in
   either case. It's reported ahead of a broken `structure` block. Lines that can be read as a whole
   drawing are never a Z-matrix.

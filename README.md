@@ -129,6 +129,10 @@ whole file, or else the part between a `structure` line and an `end` line. So th
 is a job file too. Lists and coordinates get no implied hydrogens, so a job that has lost a hydrogen
 doesn't match.
 
+If the block holds a list or a drawing, the first line outside it that has the coordinates of an
+element with a radius, or starts a Z-matrix, is reported. Other lines are passed over, such as
+`np 4 4 4`. So is everything outside a block that holds coordinates.
+
 A match means the same atoms joined by the same kinds of bond. It says nothing about shape, so cis
 and trans forms match.
 
@@ -160,7 +164,7 @@ match: no, only the hydrogens differ
   symbol of an element that has a radius. `H x1 0 0`, `H,0,0,1` and `cl2(Iso=37)` begin with one,
   and `H2O` and `Cluster` don't. The title after a count is always passed over.
 - A Z-matrix is reported at its first line, whatever else the job has, unless it's outside a
-  `structure` block. One starts at a line that's just a symbol, if the next has three words: a symbol,
+  `structure` block, where the rule above applies. One starts at a line that's just a symbol, if the next has three words: a symbol,
   then `1` or that first symbol, then any word.
 - Two atoms are joined at up to 0.30 beyond the sum of their [radii](tables/radii.txt), and apart
   from 0.45 beyond it. A distance in between, or under half the sum, is reported. So are an element
@@ -220,6 +224,8 @@ a run finishes, and doesn't panic, is only tested too.
   atoms are read, nothing else can refuse it but the check for several pieces.
 - The order of the atoms changes neither whether a distance is refused, nor whether they pair off
   with a drawing's.
+- A job is never read as a list or a drawing if any of its lines gives the coordinates of an element
+  with a radius. Which lines do is only tested, as is reporting a Z-matrix.
 - Finding the coordinate lines, rounding their numbers, the check for several pieces, and the places
   and words of each problem are only tested.
 

@@ -21,7 +21,8 @@ fn is_coordinate_line(line: Line) -> Bool {
   words.size == 4 and element_of(words[0]) is not none and words[1..].all(is_number)
 }
 
-// Whether a line has the coordinates of an element with a radius, and isn't a setting like np 4 4 4.
+// Whether a line has the coordinates of an element with a radius, and isn't a setting like np 4
+// 4 4.
 pub fn is_known_atom(line: Line, radii: Radii) -> Bool {
   is_coordinate_line(line)
     and element_of(line.words()[0]) is some(element)
@@ -31,20 +32,20 @@ pub fn is_known_atom(line: Line, radii: Radii) -> Bool {
 // Whether some lines are meant as coordinates, and not as a list or a drawing.
 pub fn are_in(lines: [Line]) -> Bool { lines.any(is_coordinate_line) }
 
-// Whether a line is just a symbol, and the next places a second atom by its distance from that one.
-fn starts_z_matrix(lines: [Line], at: Size) -> Bool {
-  [first] = lines[at].words() else return false
-  some([second, origin, _]) = lines.get(at + 1)?.words() else return false
-  element_of(first) is not none
-    and element_of(second) is not none
-    and (origin == "1" or origin.equals_no_case_ascii(first))
+// A Z-matrix starts at a line that's just a symbol, if the next places an atom by its distance from
+// that one. Returns the problem with one that starts at `lines[at]`.
+pub fn z_matrix_at(lines: [Line], at: Size) -> Unreadable? {
+  [first] = lines[at].words() else return none
+  some([second, origin, _]) = lines.get(at + 1)?.words() else return none
+  if element_of(first) is none or element_of(second) is none { return none }
+  if origin != "1" and not origin.equals_no_case_ascii(first) { return none }
+  message = "this starts a Z-matrix, which isn't read, so give the job as coordinates"
+  unreadable(lines[at].start(), message)
 }
 
-// Returns the problem with the first Z-matrix in some lines, if there is one.
-pub fn z_matrix_in(lines: [Line]) -> Unreadable? {
-  message = "this starts a Z-matrix, which isn't read, so give the job as coordinates"
-  for at, line in lines {
-    if starts_z_matrix(lines, at) { return unreadable(line.start(), message) }
+pub fn first_z_matrix(lines: [Line]) -> Unreadable? {
+  for at in 0..lines.size {
+    if z_matrix_at(lines, at) is some(refusal) { return refusal }
   }
 
   none

@@ -35,6 +35,24 @@ fn structure_lines(lines: [Line]) -> [Line] {
   rest[..size]
 }
 
+// A job runs the atoms in its file, so a block with a list or a drawing can't speak for those.
+fn check_outside(structure: [Line], lines: [Line], radii: Radii) {
+  claim if succeeds {
+    every line in lines { not coordinates.is_known_atom(line, radii) }
+  }
+
+  for at, line in lines {
+    if coordinates.is_known_atom(line, radii) {
+      message =
+        "this atom is outside the structure block, so keep just the block or the coordinates"
+      fail unreadable(line.start(), message)
+    }
+
+    is_inside = structure[0].number <= line.number <= structure[structure.size - 1].number
+    if not is_inside and coordinates.z_matrix_at(lines, at) is some(refusal) { fail refusal }
+  }
+}
+
 // Only a drawing is filled in. Elsewhere, that would hide a hydrogen that the job has left out.
 pub fn read(lines: [Line], vocabulary: Vocabulary, radii: Radii) -> Job {
   // Coordinates give the very molecule that their distances do, or else no job at all.
@@ -56,8 +74,8 @@ pub fn read(lines: [Line], vocabulary: Vocabulary, radii: Radii) -> Job {
     every line in lines { not coordinates.is_known_atom(line, radii) }
   }
 
-  structure = structure_lines(lines) catch bad { fail (coordinates.z_matrix_in(lines) else bad) }
-  if coordinates.z_matrix_in(structure) is some(refusal) {
+  structure = structure_lines(lines) catch bad { fail (coordinates.first_z_matrix(lines) else bad) }
+  if coordinates.first_z_matrix(structure) is some(refusal) {
     // Two rows of a drawing can be spelled that way, but a Z-matrix never makes a drawing.
     _ = drawing.read(structure, vocabulary) catch _ { fail refusal }
   }
@@ -67,6 +85,7 @@ pub fn read(lines: [Line], vocabulary: Vocabulary, radii: Radii) -> Job {
     return Job { molecule: joins.molecule_of(sites, radii), is_coordinates: true }
   }
 
+  check_outside(structure, lines, radii)
   if listing.is_listing(structure) { return Job { molecule: listing.read(structure) } }
   Job { molecule: hydrogens.fill(drawing.read(structure, vocabulary), vocabulary.valences) }
 }

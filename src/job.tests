@@ -42,8 +42,9 @@ test "a broken block is refused" {
   expect outcome("") == "1: there's no drawing"
 }
 
-test "coordinates outside a block are passed over, and a block can have its own count" {
-  expect outcome("C 0 0 0\nstructure\n{each("HCl", "H 0 0 0\nCl 1.3 0 0")}\nend\nC 1 0 0") == "ClH"
+test "coordinates outside a block of coordinates are passed over, and it can have its own count" {
+  expect outcome("C 0 0 0\nstructure\nH 0 0 0\nCl 1.3 0 0\nend\nC 1 0 0") == "ClH"
+  expect outcome("C 0 0 0\nstructure\nHCl\nend\nC 1 0 0").starts_with("1: this atom is outside")
   expect outcome("7\nstructure\n1\nN 0 0 0\nC 0 0 0\nend") == "C"
   expect outcome("x\nstructure\n2\n\nC 0 0 0\nend").starts_with("3: this isn't the count")
 }

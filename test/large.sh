@@ -81,6 +81,28 @@ expect_line 'formula C50000H50000ClN50001O100002'
 "$PROGRAM" drawn_out > out
 expect_line 'formula C10000H10002N10000O20000'
 
+# Each of 30,000 fused rings has a circle. Searching the drawing for each one's ring would take far
+# too long.
+top=$(repeat 100 ' __   '); upper=$(repeat 100 '/ O\\__'); lower=$(repeat 100 '\\__/  ')
+{ echo "$top"; for _ in $(seq 300); do printf '%s\\\n%s/\n' "$upper" "$lower"; done; } > circles
+code=0
+"$PROGRAM" circles 2> out || code=$?
+[ "$code" = 3 ]
+[ "$(grep -c "circles aren't read" out)" -eq 30000 ]
+
+# The whole of a long label decides whether a stroke at its start is in doubt.
+{ printf Cl-Ph; repeat 100000 CHPh; echo CH; } > at_group
+code=0
+"$PROGRAM" at_group 2> out || code=$?
+[ "$code" = 3 ]
+grep -q '^at_group:1:3: .* it could end at the abbreviation' out
+
+{ printf '    O\n    ||\nOHCH2C'; repeat 100000 CH2; echo H; } > wide
+code=0
+"$PROGRAM" wide 2> out || code=$?
+[ "$code" = 3 ]
+expect_line "wide:2:5: this stroke's lower endpoint is uncertain: it could end at either of two atoms"
+
 # Each of sixty rings can be paired in two ways, and every atom of Fused has the same surroundings
 # as its counterpart in Spiro. A search that went back over the rings would never finish.
 cat > groups <<'END'
@@ -135,6 +157,11 @@ expect_line 'match: no, only the hydrogens differ'
 repeat 3000 'C 0 0 0\n' > job
 expect_with_job sulfane 3
 [ "$(wc -l < out)" -eq 2999 ]
+
+# What's outside a block is looked at line by line.
+{ printf 'structure\nH2O\nend\n'; repeat 200000 'np 4 4 4\nO\n'; echo 'H 1 0.96'; } > job
+expect_with_job sulfane 3
+grep -q '^job:400003:1: this starts a Z-matrix' out
 
 # A band of 1,500 rungs, with and without a twist. Every atom has the same surroundings in both, and
 # refining would take minutes to refute all 3,000 guesses.

@@ -1,8 +1,8 @@
 # Notes
 
 ## Open questions
-- **Should other metals make `NO2` a nitrite too?** Only H, Li, Na and K do. So if a valences file
-  adds `Ag 1`, `AgNO2` is read with a nitro group.
+- **Should a block hide a list or a drawing outside it?** Only coordinates and Z-matrices are
+  reported there. So a job that's just a wrong drawing matches once the command's report is appended.
 
 ## Rules that must always hold
 1. I'm told "match" only if both have the same atoms, joined by the same kinds of bond.

@@ -113,7 +113,8 @@ stdin:1:6: this stroke's right endpoint is uncertain: it ends at no atom
 - `NO2` and `O2N` are the nitro group: an N with a double bond to each of two O atoms, and one
   single bond to the rest. It's sound, and isn't flagged, whether it's typed, drawn out or in a
   job's list. `HNO2` and `NaNO2` usually mean nitrites, so a label that would join the group to its
-  own H, Li, Na or K is reported. `H-NO2` is read.
+  own H, Li, Na or K is reported. `H-NO2` is read. Only those four make a nitrite, so if a valences
+  file adds `Ag 1`, `AgNO2` is read with a nitro group.
 - Parentheses, charges and a circle inside a ring aren't read, and are reported. An `O` is a circle
   if it lies inside a ring and has no stroke of its own, even if the ring's sides touch it.
 
@@ -121,7 +122,17 @@ stdin:1:6: this stroke's right endpoint is uncertain: it ends at no atom
 or makes a corner with a stroke or a label on the other. Outside the chosen lines, words that aren't
 made of known names don't count, nor do lines that are quoted differently. So prose can lie right
 beside a drawing, unless a stroke reaches a word such as `I` or `OK`, or a dash that doesn't link
-two words. And it goes unnoticed if all that's left out is a misspelled label.
+two words.
+
+### Limits
+These aren't reported, though the answer may not be the molecule that was meant.
+- A label that leaves out a double or triple bond can be read as an isomer. `CH2CHOCH3` is read as
+  propanal, `OCNCH3` as methyl cyanate, and `Ph2POCl` as a chain of P, O and Cl. Draw those bonds.
+- A name is one group wherever it stands. `CN-Ph` is the nitrile, and not the isocyanide. The `Ph`
+  of `ClPhOH` is a phenyl with one bond, and not a ring between the Cl and the OH, so the O is
+  flagged.
+- `--lines` can cut off any unknown label unnoticed, such as `OTs` or a misspelled one. The stroke
+  that led to it may then end in a carbon.
 
 ## Job files
 A job's structure is an atom-and-bond list like the one above, a drawing, or coordinates. It's the

@@ -2,7 +2,8 @@
 
 ## Open questions
 - **Should a block hide a list or a drawing outside it?** Only coordinates and Z-matrices are
-  reported there. So a job that's just a wrong drawing matches once the command's report is appended.
+  reported there. So a job that's just a wrong drawing matches once the command's report is
+  appended.
 
 ## Rules that must always hold
 1. I'm told "match" only if both have the same atoms, joined by the same kinds of bond.

@@ -21,8 +21,7 @@ fn is_coordinate_line(line: Line) -> Bool {
   words.size == 4 and element_of(words[0]) is not none and words[1..].all(is_number)
 }
 
-// Whether a line has the coordinates of an element with a radius, and isn't a setting like np 4
-// 4 4.
+// Whether a line has the coordinates of an element with a radius, as `np 4 4 4` doesn't.
 pub fn is_known_atom(line: Line, radii: Radii) -> Bool {
   is_coordinate_line(line)
     and element_of(line.words()[0]) is some(element)

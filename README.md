@@ -133,6 +133,13 @@ These aren't reported, though the answer may not be the molecule that was meant.
   flagged.
 - `--lines` can cut off any unknown label unnoticed, such as `OTs` or a misspelled one. The stroke
   that led to it may then end in a carbon.
+- `--lines` can hide a stroke that misses its label by a column.
+- `Ph-C1` and `Ph-CI`, which are typos for `Ph-Cl`, are read with a carbon.
+- An ester that's typed backward can be read as an isomer, as `MeOOCOMe` is.
+- A damaged atom's line is passed over if a blank or a comment parts it from the coordinates. So is
+  one such as `Zn x1 0 0`, whose element has no radius. The job can then match.
+- A list or a drawing outside a `structure` block is passed over. So a job that's just a wrong
+  drawing matches once the command's report is appended.
 
 ## Job files
 A job's structure is an atom-and-bond list like the one above, a drawing, or coordinates. It's the

@@ -1,26 +1,13 @@
 // Builds condensed labels from pieces, and checks what's read against what the letters say.
 import random
 import ./abbreviations
-import ./drawing
-import ./helpers { is_same, outcome }
+import ./helpers { is_same, is_same_or_both_reported, outcome, read, with_supplied }
 import ./hydrogens
 import ./matching
 import ./model
 import ./molecule { Molecule }
 import ./source
 import ./vocabulary { Group, Vocabulary }
-
-fn with_supplied(definitions: Str) -> Vocabulary {
-  var vocabulary = abbreviations.standard()
-  abbreviations.define(edit vocabulary, source.lines(definitions))
-  vocabulary
-}
-
-// Returns none if the drawing is reported.
-fn read(text: Str, vocabulary: Vocabulary) -> Molecule? {
-  drawn = drawing.read(source.lines(text), vocabulary) catch _ { return none }
-  hydrogens.fill(drawn, vocabulary.valences)
-}
 
 fn elements_of(molecule: Molecule) -> List<Text> {
   molecule.atoms.map(atom => atom.element).sorted()
@@ -296,7 +283,9 @@ test "a backward name is a group at the start of a label, and changes nothing af
     for before in "Ph Br BrCH BrCH2 BrCH2CH Br2C BrCH2N".words() {
       for after in ["", "H", "H2", "O", "S", "OH", "Br", "CH3", "-Br", "=O"] {
         text = before + name + after
-        if not is_same(read(text, with_names), read(text, without)) { panic("misread: {text}") }
+        if not is_same_or_both_reported(read(text, with_names), read(text, without)) {
+          panic("misread: {text}")
+        }
       }
     }
   }

@@ -2,8 +2,7 @@
 // the slow model's reading.
 import random
 import ./abbreviations
-import ./drawing
-import ./helpers { is_same }
+import ./helpers { is_same, is_same_or_both_reported, read, with_supplied }
 import ./hydrogens
 import ./model
 import ./molecule { Atom, BondKind, Molecule }
@@ -81,12 +80,6 @@ fn built(parts: [Part], arms: [Arm], vocabulary: Vocabulary) -> Molecule {
   hydrogens.fill(molecule, vocabulary.valences)
 }
 
-// Returns none if the drawing is reported.
-fn read(text: Str, vocabulary: Vocabulary) -> Molecule? {
-  drawn = drawing.read(source.lines(text), vocabulary) catch _ { return none }
-  hydrogens.fill(drawn, vocabulary.valences)
-}
-
 test "a label's reading depends on the letters that its strokes touch, and not on their headings" {
   set_time_limit(120s)
   vocabulary = abbreviations.standard()
@@ -118,7 +111,9 @@ test "a label's reading depends on the letters that its strokes touch, and not o
     }
 
     for text in drawings {
-      if not is_same(read(text, vocabulary), expected) { panic("misread:\n{text}") }
+      if not is_same_or_both_reported(read(text, vocabulary), expected) {
+        panic("misread:\n{text}")
+      }
     }
 
     sound += Int(not readings.is_empty())
@@ -132,8 +127,8 @@ test "a label's reading depends on the letters that its strokes touch, and not o
 // The same label with an F in the group's place shows whether it's sound as typed.
 test "a stroke at a group in a longer label is reported just if the label is filled or flagged" {
   set_time_limit(120s)
-  var vocabulary = abbreviations.standard(), rng = random.new(1), sound = 0, reported = 0
-  abbreviations.define(edit vocabulary, source.lines("Ar, R, Tol: *-Ph\nOTs: *-O-SO2-Ph"))
+  vocabulary = with_supplied("Ar, R, Tol: *-Ph\nOTs: *-O-SO2-Ph")
+  var rng = random.new(1), sound = 0, reported = 0
   groups = "Me Et iPr Ph Bn Ac Ar R Tol OTs".words().list()
   rests = "N NH NH2 O OH S SH P B Si CH CH2 CH3 CCl2 NMe2 CH2CH2 CH2OH".words().list()
   for _ in 0..2000 {

@@ -1,10 +1,11 @@
 import ./abbreviations
+import ./helpers { problem_lines }
 
 // Returns the problems with a choice of lines, one to a line.
 fn problems(mail: Str, first: Int, last: Int) -> Text {
   lines = source.lines(mail)
   _ = of(lines, LineRange { first, last }, abbreviations.standard()) catch unreadable {
-    return unreadable.problems.map(problem => "{problem.place}: {problem.message}").join("\n")
+    return problem_lines(unreadable)
   }
 
   ""

@@ -1,3 +1,4 @@
+import ./helpers { problem_lines }
 import ./source { Place }
 
 // Each atom is on a line of its own, and its coordinates are in millionths.
@@ -13,9 +14,7 @@ fn sites_of(atoms: [(Str, i128, i128, i128)]) -> List<Site> {
 
 // Returns the lines that are joined, or else the problems.
 fn outcome(atoms: [(Str, i128, i128, i128)]) -> Text {
-  molecule = molecule_of(sites_of(atoms), Radii.standard()) catch bad {
-    return bad.problems.map(problem => "{problem.place}: {problem.message}").join("\n")
-  }
+  molecule = molecule_of(sites_of(atoms), Radii.standard()) catch bad { return problem_lines(bad) }
 
   molecule.bonds.map(bond => "{bond.low + 1}-{bond.high + 1}").join(" ")
 }

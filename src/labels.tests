@@ -1,7 +1,5 @@
-import ./helpers { drawn, outcome }
+import ./helpers { drawn, is_same, outcome }
 import ./hydrogens
-import ./matching
-import ./molecule { Molecule }
 import ./valences { Valences }
 
 test "a label holds an atom with its pendants on either side" {
@@ -82,8 +80,6 @@ table Chain | label: Str       | with_dashes: Str {
   sulfoxide | "CH3SOCH3"       | "Me2S=O"
   formyl    | "OHCCH2OCH3"     | "O=CH-CH2-O-CH3"
 }
-
-fn is_same(one: Molecule, other: Molecule) -> Bool { matching.compare(one, other) is :same(_) }
 
 test "capitals are the longest abbreviations that leave the label sound, or else elements" {
   chain = each(Chain.all)

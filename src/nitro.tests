@@ -1,11 +1,10 @@
 import ./abbreviations
 import ./drawing
-import ./helpers { drawn, is_same, outcome }
+import ./helpers { drawn, is_same, is_same_or_both_reported, outcome, read }
 import ./hydrogens
 import ./molecule { Atom, BondKind }
 import ./source { Place }
 import ./valences { Valences }
-import ./vocabulary { Vocabulary }
 
 fn flagged(molecule: Molecule, valences: Valences = Valences.standard()) -> List<Text> {
   hydrogens.overloaded(molecule, valences).map(at => molecule.atoms[at].element)
@@ -106,12 +105,6 @@ test "a supplied NO2 replaces the standard one, and can be joined to its label's
   expect outcome("O2NH", nitrite).contains("may be a nitrite")
 }
 
-// Returns none if the drawing is reported.
-fn read(text: Str, vocabulary: Vocabulary) -> Molecule? {
-  molecule = drawing.read(source.lines(text), vocabulary) catch _ { return none }
-  hydrogens.fill(molecule, vocabulary.valences)
-}
-
 // These give the last letter of `before`, or the first of `after`, a nitro group's oxygens.
 fn drawn_out_last(before: Str) -> Text {
   indent = " ".repeat(before.size - 1)
@@ -147,7 +140,7 @@ test "a chain is the same whether its nitro group is typed either way or drawn o
   for middle in ["", "CH2", "O", "NH", "S", "CO", "SO", "SO2", "CHOH", "CMe2", "CH2O", "OCH2"] {
     for first in "Cl CH3 H3C HO OH H2N Cl2CH Me3C F3C Ph H3CO OHC HOOC CN O2N".words() {
       typed = read("{first}{middle}NO2", vocabulary)
-      if not is_same(read(drawn_out_last("{first}{middle}N"), vocabulary), typed) {
+      if not is_same_or_both_reported(read(drawn_out_last("{first}{middle}N"), vocabulary), typed) {
         panic("misread: {first}{middle}N")
       }
 

@@ -1,7 +1,7 @@
 // Puts an O in every blank of many rings, and checks that it's called a circle just when it's one.
 import random
 import ./helpers { outcome }
-import ./pictures { Picture, Point, text_of }
+import ./pictures { Picture, Point, mirrored, picture_of, side_by_side, text_of }
 
 // Returns a drawing's problems that are about circles, in reading order.
 fn circles_in(text: Str) -> List<Text> {
@@ -15,25 +15,10 @@ fn places_of(points: [Point], picture: Picture) -> List<Text> {
   points.sorted_by(((x, y)) => (y, x)).map(((x, y)) => "{y - top + 1}:{x - left + 1}:")
 }
 
-fn mirrored(picture: Picture) -> Picture {
-  Map.of_pairs(picture.map(((x, y), char) => {
-    ((-x, y), if char == '/' { '\\' } else if char == '\\' { '/' } else { char })
-  }))
-}
-
-// Returns the pictures that stand side by side with a `;` between them, and their mirror images.
+// Returns the pictures that stand side by side in a text, and their mirror images.
 fn pictures_in(text: Str) -> List<Picture> {
-  var pictures = List<Picture>()
-  for y, line in text.lines() {
-    for at, row in line.split(';').list() {
-      pictures.grow_to(at + 1, Picture())
-      for x, char in row.char_list() {
-        if char != ' ' { pictures[at][(x, y)] = char }
-      }
-    }
-  }
-
-  pictures + pictures.map(mirrored)
+  pictures = side_by_side(text).map(drawing => picture_of(drawing))
+  pictures + pictures.map(picture => mirrored(picture))
 }
 
 // A dot is a blank inside a ring.

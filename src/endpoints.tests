@@ -1,12 +1,9 @@
 import ./helpers { outcome }
+import ./pictures { side_by_side }
 
-// Expects every picture to have the formula. They stand side by side, with a `;` between them.
+// Expects each of the pictures that stand side by side to have the formula.
 fn expect_all(formula: Str, pictures: Str) {
-  rows = pictures.lines().map(line => line.split(';').list())
-  for at in 0..rows[0].size {
-    picture = rows.map(row => row.get(at) else "").join("\n")
-    expect (at, outcome(picture)) == (at, "{formula}")
-  }
+  for at, picture in side_by_side(pictures) { expect (at, outcome(picture)) == (at, "{formula}") }
 }
 
 fn is_uncertain(picture: Str, reason: Str) -> Bool {

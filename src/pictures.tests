@@ -1,4 +1,4 @@
-// Helpers for tests that generate drawings.
+// Helpers for tests that lay out or generate drawings.
 import ./molecule { BondKind }
 
 pub type Point = (Int, Int)
@@ -21,6 +21,17 @@ pub fn turned(point: Point, turn: Int) -> Point {
   (if turn % 2 == 1 { -x } else { x }, if turn % 4 >= 2 { -y } else { y })
 }
 
+// Flips a picture from left to right if `turn` is 1, and upside down if it's 2.
+pub fn mirrored(picture: Picture, turn: Int = 1) -> Picture {
+  Map.of_pairs(picture.map((point, char) => (turned(point, turn), mirrored_char(char))))
+}
+
+table mirrored_char(char: Char) -> Char {
+  '/'  => '\\'
+  '\\' => '/'
+  else => char
+}
+
 pub fn stroke_char(kind: BondKind, heading: Point) -> Char {
   (dx, dy) = heading
   if dy == 0 { return ['-', '=', '#'][Int(kind)] }
@@ -41,6 +52,24 @@ pub fn text_of(picture: Picture) -> Text {
   }
 
   text
+}
+
+pub fn picture_of(text: Str) -> Picture {
+  var picture = Picture()
+  for y, line in text.lines() {
+    for x, char in line.char_list() {
+      if char != ' ' { picture[(x, y)] = char }
+    }
+  }
+
+  picture
+}
+
+// Returns the drawings that stand side by side in a text, with a `;` between them.
+pub fn side_by_side(text: Str) -> List<Text> {
+  rows = text.lines().map(line => line.split(';').list())
+  count = rows.map(row => row.size).max() else 0
+  List.filled_by(count, at => rows.map(row => row.get(at) else "").join("\n"))
 }
 
 // Each mark is tied to some letters: a label's to its own, and a stroke's to the two it's aimed at.

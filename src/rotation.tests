@@ -5,7 +5,7 @@ import ./helpers { drawn }
 import ./hydrogens
 import ./matching
 import ./molecule { Atom, BondKind, Molecule }
-import ./pictures { Picture, Point, strands, stroke_char, text_of, turned }
+import ./pictures { Picture, Point, mirrored, strands, stroke_char, text_of, turned }
 import ./source { Place, Unreadable }
 import ./valences { Valences }
 
@@ -178,12 +178,6 @@ test "a stroke with a gap in it never gives another molecule" (seed: u64) {
   _ = is_read(picture, plan.molecule())
 }
 
-table mirrored(char: Char) -> Char {
-  '/'  => '\\'
-  '\\' => '/'
-  else => char
-}
-
 // Scribbles reach arrangements that no tidy drawing has.
 pub fn random_scribble(edit rng: random.Rng) -> Picture {
   chars = `      //\\||--=#_CO`.char_list()
@@ -209,7 +203,7 @@ test "a scribble and its mirror image are both reported, or else they match" {
     }
 
     turn = if picture.values().has('_') { 1 } else { 1 + rng.below(2) }
-    image = Map.of_pairs(picture.map((point, char) => (turned(point, turn), mirrored(char))))
+    image = mirrored(picture, turn)
     molecule = drawn(text_of(picture)) catch _ {
       expect drawn(text_of(image)) fails Unreadable { .. }
       continue

@@ -22,6 +22,31 @@ const formaldehyde_report = """
 
   """
 
+const kinds_note = "note on the job: kinds of bond are taken from the valences"
+
+// Spells out a report as far as its `end` line. The one above is
+// `report_of("CH2O", "1:1 C, 1:3 O, implied H H", "1=2 1-3 1-4")`. Atoms are in order, after the
+// place that they share, and a bond has the numbers of its atoms around a `-`, `=` or `#`.
+fn report_of(formula: Str, atoms: Str, bonds: Str) -> Text {
+  var text = "formula {formula}\nstructure\n", number = 0
+  for group in atoms.split(',') {
+    words = group.words().list()
+    origin = if words[0] == "implied" { "implied" } else { "at {words[0]}" }
+    for element in words[1..] {
+      number += 1
+      text.add("  atom {number} {element.pad_end(2)}  # {origin}\n")
+    }
+  }
+
+  for bond in bonds.words() {
+    for (sign, kind) in [("-", "single"), ("=", "double"), ("#", "triple")] {
+      if bond.cut_text(sign) is (low, some(high)) { text.add("  bond {low} {high} {kind}\n") }
+    }
+  }
+
+  text + "end\n"
+}
+
 test "it writes the formula and the list, from a file or standard input" with scenarios {
   with_tool(() => {
     write_file("mail", "C=O\n")
@@ -195,33 +220,12 @@ test "a backward acetyl, ester or chain is reported, in a drawing or a job" with
 test "a chain whose capitals spell an abbreviation matches the same chain with dashes"
     with scenarios {
   with_tool(() => {
-    stdout = """
-      formula C2H7N
-      structure
-        atom 1 C   # at 1:3
-        atom 2 H   # at 1:3
-        atom 3 H   # at 1:3
-        atom 4 H   # at 1:3
-        atom 5 N   # at 1:4
-        atom 6 H   # at 1:4
-        atom 7 C   # at 1:6
-        atom 8 H   # at 1:6
-        atom 9 H   # at 1:6
-        atom 10 H   # at 1:6
-        bond 1 2 single
-        bond 1 3 single
-        bond 1 4 single
-        bond 1 5 single
-        bond 5 6 single
-        bond 5 7 single
-        bond 7 8 single
-        bond 7 9 single
-        bond 7 10 single
-      end
-      job formula C2H7N
-      match: yes
-
-      """
+    report = report_of(
+      "C2H7N",
+      "1:3 C H H H, 1:4 N H, 1:6 C H H H",
+      "1-2 1-3 1-4 1-5 5-6 5-7 7-8 7-9 7-10",
+    )
+    stdout = report + "job formula C2H7N\nmatch: yes\n"
     write_file("job", each("CH3-NH-CH3\n", "H3CNHCH3\n"))
     expect run_command("--job job", input: "H3CNHCH3\n") == CommandResult { stdout }
   })
@@ -229,149 +233,40 @@ test "a chain whose capitals spell an abbreviation matches the same chain with d
 
 test "capitals that are read as elements have those elements' places" with scenarios {
   with_tool(() => {
-    stdout = """
-      formula C2H4Cl2O
-      structure
-        atom 1 C   # at 1:4
-        atom 2 Cl  # at 1:4
-        atom 3 Cl  # at 1:4
-        atom 4 H   # at 1:4
-        atom 5 O   # at 1:6
-        atom 6 C   # at 1:7
-        atom 7 H   # at 1:7
-        atom 8 H   # at 1:7
-        atom 9 H   # at 1:7
-        bond 1 2 single
-        bond 1 3 single
-        bond 1 4 single
-        bond 1 5 single
-        bond 5 6 single
-        bond 6 7 single
-        bond 6 8 single
-        bond 6 9 single
-      end
-
-      """
+    stdout =
+      report_of("C2H4Cl2O", "1:4 C Cl Cl H, 1:6 O, 1:7 C H H H", "1-2 1-3 1-4 1-5 5-6 6-7 6-8 6-9")
     expect run_command("", input: "Cl2CHOCH3\n") == CommandResult { stdout }
   })
 }
 
 test "a stroke counts toward the reading of its label" with scenarios {
   with_tool(() => {
-    stdout = """
-      formula C2H3F3O
-      structure
-        atom 1 C   # at 1:3
-        atom 2 F   # at 1:3
-        atom 3 F   # at 1:3
-        atom 4 F   # at 1:3
-        atom 5 O   # at 1:4
-        atom 6 C   # at 1:6
-        atom 7 H   # at 1:6
-        atom 8 H   # at 1:6
-        atom 9 H   # at 1:6
-        bond 1 2 single
-        bond 1 3 single
-        bond 1 4 single
-        bond 1 5 single
-        bond 5 6 single
-        bond 6 7 single
-        bond 6 8 single
-        bond 6 9 single
-      end
-
-      """
+    stdout =
+      report_of("C2H3F3O", "1:3 C F F F, 1:4 O, 1:6 C H H H", "1-2 1-3 1-4 1-5 5-6 6-7 6-8 6-9")
     expect run_command("", input: "F3CO-CH3\n") == CommandResult { stdout }
   })
 }
 
 test "one label can have the same capitals as elements and as a group" with scenarios {
   with_tool(() => {
-    stdout = """
-      formula C6H12N2
-      structure
-        atom 1 C   # at 1:4
-        atom 2 C   # at 1:4
-        atom 3 H   # at 1:4
-        atom 4 H   # at 1:4
-        atom 5 H   # at 1:4
-        atom 6 C   # at 1:4
-        atom 7 H   # at 1:4
-        atom 8 H   # at 1:4
-        atom 9 H   # at 1:4
-        atom 10 C   # at 1:4
-        atom 11 H   # at 1:4
-        atom 12 H   # at 1:4
-        atom 13 H   # at 1:4
-        atom 14 N   # at 1:5
-        atom 15 H   # at 1:5
-        atom 16 C   # at 1:7
-        atom 17 H   # at 1:7
-        atom 18 H   # at 1:7
-        atom 19 C   # at 1:7
-        atom 20 N   # at 1:7
-        bond 1 2 single
-        bond 1 6 single
-        bond 1 10 single
-        bond 1 14 single
-        bond 2 3 single
-        bond 2 4 single
-        bond 2 5 single
-        bond 6 7 single
-        bond 6 8 single
-        bond 6 9 single
-        bond 10 11 single
-        bond 10 12 single
-        bond 10 13 single
-        bond 14 15 single
-        bond 14 16 single
-        bond 16 17 single
-        bond 16 18 single
-        bond 16 19 single
-        bond 19 20 triple
-      end
-
-      """
+    stdout = report_of(
+      "C6H12N2",
+      "1:4 C C H H H C H H H C H H H, 1:5 N H, 1:7 C H H C N",
+      "1-2 1-6 1-10 1-14 2-3 2-4 2-5 6-7 6-8 6-9 10-11 10-12 10-13 "
+        + "14-15 14-16 16-17 16-18 16-19 19#20",
+    )
     expect run_command("", input: "Me3CNHCH2CN\n") == CommandResult { stdout }
   })
 }
 
 test "a label with no sound reading is flagged as its longest names read" with scenarios {
   with_tool(() => {
-    stdout = """
-      formula C4H9O
-      structure
-        atom 1 C   # at 1:1
-        atom 2 H   # at 1:1
-        atom 3 H   # at 1:1
-        atom 4 H   # at 1:1
-        atom 5 C   # at 1:4
-        atom 6 H   # at 1:4
-        atom 7 H   # at 1:4
-        atom 8 H   # at 1:4
-        atom 9 O   # at 1:7
-        atom 10 C   # at 1:7
-        atom 11 C   # at 1:9
-        atom 12 H   # at 1:9
-        atom 13 H   # at 1:9
-        atom 14 H   # at 1:9
-        bond 1 2 single
-        bond 1 3 single
-        bond 1 4 single
-        bond 1 5 single
-        bond 5 6 single
-        bond 5 7 single
-        bond 5 8 single
-        bond 5 10 single
-        bond 9 10 double
-        bond 10 11 single
-        bond 11 12 single
-        bond 11 13 single
-        bond 11 14 single
-      end
-      overloaded: C at 1:4 makes 5 bonds, more than 4
-
-      """
+    report = report_of(
+      "C4H9O",
+      "1:1 C H H H, 1:4 C H H H, 1:7 O C, 1:9 C H H H",
+      "1-2 1-3 1-4 1-5 5-6 5-7 5-8 5-10 9=10 10-11 11-12 11-13 11-14",
+    )
+    stdout = report + "overloaded: C at 1:4 makes 5 bonds, more than 4\n"
     expect run_command("", input: "CH3CH3COCH3\n") == CommandResult { exit_code: 4, stdout }
   })
 }
@@ -392,29 +287,8 @@ test "--lines is refused if it cuts through a drawing" with scenarios {
 test "prose right above and below a drawing isn't part of it" with scenarios {
   with_tool(() => {
     write_file("mail", "Here is what I meant\n/\\OH\nThanks for looking\n")
-    stdout = """
-      formula C2H6O
-      structure
-        atom 1 O   # at 2:3
-        atom 2 H   # at 2:3
-        atom 3 C   # at 2:1
-        atom 4 C   # at 2:1
-        atom 5 H   # implied
-        atom 6 H   # implied
-        atom 7 H   # implied
-        atom 8 H   # implied
-        atom 9 H   # implied
-        bond 1 2 single
-        bond 1 3 single
-        bond 3 4 single
-        bond 3 5 single
-        bond 3 6 single
-        bond 4 7 single
-        bond 4 8 single
-        bond 4 9 single
-      end
-
-      """
+    stdout =
+      report_of("C2H6O", "2:3 O H, 2:1 C C, implied H H H H H", "1-2 1-3 3-4 3-5 3-6 4-7 4-8 4-9")
     expect run_command("mail --lines 2-2") == CommandResult { stdout }
   })
 }
@@ -488,47 +362,12 @@ test "prose, or a drawing that's quoted differently, changes nothing beside a dr
 
 test "isopropyl acetate is the ester, in a drawing or a job" with scenarios {
   with_tool(() => {
-    stdout = """
-      formula C5H10O2
-      structure
-        atom 1 C   # at 1:4
-        atom 2 C   # at 1:4
-        atom 3 H   # at 1:4
-        atom 4 H   # at 1:4
-        atom 5 H   # at 1:4
-        atom 6 C   # at 1:4
-        atom 7 H   # at 1:4
-        atom 8 H   # at 1:4
-        atom 9 H   # at 1:4
-        atom 10 H   # at 1:4
-        atom 11 O   # at 1:6
-        atom 12 O   # at 1:7
-        atom 13 C   # at 1:7
-        atom 14 C   # at 1:9
-        atom 15 H   # at 1:9
-        atom 16 H   # at 1:9
-        atom 17 H   # at 1:9
-        bond 1 2 single
-        bond 1 6 single
-        bond 1 10 single
-        bond 1 11 single
-        bond 2 3 single
-        bond 2 4 single
-        bond 2 5 single
-        bond 6 7 single
-        bond 6 8 single
-        bond 6 9 single
-        bond 11 13 single
-        bond 12 13 double
-        bond 13 14 single
-        bond 14 15 single
-        bond 14 16 single
-        bond 14 17 single
-      end
-      job formula C5H10O2
-      match: yes
-
-      """
+    report = report_of(
+      "C5H10O2",
+      "1:4 C C H H H C H H H H, 1:6 O, 1:7 O C, 1:9 C H H H",
+      "1-2 1-6 1-10 1-11 2-3 2-4 2-5 6-7 6-8 6-9 11-13 12=13 13-14 14-15 14-16 14-17",
+    )
+    stdout = report + "job formula C5H10O2\nmatch: yes\n"
     write_file("job", each("CH3-CO-O-iPr\n", "Me2CHOCOCH3\n"))
     expect run_command("--job job", input: "Me2CHOCOCH3\n") == CommandResult { stdout }
   })
@@ -536,25 +375,7 @@ test "isopropyl acetate is the ester, in a drawing or a job" with scenarios {
 
 test "the hydrogen of CH3SOH is on its oxygen" with scenarios {
   with_tool(() => {
-    stdout = """
-      formula CH4OS
-      structure
-        atom 1 C   # at 1:1
-        atom 2 H   # at 1:1
-        atom 3 H   # at 1:1
-        atom 4 H   # at 1:1
-        atom 5 S   # at 1:4
-        atom 6 O   # at 1:5
-        atom 7 H   # at 1:5
-        bond 1 2 single
-        bond 1 3 single
-        bond 1 4 single
-        bond 1 5 single
-        bond 5 6 single
-        bond 6 7 single
-      end
-
-      """
+    stdout = report_of("CH4OS", "1:1 C H H H, 1:4 S, 1:5 O H", "1-2 1-3 1-4 1-5 5-6 6-7")
     expect run_command("", input: "CH3SOH\n") == CommandResult { stdout }
   })
 }
@@ -603,7 +424,7 @@ fn expect_compared(drawing: Str, job: Str, exit_code: u8, job_formula: Str, endi
   write_file("job", job)
   stdout = run_command("", input: drawing).stdout
     + "job formula {job_formula}\n"
-    + "note on the job: kinds of bond are taken from the valences\n"
+    + "{kinds_note}\n"
     + ending.join("\n")
     + "\n"
   expect run_command("--job job", input: drawing) == CommandResult { exit_code, stdout }
@@ -722,20 +543,8 @@ test "the user's radii are used, and a problem in them names their file" with sc
     write_file("radii", "Hg 1.32\n")
     write_file("bad", "Hg 1.32\nHg 1.4\n")
     (command, input) = ("--job job --valences valences", "Cl-Hg-Cl\n")
-    stdout = """
-      formula Cl2Hg
-      structure
-        atom 1 Cl  # at 1:1
-        atom 2 Hg  # at 1:4
-        atom 3 Cl  # at 1:7
-        bond 1 2 single
-        bond 2 3 single
-      end
-      job formula Cl2Hg
-      note on the job: kinds of bond are taken from the valences
-      match: yes
-
-      """
+    report = report_of("Cl2Hg", "1:1 Cl, 1:4 Hg, 1:7 Cl", "1-2 2-3")
+    stdout = report + "job formula Cl2Hg\n{kinds_note}\nmatch: yes\n"
     expect run_command("{command} --radii radii", input: input) == CommandResult { stdout }
     expect run_command("{command} --radii bad", input: input)
       == CommandResult { exit_code: 3, stderr: "bad:2:1: Hg is listed twice\n" }
@@ -803,28 +612,8 @@ test "a nitro group that's drawn out is sound, and matches its coordinates" with
     H  -0.890  -0.515  -1.660
 
     """
-  stdout = """
-    formula CH3NO2
-    structure
-      atom 1 O   # at 1:5
-      atom 2 C   # at 3:3
-      atom 3 H   # at 3:3
-      atom 4 H   # at 3:3
-      atom 5 H   # at 3:3
-      atom 6 N   # at 3:5
-      atom 7 O   # at 3:7
-      bond 1 6 double
-      bond 2 3 single
-      bond 2 4 single
-      bond 2 5 single
-      bond 2 6 single
-      bond 6 7 double
-    end
-    job formula CH3NO2
-    note on the job: kinds of bond are taken from the valences
-    match: yes
-
-    """
+  report = report_of("CH3NO2", "1:5 O, 3:3 C H H H, 3:5 N, 3:7 O", "1=6 2-3 2-4 2-5 2-6 6=7")
+  stdout = report + "job formula CH3NO2\n{kinds_note}\nmatch: yes\n"
   with_tool(() => {
     write_file("job", job)
     expect run_command("--job job", input: "    O\n    ||\nH3C-N=O\n") == CommandResult { stdout }
@@ -850,27 +639,8 @@ test "a nitro group in a list is sound, and isn't a nitrite" with scenarios {
     end
 
     """
-  stdout = """
-    formula CH3NO2
-    structure
-      atom 1 C   # at 1:1
-      atom 2 H   # at 1:1
-      atom 3 H   # at 1:1
-      atom 4 H   # at 1:1
-      atom 5 O   # at 1:5
-      atom 6 N   # at 1:7
-      atom 7 O   # at 1:9
-      bond 1 2 single
-      bond 1 3 single
-      bond 1 4 single
-      bond 1 5 single
-      bond 5 6 single
-      bond 6 7 double
-    end
-    job formula CH3NO2
-    match: no, the same atoms are joined differently
-
-    """
+  report = report_of("CH3NO2", "1:1 C H H H, 1:5 O, 1:7 N, 1:9 O", "1-2 1-3 1-4 1-5 5-6 6=7")
+  stdout = report + "job formula CH3NO2\nmatch: no, the same atoms are joined differently\n"
   with_tool(() => {
     write_file("job", job)
     expect run_command("--job job", input: "CH3-O-N=O\n") == CommandResult { exit_code: 1, stdout }
@@ -878,58 +648,16 @@ test "a nitro group in a list is sound, and isn't a nitrite" with scenarios {
 }
 
 test "NO2 needs no files" with scenarios {
-  stdout = """
-    formula CH3NO2
-    structure
-      atom 1 C   # at 1:1
-      atom 2 H   # at 1:1
-      atom 3 H   # at 1:1
-      atom 4 H   # at 1:1
-      atom 5 O   # at 1:5
-      atom 6 N   # at 1:5
-      atom 7 O   # at 1:5
-      bond 1 2 single
-      bond 1 3 single
-      bond 1 4 single
-      bond 1 6 single
-      bond 5 6 double
-      bond 6 7 double
-    end
-
-    """
+  stdout = report_of("CH3NO2", "1:1 C H H H, 1:5 O N O", "1-2 1-3 1-4 1-6 5=6 6=7")
   with_tool(() => {
     expect run_command("", input: "CH3-NO2\n") == CommandResult { stdout }
   })
 }
 
 test "O2N at the start of a label matches NO2 at the end of one" with scenarios {
-  stdout = """
-    formula C2H5NO2
-    structure
-      atom 1 C   # at 1:4
-      atom 2 O   # at 1:4
-      atom 3 N   # at 1:4
-      atom 4 O   # at 1:4
-      atom 5 H   # at 1:4
-      atom 6 H   # at 1:4
-      atom 7 C   # at 1:7
-      atom 8 H   # at 1:7
-      atom 9 H   # at 1:7
-      atom 10 H   # at 1:7
-      bond 1 3 single
-      bond 1 5 single
-      bond 1 6 single
-      bond 1 7 single
-      bond 2 3 double
-      bond 3 4 double
-      bond 7 8 single
-      bond 7 9 single
-      bond 7 10 single
-    end
-    job formula C2H5NO2
-    match: yes
-
-    """
+  report =
+    report_of("C2H5NO2", "1:4 C O N O H H, 1:7 C H H H", "1-3 1-5 1-6 1-7 2=3 3=4 7-8 7-9 7-10")
+  stdout = report + "job formula C2H5NO2\nmatch: yes\n"
   with_tool(() => {
     write_file("job", "CH3CH2NO2\n")
     expect run_command("--job job", input: "O2NCH2CH3\n") == CommandResult { stdout }
@@ -937,27 +665,7 @@ test "O2N at the start of a label matches NO2 at the end of one" with scenarios 
 }
 
 test "NO2 on an oxygen makes a nitrate" with scenarios {
-  stdout = """
-    formula CH3NO3
-    structure
-      atom 1 C   # at 1:1
-      atom 2 H   # at 1:1
-      atom 3 H   # at 1:1
-      atom 4 H   # at 1:1
-      atom 5 O   # at 1:4
-      atom 6 O   # at 1:4
-      atom 7 N   # at 1:4
-      atom 8 O   # at 1:4
-      bond 1 2 single
-      bond 1 3 single
-      bond 1 4 single
-      bond 1 5 single
-      bond 5 7 single
-      bond 6 7 double
-      bond 7 8 double
-    end
-
-    """
+  stdout = report_of("CH3NO3", "1:1 C H H H, 1:4 O O N O", "1-2 1-3 1-4 1-5 5-7 6=7 7=8")
   with_tool(() => {
     expect run_command("", input: "CH3ONO2\n") == CommandResult { stdout }
   })
@@ -1004,47 +712,11 @@ test "benzene with a circle is reported, in a drawing, a job or a definition" wi
 }
 
 test "an O inside a ring is an atom if it has its own strokes" with scenarios {
-  stdout = """
-    formula C6H10O
-    structure
-      atom 1 C   # at 1:3
-      atom 2 C   # at 3:1
-      atom 3 C   # at 3:5
-      atom 4 O   # at 4:3
-      atom 5 C   # at 5:1
-      atom 6 C   # at 5:5
-      atom 7 C   # at 7:3
-      atom 8 H   # implied
-      atom 9 H   # implied
-      atom 10 H   # implied
-      atom 11 H   # implied
-      atom 12 H   # implied
-      atom 13 H   # implied
-      atom 14 H   # implied
-      atom 15 H   # implied
-      atom 16 H   # implied
-      atom 17 H   # implied
-      bond 1 2 single
-      bond 1 3 single
-      bond 1 4 single
-      bond 1 8 single
-      bond 2 5 single
-      bond 2 9 single
-      bond 2 10 single
-      bond 3 6 single
-      bond 3 11 single
-      bond 3 12 single
-      bond 4 7 single
-      bond 5 7 single
-      bond 5 13 single
-      bond 5 14 single
-      bond 6 7 single
-      bond 6 15 single
-      bond 6 16 single
-      bond 7 17 single
-    end
-
-    """
+  stdout = report_of(
+    "C6H10O",
+    "1:3 C, 3:1 C, 3:5 C, 4:3 O, 5:1 C, 5:5 C, 7:3 C, implied H H H H H H H H H H",
+    "1-2 1-3 1-4 1-8 2-5 2-9 2-10 3-6 3-11 3-12 4-7 5-7 5-13 5-14 6-7 6-15 6-16 7-17",
+  )
   input = "  C\n /|\\\nC | C\n| O |\nC | C\n \\|/\n  C\n"
   with_tool(() => {
     expect run_command("", input: input) == CommandResult { stdout }
@@ -1068,52 +740,12 @@ test "a stroke at the Ph or Et of a label that isn't sound is reported" with sce
 }
 
 test "a stroke at Ph goes to its center if the label is sound as typed" with scenarios {
-  stdout = """
-    formula C8H11N
-    structure
-      atom 1 C   # at 1:1
-      atom 2 H   # at 1:1
-      atom 3 H   # at 1:1
-      atom 4 H   # at 1:1
-      atom 5 N   # at 1:5
-      atom 6 C   # at 1:5
-      atom 7 C   # at 1:5
-      atom 8 C   # at 1:5
-      atom 9 C   # at 1:5
-      atom 10 C   # at 1:5
-      atom 11 C   # at 1:5
-      atom 12 C   # at 1:9
-      atom 13 H   # at 1:9
-      atom 14 H   # at 1:9
-      atom 15 H   # at 1:9
-      atom 16 H   # implied
-      atom 17 H   # implied
-      atom 18 H   # implied
-      atom 19 H   # implied
-      atom 20 H   # implied
-      bond 1 2 single
-      bond 1 3 single
-      bond 1 4 single
-      bond 1 5 single
-      bond 5 6 single
-      bond 5 12 single
-      bond 6 7 single
-      bond 6 8 double
-      bond 7 9 double
-      bond 7 16 single
-      bond 8 10 single
-      bond 8 17 single
-      bond 9 11 single
-      bond 9 18 single
-      bond 10 11 double
-      bond 10 19 single
-      bond 11 20 single
-      bond 12 13 single
-      bond 12 14 single
-      bond 12 15 single
-    end
-
-    """
+  stdout = report_of(
+    "C8H11N",
+    "1:1 C H H H, 1:5 N C C C C C C, 1:9 C H H H, implied H H H H H",
+    "1-2 1-3 1-4 1-5 5-6 5-12 6-7 6=8 7=9 7-16 8-10 8-17 9-11 9-18 "
+      + "10=11 10-19 11-20 12-13 12-14 12-15",
+  )
   with_tool(() => {
     expect run_command("", input: "CH3-NPh-CH3\n") == CommandResult { stdout }
     expect run_command("", input: "CH3-CHPh-CH3\n").stdout.starts_with("formula C9H12\n")

@@ -1,14 +1,10 @@
 // These tests run the real main on a simulated machine.
 import random
 import server/scenarios { CommandResult, run_command, write_file }
-import ./helpers { drawn }
-import ./pictures { text_of }
-import ./rotation { random_lattice_text, random_scribble }
-import ./skeletons { random_skeleton_text }
 
-fn with_tool(scene: fn()) { scenarios.run(main, autostart: false, files: [], scene) }
+pub fn with_tool(scene: fn()) { scenarios.run(main, autostart: false, files: [], scene) }
 
-const formaldehyde_report = """
+pub const formaldehyde_report = """
   formula CH2O
   structure
     atom 1 C   # at 1:1
@@ -22,12 +18,12 @@ const formaldehyde_report = """
 
   """
 
-const kinds_note = "note on the job: kinds of bond are taken from the valences"
+pub const kinds_note = "note on the job: kinds of bond are taken from the valences"
 
 // Spells out a report as far as its `end` line. The one above is
 // `report_of("CH2O", "1:1 C, 1:3 O, implied H H", "1=2 1-3 1-4")`. Atoms are in order, after the
 // place that they share, and a bond has the numbers of its atoms around a `-`, `=` or `#`.
-fn report_of(formula: Str, atoms: Str, bonds: Str) -> Text {
+pub fn report_of(formula: Str, atoms: Str, bonds: Str) -> Text {
   var text = "formula {formula}\nstructure\n", number = 0
   for group in atoms.split(',') {
     words = group.words().list()
@@ -52,18 +48,6 @@ test "it writes the formula and the list, from a file or standard input" with sc
     write_file("mail", "C=O\n")
     expect run_command("mail") == CommandResult { stdout: formaldehyde_report }
     expect run_command("", input: "C=O") == CommandResult { stdout: formaldehyde_report }
-  })
-}
-
-test "--lines picks the drawing out of a mail" with scenarios {
-  with_tool(() => {
-    write_file("mail", concat(["Hi\n\n> C=O\n>\nRen", [0xe9]]))
-    expect run_command("mail --lines {each("3", "2-4")}").stdout
-      == formaldehyde_report.replace("1:3", "3:5").replace("1:1", "3:3")
-    expect run_command("mail").stderr.ends_with("choose the drawing's lines with --lines.\n")
-    expect run_command("mail --lines 3-6")
-      == CommandResult { exit_code: 3, stderr: "mail:6:1: the file ends before this line\n" }
-    expect run_command("mail --lines {each("0-2", "4-3", "3-", "x")}").exit_code == 2
   })
 }
 
@@ -100,14 +84,6 @@ test "a match doesn't excuse an overloaded atom" with scenarios {
   })
 }
 
-test "an uncertain stroke in the job file gives no verdict" with scenarios {
-  with_tool(() => {
-    write_file("job", "hours 2\nstructure\nC=\nend")
-    stderr = "job:3:2: this stroke's right endpoint is uncertain: it ends at no atom\n"
-    expect run_command("--job job", input: "C=C") == CommandResult { exit_code: 3, stderr }
-  })
-}
-
 test "overloaded atoms are flagged after the list" with scenarios {
   with_tool(() => {
     result = run_command("", input: "F=C#O")
@@ -122,21 +98,6 @@ test "overloaded atoms are flagged after the list" with scenarios {
   })
 }
 
-test "a label that's short of hydrogens is filled, with a note" with scenarios {
-  with_tool(() => {
-    result = run_command("", input: "CH3-CH-C-H")
-    expect result.exit_code == 0 and result.stdout.starts_with("formula C3H8\n")
-    expect result.stdout.ends_with("end\nnote: C at 1:5 got 1 hydrogen more than its label shows\n")
-  })
-}
-
-test "an uncertain stroke is reported, and no formula is written" with scenarios {
-  with_tool(() => {
-    stderr = "stdin:1:4: this stroke's right endpoint is uncertain: it ends at no atom\n"
-    expect run_command("", input: "C-O-") == CommandResult { exit_code: 3, stderr }
-  })
-}
-
 test "the user's valences are used, and a problem in them names their file" with scenarios {
   with_tool(() => {
     write_file("good", "Te 2\n")
@@ -144,18 +105,6 @@ test "the user's valences are used, and a problem in them names their file" with
     expect run_command("--valences good", input: "Te").stdout.starts_with("formula H2Te\n")
     expect run_command("--valences bad", input: "Te")
       == CommandResult { exit_code: 3, stderr: "bad:2:1: Te is listed twice\n" }
-  })
-}
-
-test "an element that makes one bond or more isn't guessed to hang from its neighbor"
-    with scenarios {
-  with_tool(() => {
-    write_file("elements", "Hg 1 2\nCl 1 3 5 7\n")
-    result = run_command("--valences elements", input: each("MeSHgCl", "CH3HgCl", "HOCl=O"))
-    expect result.exit_code == 3 and result.stdout == ""
-    expect result.stderr.contains(" joins, so draw the group with strokes\n")
-    sound = each("CH3-Hg-Cl", "CH3-HgCl", "CH2Cl-CH2Cl", "CH3CHClCH3", "CH3-CCl")
-    expect run_command("--valences elements", input: sound).exit_code == 0
   })
 }
 
@@ -213,193 +162,14 @@ test "a missing file or an unknown option exits with 2" with scenarios {
   })
 }
 
-test "a backward acetyl, ester or chain is reported, in a drawing or a job" with scenarios {
-  with_tool(() => expect_reported(each("H3COC-CH3\n", "H3CO2C-CH3\n", "H3CH2CO-CH3\n")))
-}
-
-test "a chain whose capitals spell an abbreviation matches the same chain with dashes"
-    with scenarios {
-  with_tool(() => {
-    report = report_of(
-      "C2H7N",
-      "1:3 C H H H, 1:4 N H, 1:6 C H H H",
-      "1-2 1-3 1-4 1-5 5-6 5-7 7-8 7-9 7-10",
-    )
-    stdout = report + "job formula C2H7N\nmatch: yes\n"
-    write_file("job", each("CH3-NH-CH3\n", "H3CNHCH3\n"))
-    expect run_command("--job job", input: "H3CNHCH3\n") == CommandResult { stdout }
-  })
-}
-
-test "capitals that are read as elements have those elements' places" with scenarios {
-  with_tool(() => {
-    stdout =
-      report_of("C2H4Cl2O", "1:4 C Cl Cl H, 1:6 O, 1:7 C H H H", "1-2 1-3 1-4 1-5 5-6 6-7 6-8 6-9")
-    expect run_command("", input: "Cl2CHOCH3\n") == CommandResult { stdout }
-  })
-}
-
-test "a stroke counts toward the reading of its label" with scenarios {
-  with_tool(() => {
-    stdout =
-      report_of("C2H3F3O", "1:3 C F F F, 1:4 O, 1:6 C H H H", "1-2 1-3 1-4 1-5 5-6 6-7 6-8 6-9")
-    expect run_command("", input: "F3CO-CH3\n") == CommandResult { stdout }
-  })
-}
-
-test "one label can have the same capitals as elements and as a group" with scenarios {
-  with_tool(() => {
-    stdout = report_of(
-      "C6H12N2",
-      "1:4 C C H H H C H H H C H H H, 1:5 N H, 1:7 C H H C N",
-      "1-2 1-6 1-10 1-14 2-3 2-4 2-5 6-7 6-8 6-9 10-11 10-12 10-13 "
-        + "14-15 14-16 16-17 16-18 16-19 19#20",
-    )
-    expect run_command("", input: "Me3CNHCH2CN\n") == CommandResult { stdout }
-  })
-}
-
-test "a label with no sound reading is flagged as its longest names read" with scenarios {
-  with_tool(() => {
-    report = report_of(
-      "C4H9O",
-      "1:1 C H H H, 1:4 C H H H, 1:7 O C, 1:9 C H H H",
-      "1-2 1-3 1-4 1-5 5-6 5-7 5-8 5-10 9=10 10-11 11-12 11-13 11-14",
-    )
-    stdout = report + "overloaded: C at 1:4 makes 5 bonds, more than 4\n"
-    expect run_command("", input: "CH3CH3COCH3\n") == CommandResult { exit_code: 4, stdout }
-  })
-}
-
-// Whether a drawing was refused because --lines leaves out part of it.
-fn is_cut(result: CommandResult) -> Bool {
-  result.exit_code == 3 and result.stdout == "" and result.stderr.contains(": --lines ")
-}
-
-test "--lines is refused if it cuts through a drawing" with scenarios {
-  with_tool(() => {
-    write_file("ring", "Is this the ring in my job?\n  __\n /  \\\n \\__/\nThanks for looking\n")
-    write_file("alcohol", ">   OH\n>   |\n>  / \\\n")
-    expect is_cut(run_command(each("ring --lines 3-4", "alcohol --lines 2-3")))
-  })
-}
-
-test "prose right above and below a drawing isn't part of it" with scenarios {
-  with_tool(() => {
-    write_file("mail", "Here is what I meant\n/\\OH\nThanks for looking\n")
-    stdout =
-      report_of("C2H6O", "2:3 O H, 2:1 C C, implied H H H H H", "1-2 1-3 3-4 3-5 3-6 4-7 4-8 4-9")
-    expect run_command("mail --lines 2-2") == CommandResult { stdout }
-  })
-}
-
-// Returns the lines of a drawing that can be read, so its strokes join all of it into one piece.
-fn random_drawing(edit rng: random.Rng) -> List<Text> {
-  kind = rng.below(4)
-  loop {
-    text = match kind {
-      0 => random_skeleton_text(edit rng)
-      1 => random_lattice_text(edit rng) else continue
-      else => text_of(random_scribble(edit rng))
-    }
-
-    lines = text.lines().map(line => "{line}")
-    if lines.size > 8 or lines.count(line => not line.is_blank()) < 2 { continue }
-    _ = drawn(text) catch _ { continue }
-    return lines
-  }
-}
-
-fn quoted(lines: [Text], quote: Str) -> Text { lines.map(line => "{quote}{line}\n").join("") }
-
-test "every choice of lines that leaves out part of a drawing is refused" with scenarios {
-  set_time_limit(120s)
-  with_tool(() => {
-    var rng = random.new(1), refused = 0
-    for _ in 0..200 {
-      lines = random_drawing(edit rng)
-      mail = quoted(["Is this right?"] + lines + ["Thanks"], ["", "> ", ">> "][rng.below(3)])
-      filled = lines.count(line => not line.is_blank())
-      for first in 0..lines.size {
-        for last in first..lines.size {
-          if not (0 < lines[first..=last].count(line => not line.is_blank()) < filled) { continue }
-          command = "--lines {first + 2}-{last + 2}"
-          if not is_cut(run_command(command, input: mail)) { panic("{command} of\n{mail}") }
-          refused += 1
-        }
-      }
-    }
-
-    expect refused > 500
-  })
-}
-
-test "prose, or a drawing that's quoted differently, changes nothing beside a drawing"
-    with scenarios {
-  set_time_limit(120s)
-  prose =
-    "Here|is|the|well-known|and/or|my_job|it - or|Süd|I'm|No,|2-butanol|3|http://a|(thanks)".split(
-      '|'
-    ).list()
-  with_tool(() => {
-    var rng = random.new(1)
-    for _ in 0..200 {
-      lines = random_drawing(edit rng)
-      (quote, other_quote) = [("", "> "), ("> ", ""), ("> ", "> > ")][rng.below(3)]
-      beside = List.filled_by(2, _ => {
-        if rng.below(3) == 0 { return quoted(lines, other_quote) }
-        quoted(lines.map(_ => [0; 4].map(_ => prose[rng.below(prose.size)]).join(" ")), quote)
-      })
-
-      command = "--lines {lines.size + 1}-{2 * lines.size}"
-      mail = beside[0] + quoted(lines, quote) + beside[1]
-      alone = run_command(command, input: "\n".repeat(lines.size) + quoted(lines, quote))
-      expect alone.stdout.starts_with("formula ")
-      if run_command(command, input: mail) != alone { panic("{command} of\n{mail}") }
-    }
-  })
-}
-
-test "isopropyl acetate is the ester, in a drawing or a job" with scenarios {
-  with_tool(() => {
-    report = report_of(
-      "C5H10O2",
-      "1:4 C C H H H C H H H H, 1:6 O, 1:7 O C, 1:9 C H H H",
-      "1-2 1-6 1-10 1-11 2-3 2-4 2-5 6-7 6-8 6-9 11-13 12=13 13-14 14-15 14-16 14-17",
-    )
-    stdout = report + "job formula C5H10O2\nmatch: yes\n"
-    write_file("job", each("CH3-CO-O-iPr\n", "Me2CHOCOCH3\n"))
-    expect run_command("--job job", input: "Me2CHOCOCH3\n") == CommandResult { stdout }
-  })
-}
-
-test "the hydrogen of CH3SOH is on its oxygen" with scenarios {
-  with_tool(() => {
-    stdout = report_of("CH4OS", "1:1 C H H H, 1:4 S, 1:5 O H", "1-2 1-3 1-4 1-5 5-6 6-7")
-    expect run_command("", input: "CH3SOH\n") == CommandResult { stdout }
-  })
-}
-
 // Expects a line to be reported, both as the drawing and as the job.
-fn expect_reported(text: Str) {
+pub fn expect_reported(text: Str) {
   result = run_command("", input: text)
   expect result.exit_code == 3 and result.stdout == "" and result.stderr.starts_with("stdin:1:")
   write_file("job", text)
   compared = run_command("--job job", input: "C")
   expect compared.exit_code == 3 and compared.stdout == ""
   expect compared.stderr.starts_with("job:1:")
-}
-
-test "a label that only has readings which no chemist means is reported" with scenarios {
-  with_tool(() => expect_reported(each("PhCNO\n", "CH3SO2H\n")))
-}
-
-test "glycolic acid typed as OHCH2COOH is reported, in a drawing or a job" with scenarios {
-  with_tool(() => expect_reported("OHCH2COOH\n"))
-}
-
-test "a chain that's only sound with dashes is reported, in a drawing or a job" with scenarios {
-  with_tool(() => expect_reported(each("F3CH2CO-CH3\n", "CH3H2COH\n")))
 }
 
 const ethanol = """
@@ -690,97 +460,6 @@ test "the files that nitro used to need still work, and change nothing" with sce
     result = run_command("", input: input)
     expect result.exit_code == 0
     expect run_command("--valences valences --abbreviations groups", input: input) == result
-  })
-}
-
-test "benzene with a circle is reported, in a drawing, a job or a definition" with scenarios {
-  benzene = "  __\n /O \\\n \\__/\n"
-  message = "this O is a circle inside a ring, and circles aren't read, so draw the double bonds"
-  with_tool(() => {
-    write_file("job", "Ph-H\n")
-    expect run_command("--job job", input: benzene)
-      == CommandResult { exit_code: 3, stderr: "stdin:2:3: {message}\n" }
-
-    write_file("job", benzene)
-    expect run_command("--job job", input: "Ph-H\n")
-      == CommandResult { exit_code: 3, stderr: "job:2:3: {message}\n" }
-
-    write_file("groups", "Ar:\n  __\n /O \\__*\n \\__/\n")
-    expect run_command("--abbreviations groups", input: "Ar-H\n")
-      == CommandResult { exit_code: 3, stderr: "groups:3:3: {message}\n" }
-  })
-}
-
-test "an O inside a ring is an atom if it has its own strokes" with scenarios {
-  stdout = report_of(
-    "C6H10O",
-    "1:3 C, 3:1 C, 3:5 C, 4:3 O, 5:1 C, 5:5 C, 7:3 C, implied H H H H H H H H H H",
-    "1-2 1-3 1-4 1-8 2-5 2-9 2-10 3-6 3-11 3-12 4-7 5-7 5-13 5-14 6-7 6-15 6-16 7-17",
-  )
-  input = "  C\n /|\\\nC | C\n| O |\nC | C\n \\|/\n  C\n"
-  with_tool(() => {
-    expect run_command("", input: input) == CommandResult { stdout }
-  })
-}
-
-test "a stroke at the Ph or Et of a label that isn't sound is reported" with scenarios {
-  (input, problem) = each(
-    ("Cl-PhS-CH3\n", "1:3: this stroke's right"),
-    ("O2N-PhOH\n", "1:4: this stroke's right"),
-    ("Cl-EtOH\n", "1:3: this stroke's right"),
-    ("CH3-SPh-Cl\n", "1:8: this stroke's left"),
-    ("CH3-CPh-CH3\n", "1:8: this stroke's left"),
-  )
-  reason = "it could end at the abbreviation or at the atom beside it, so draw the group out"
-  with_tool(() => {
-    expect_reported(input)
-    expect run_command("", input: input).stderr
-      == "stdin:{problem} endpoint is uncertain: {reason}\n"
-  })
-}
-
-test "a stroke at Ph goes to its center if the label is sound as typed" with scenarios {
-  stdout = report_of(
-    "C8H11N",
-    "1:1 C H H H, 1:5 N C C C C C C, 1:9 C H H H, implied H H H H H",
-    "1-2 1-3 1-4 1-5 5-6 5-12 6-7 6=8 7=9 7-16 8-10 8-17 9-11 9-18 "
-      + "10=11 10-19 11-20 12-13 12-14 12-15",
-  )
-  with_tool(() => {
-    expect run_command("", input: "CH3-NPh-CH3\n") == CommandResult { stdout }
-    expect run_command("", input: "CH3-CHPh-CH3\n").stdout.starts_with("formula C9H12\n")
-    expect run_command("", input: "NMe3-CH3\n").exit_code == 4
-  })
-}
-
-test "a double or triple stroke over two groups of a label is reported" with scenarios {
-  (input, column) = each(
-    ("    O\n    ||\nOHCH2C-CH3\n", 5),
-    ("    O\n    ||\nOHCH2N=O\n", 5),
-    ("    O\n    ||\nOHCH2C-OH\n", 5),
-    ("    N\n   |||\nOHCH2C\n", 4),
-    ("     N\n    |||\nOHCH2C\n", 5),
-  )
-  problem = "this stroke's lower endpoint is uncertain: it could end at either of two atoms"
-  with_tool(() => {
-    write_file("job", "HOCH2COCH3\n")
-    expect run_command("--job job", input: input.replace("OHC", each("OHC", "HOC")))
-      == CommandResult { exit_code: 3, stderr: "stdin:2:{column}: {problem}\n" }
-
-    write_file("job", input)
-    expect run_command("--job job", input: "HOCH2COCH3\n")
-      == CommandResult { exit_code: 3, stderr: "job:2:{column}: {problem}\n" }
-
-    write_file("groups", "X:\n    O\n    ||\nOHCH2C-*\n")
-    expect run_command("--abbreviations groups", input: "X-H\n")
-      == CommandResult { exit_code: 3, stderr: "groups:3:5: {problem}\n" }
-  })
-}
-
-test "a double stroke that's over just one group is read" with scenarios {
-  with_tool(() => {
-    write_file("job", "HOCH2COCH3\n")
-    expect run_command("--job job", input: "     O\n     ||\nOHCH2C-CH3\n").exit_code == 0
   })
 }
 

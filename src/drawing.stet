@@ -1,5 +1,4 @@
 // Reads a drawing into the molecule that it shows, before any hydrogens are filled in.
-import graph { UnionFind }
 import ./circles
 import ./endpoints { Contact, Layout, Letters }
 import ./grid { Cell, Grid, right }
@@ -158,15 +157,9 @@ fn Reading.check_demands(edit self, vocabulary: Vocabulary) {
 
 // A piece that nothing joins to the rest is most likely stray text, or the sign of a lost stroke.
 fn Reading.check_in_one_piece(edit self) {
-  var pieces = UnionFind()
-  for bond in @molecule.bonds { _ = pieces.union(bond.low, bond.high) }
-  for atom, first in pieces.labels(@molecule.atoms.size) {
-    if atom == first and atom > 0 {
-      @report(
-        @molecule.atoms[atom].place,
-        "no stroke joins this to the piece at {@molecule.atoms[0].place}",
-      )
-    }
+  for loose in @molecule.loose_pieces() {
+    message = "no stroke joins this to the piece at {@molecule.atoms[0].place}"
+    @report(@molecule.atoms[loose].place, message)
   }
 }
 

@@ -1,7 +1,6 @@
 // Finds which atoms are joined, from how far apart they are.
 part proofs/joins
 
-import graph { UnionFind }
 import ./lengths { Length }
 import ./matching { can_pair_off, pairs_off }
 import ./molecule { Atom, Molecule, has_join }
@@ -164,9 +163,7 @@ fn earlier_joins(sites: [Site], at: Size, site_radii: [Radius], radii: Radii) ->
 
 // Coordinates in bohrs or picometers fall apart into single atoms, so only one piece is named.
 fn check_in_one_piece(molecule: Molecule) {
-  var pieces = UnionFind()
-  for bond in molecule.bonds { _ = pieces.union(bond.low, bond.high) }
-  if pieces.labels(molecule.atoms.size).find_where(first => first > 0) is some(loose) {
+  if molecule.loose_pieces().first() is some(loose) {
     fail unreadable(
       molecule.atoms[loose].place,
       "nothing joins this to the piece at {molecule.atoms[0].place}. Is the job in ångströms?",

@@ -1,4 +1,5 @@
 // A molecule as atoms and the bonds between them, with nothing about its shape.
+import graph { UnionFind }
 import ./source { Place }
 
 pub table BondKind | order: u8 {
@@ -69,6 +70,17 @@ pub fn Molecule.loads(self) -> List<Int> {
   }
 
   loads
+}
+
+// Returns the first atom of each piece that no bonds join to the molecule's first atom, in order.
+pub fn Molecule.loose_pieces(self) -> List<Size> {
+  var pieces = UnionFind(), loose = List<Size>()
+  for bond in @bonds { _ = pieces.union(bond.low, bond.high) }
+  for atom, first in pieces.labels(@atoms.size) {
+    if atom == first and atom > 0 { loose.push(atom) }
+  }
+
+  loose
 }
 
 // Any word that's spelled like an element's symbol counts, since users can add elements.

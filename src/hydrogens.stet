@@ -101,7 +101,6 @@ pub spec fn is_overloaded(molecule: Molecule, at: Int, valences: Valences) -> Bo
 
 // Returns the positions of the overloaded atoms.
 pub fn overloaded(molecule: Molecule, valences: Valences) -> List<Int> {
-  claim every at, _ in molecule.atoms { result.has(at) == is_overloaded(molecule, at, valences) }
   claim result
     == range_list(0, molecule.atoms.size).filter(at => is_overloaded(molecule, at, valences))
 

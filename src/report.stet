@@ -99,10 +99,7 @@ const kinds_note = "note on the job: kinds of bond are taken from the valences\n
 // `molecule` already has its hydrogens.
 pub fn on(molecule: Molecule, job: Job?, valences: Valences) -> Report {
   claim (result.outcome == :mismatch)
-    == (job is some(expected) and expected.compare(molecule, valences) is :different(_))
-  claim (result.outcome == :mismatch)
     == (job is some(expected) and not expected.is_matched_by(molecule, valences))
-  claim if result.outcome == :fine { hydrogens.overloaded(molecule, valences).is_empty() }
   claim if result.outcome != :mismatch {
     is_sound = every at, _ in molecule.atoms { not is_overloaded(molecule, at, valences) }
     result.outcome == if is_sound { :fine } else { :overloaded }

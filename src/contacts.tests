@@ -200,3 +200,12 @@ test "a wide stroke is reported if one of the letters under it would make anothe
     }
   }
 }
+
+test "a stroke over two characters is counted at just one, whichever it's taken to touch" {
+  left = Touch { bonds: 2, oxygens: 1, is_first: true, is_last: false }
+  touches: List<[Touch]> = [[left], [Touch { ..left, is_first: false, is_last: true }]]
+  counted = Contact { bonds: 2, oxygens: 1 }
+  expect contacts_of(touches, :as_drawn) == [counted, Contact { is_shared: true }]
+  expect contacts_of(touches, :only_first) == [counted, Contact {}]
+  expect contacts_of(touches, :only_last) == [Contact {}, counted]
+}

@@ -1,6 +1,7 @@
 // Reads a drawing into the molecule that it shows, before any hydrogens are filled in.
 import ./circles
-import ./endpoints { Contact, Layout, Letters }
+import ./contacts { Touch }
+import ./endpoints { Layout, Letters }
 import ./grid { Cell, Grid, right }
 import ./hydrogens
 import ./labels { Demand }
@@ -82,15 +83,15 @@ fn Reading.add_labels(
   ignored: DoubtfulName?,
 ) -> Letters {
   grid = layout.grid
-  contact_at = layout.contacts()
+  touches_at = layout.touches()
   var letters = Letters {}
   for word in words(grid) {
-    contacts = List.filled_by(word.text.size, x => contact_at.get(word.cell(x)) else Contact {})
+    touches = List<[Touch]>.filled_by(word.text.size, x => touches_at.get(word.cell(x)) else [])
     place = grid.place(word.start)
     label = (if ignored is some(doubtful) and doubtful.start == word.start {
-      labels.add(edit @molecule, word.text, contacts, place, vocabulary.without(doubtful.name))
+      labels.add(edit @molecule, word.text, touches, place, vocabulary.without(doubtful.name))
     } else {
-      labels.add(edit @molecule, word.text, contacts, place, vocabulary)
+      labels.add(edit @molecule, word.text, touches, place, vocabulary)
     }) catch bad {
       @problems.extend(bad.problems)
       continue

@@ -3,28 +3,13 @@
 // An end that points straight at a label is settled. The others are gathered into junctions of ends
 // that meet, and all the ends in a junction share an endpoint.
 import graph { UnionFind }
+import ./contacts { Touch }
 import ./grid { Cell, Grid, right }
 import ./source { Problem, Unreadable }
 import ./strokes { End, Stroke, is_stroke, step_along }
 
 // A corner is an unlabeled carbon, and is known by the number of the first end that's there.
 pub type Endpoint = atom(Size) | corner(Size)
-
-// The strokes at one character of a label. A stroke that touches several characters has its bonds
-// counted at the first, and the others are marked as shared. `oxygens` counts the double strokes
-// whose other end is at a label that's just O. The `last_` fields count each stroke at its last
-// character instead.
-pub data Contact {
-  bonds: Int = 0,
-  is_shared: Bool = false,
-  oxygens: Int = 0,
-  last_bonds: Int = 0,
-  last_oxygens: Int = 0,
-}
-
-// These give the contact that there'd be if each stroke only touched its first or last character.
-pub fn Contact.at_first(self) -> Contact { Contact { bonds: @bonds, oxygens: @oxygens } }
-pub fn Contact.at_last(self) -> Contact { Contact { bonds: @last_bonds, oxygens: @last_oxygens } }
 
 // What the characters of labels stand for. A stroke at one that's `in_doubt` could be meant for its
 // atom or for the abbreviation that it spells. The one before a seam may stand for another atom
@@ -186,26 +171,23 @@ fn Layout.is_double_to_oxygen(self, end: Size) -> Bool {
 }
 
 // Has the characters that strokes touch, even where a stroke will turn out to be uncertain.
-pub fn Layout.contacts(self) -> Map<Cell, Contact> {
-  var contacts = Map<Cell, Contact>()
+pub fn Layout.touches(self) -> Map<Cell, List<Touch>> {
+  var touches = Map<Cell, List<Touch>>()
   for _, junction in @junctions {
-    cells = @cells_at(junction)
-    first = cells.min_by(cell => (cell.y, cell.x)) else continue
-    last = cells.max_by(cell => (cell.y, cell.x)) else continue
+    var cells = @cells_at(junction)
+    if cells.is_empty() { continue }
+
+    cells.sort_by(cell => (cell.y, cell.x))
+    cells.dedup()
     bonds = junction.sum(end => Int(@strokes[end / 2].kind.order))
     oxygens = junction.count(end => @is_double_to_oxygen(end))
-    edit at_first = contacts.get_or_insert(first, Contact {})
-    at_first.bonds += bonds
-    at_first.oxygens += oxygens
-    edit at_last = contacts.get_or_insert(last, Contact {})
-    at_last.last_bonds += bonds
-    at_last.last_oxygens += oxygens
-    for cell in cells {
-      if cell != first { contacts.get_or_insert(cell, Contact {}).is_shared = true }
+    for at, cell in cells {
+      touch = Touch { bonds, oxygens, is_first: at == 0, is_last: at == cells.size - 1 }
+      touches.get_or_insert(cell, []).push(touch)
     }
   }
 
-  contacts
+  touches
 }
 
 fn Layout.is_straight(self, junction: [Size]) -> Bool {

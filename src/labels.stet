@@ -2,7 +2,7 @@
 //
 // A label is a chain of one or more links. A link is a center, with the pendants that are written
 // beside it, which make just one bond each. Both may be elements or abbreviations.
-import ./endpoints { Contact }
+import ./contacts { Aim, Contact, Touch, contacts_of }
 import ./formula { count_of_element }
 import ./hydrogens
 import ./matching
@@ -287,7 +287,13 @@ fn depends_on(
 // The H2 of OHCH2C belongs to the C after it if OHC is a group, and else to the one before. A
 // stroke over both rules out the second reading, which may be the one that's meant. Returns the
 // start of the first center if so.
-fn seam_of(text: Str, links: [Link], contacts: [Contact], vocabulary: Vocabulary) -> Size? {
+fn seam_of(
+  text: Str,
+  links: [Link],
+  contacts: [Contact],
+  touches: [[Touch]],
+  vocabulary: Vocabulary,
+) -> Size? {
   (first, seam) = (try links[0].pendants.first(), links[0].center.start)
   if not (first.start < seam and contacts[seam].is_shared and vocabulary.is_compound(first.name)) {
     return none
@@ -295,7 +301,8 @@ fn seam_of(text: Str, links: [Link], contacts: [Contact], vocabulary: Vocabulary
 
   is_sound = is_sound_as_typed(links, contacts, vocabulary)
   is_backward = vocabulary.abbreviation(first.name)?.naming == :backward
-  for narrow in [contacts.map(each => each.at_first()), contacts.map(each => each.at_last())] {
+  for aim in [Aim.only_first, :only_last] {
+    narrow = contacts_of(touches, aim)
     if not is_sound and spelling.is_sound_with_dashes(text, narrow, vocabulary) { return seam }
     if is_sound and is_backward and depends_on(first.name, text, links, narrow, vocabulary) {
       return seam
@@ -305,12 +312,12 @@ fn seam_of(text: Str, links: [Link], contacts: [Contact], vocabulary: Vocabulary
   none
 }
 
-// Adds the atoms of a label that starts at `place`, and the bonds inside it. `contacts` has the
+// Adds the atoms of a label that starts at `place`, and the bonds inside it. `touches` has the
 // strokes at each of its characters.
 pub fn add(
   edit molecule: Molecule,
   text: Str,
-  contacts: [Contact],
+  touches: [[Touch]],
   place: Place,
   vocabulary: Vocabulary,
 ) -> Label {
@@ -326,6 +333,7 @@ pub fn add(
     }
   }
 
+  contacts = contacts_of(touches, :as_drawn)
   sound = spelling.sound_parts(text, contacts, vocabulary)
   is_sound = sound is not none
   parts = sound
@@ -360,7 +368,7 @@ pub fn add(
     links.size > 1 or parts.any(part => vocabulary.abbreviation(part.name) is not none)
   var label = Label {
     in_doubt: letters_in_doubt(links, contacts, vocabulary),
-    seam: seam_of(text, links, contacts, vocabulary),
+    seam: seam_of(text, links, contacts, touches, vocabulary),
   }
 
   var previous: Size? = none

@@ -1,5 +1,5 @@
 // What it means for a reading of a label to be sound. This is only for claims.
-import ./endpoints { Contact }
+import ./contacts { Contact }
 import ./spelling { Part }
 import ./vocabulary { Vocabulary }
 

@@ -1,7 +1,7 @@
 // Splits a label into its names. CNH can be CN and H, or C, N and H, so there may be a choice.
 part proofs/spelling
 
-import ./endpoints { Contact }
+import ./contacts { Contact }
 import ./nitro
 import ./soundness {
   all_hang, bonds_from, bonds_of_center, drawn_at, has_nitro_oxygens, has_stray_stroke,

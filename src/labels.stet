@@ -1,33 +1,15 @@
 // Reads labels such as Cl, CH3, H3C and CH2OH.
-//
-// A label is a chain of one or more links. A link is a center, with the pendants that are written
-// beside it, which make just one bond each. Both may be elements or abbreviations.
+import ./chains {
+  Chain, Link, count_in_link, count_in_links, count_in_name, count_in_parts, links_of,
+}
 import ./contacts { Aim, Contact, Touch, contacts_of }
 import ./formula { count_of_element }
 import ./hydrogens
 import ./matching
 import ./molecule { Atom, Molecule }
-import ./nitro
 import ./source { Place, unreadable }
 import ./spelling { Part, spell }
 import ./vocabulary { Vocabulary }
-
-data Link { center: Part, pendants: List<Part> }
-
-fn Link.bare(take center: Part) -> Link { Link { center, pendants: [] } }
-
-fn Link.has_hydrogens_on_both_sides(self) -> Bool {
-  starts = @pendants.filter(pendant => pendant.name == "H").map(pendant => pendant.start)
-  starts.any(start => start < @center.start) and starts.any(start => start > @center.start)
-}
-
-fn Link.end(self) -> Size { max(@center.end, @pendants.last()?.end else 0) }
-
-// Whether no chemist would mean a pendant to hang from this center.
-fn Link.refuses(self, pendant: Part, vocabulary: Vocabulary) -> Bool {
-  (pendant.start < @center.start and not pendant.can_lead_center(vocabulary))
-    or (pendant.name == "H" and spelling.refuses_hydrogens(@center.name))
-}
 
 // Something that has to be true of an atom's bonds once all strokes are added.
 pub data Demand { atom: Size, rule: Rule }
@@ -54,66 +36,6 @@ pub data Label {
   seam: Size? = none,
   demands: List<Demand> = [],
   doubtful_name: Text? = none,
-}
-
-// How many atoms of an element a name stands for.
-pub spec fn count_in_name(name: Text, element: Text, vocabulary: Vocabulary) -> Int {
-  if vocabulary.valences.has(name) { return Int(name == element) }
-  group = vocabulary.abbreviations.get(name) else return Int(name == element)
-  count_of_element(group.molecule.atoms, element)
-}
-
-pub spec fn count_in_parts(parts: [Part], element: Text, vocabulary: Vocabulary) -> Int {
-  parts.sum(part => part.count * count_in_name(part.name, element, vocabulary))
-}
-
-spec fn count_in_link(link: Link, element: Text, vocabulary: Vocabulary) -> Int {
-  count_in_name(link.center.name, element, vocabulary)
-    + count_in_parts(link.pendants, element, vocabulary)
-}
-
-spec fn count_in_links(links: [Link], element: Text, vocabulary: Vocabulary) -> Int {
-  links.sum(link => count_in_link(link, element, vocabulary))
-}
-
-// A pendant belongs to the center before it, or to the first one if there's none before it. Returns
-// none if the label doesn't say how its atoms are joined, as with C2H6O.
-fn links_of(parts: [Part], vocabulary: Vocabulary) -> List<Link>? {
-  claim if result is some(links) {
-    every element: Text {
-      count_in_links(links, element, vocabulary) == count_in_parts(parts, element, vocabulary)
-    }
-  }
-
-  first = parts.find_where(part => not vocabulary.is_pendant(part.name)) else {
-    // Pendants can only stand alone, or join each other in a pair, as in HCl or H2.
-    return match parts {
-      [only] if only.count == 1 => [Link.bare(only)]
-      [both] if both.count == 2 => [Link.bare(both), Link.bare(both)]
-      [one, other] if one.count + other.count == 2 => [Link.bare(one), Link.bare(other)]
-      else => none
-    }
-  }
-
-  var links: List<Link> = [Link { center: parts[first], pendants: parts[..first] }]
-  for at in first + 1..parts.size {
-    invariant if every link in links { link.center.count == 1 } {
-      every element: Text {
-        count_in_links(links, element, vocabulary)
-          == count_in_parts(parts[..at], element, vocabulary)
-      }
-    }
-
-    part = parts[at]
-    if vocabulary.is_pendant(part.name) {
-      links[links.size - 1].pendants.push(part)
-    } else {
-      links.push(Link.bare(part))
-    }
-  }
-
-  if links.any(link => link.center.count > 1) { return none }
-  links
 }
 
 // Returns the atom at which the element or abbreviation is joined to others.
@@ -178,59 +100,12 @@ fn Label.add_link(
   center
 }
 
-// Whether a pendant could be a link of the chain instead, as the Hg in CH3HgCl could if it makes
-// one bond or two. In a sound label, its neighbors and strokes would have to suit it exactly.
-fn could_be_center(
-  pendant: Part,
-  contacts: [Contact],
-  is_sound: Bool,
-  vocabulary: Vocabulary,
-) -> Bool {
-  neighbors = Int(pendant.start > 0) + Int(pendant.end < contacts.size)
-  bonds = neighbors + contacts[pendant.start..pendant.end].sum(contact => contact.bonds)
-  if pendant.count > 1 or bonds < 2 { return false }
-  vocabulary.valences.normal(pendant.name)
-    .any(valence => if is_sound { valence == bonds } else { valence > 1 })
-}
-
-// HNO2 and NaNO2 usually mean nitrites, whose H or metal isn't on the N.
-fn may_be_nitrite(links: [Link], vocabulary: Vocabulary) -> Bool {
-  for at, link in links {
-    if link.center.name is not "H" | "Li" | "Na" | "K" { continue }
-
-    beside = links[..at].last_items(1) + links[at + 1..].first_items(1)
-    joined = link.pendants + beside.map(other => other.center)
-    if joined.any(part => vocabulary.abbreviation(part.name)?.is_standard_nitro == true) {
-      return true
-    }
-  }
-
-  false
-}
-
-// Whether no center would be filled in or overloaded. Unlike the search for a sound reading, this
-// knows a nitro group whichever letters of its link the strokes to its oxygens touch.
-fn is_sound_as_typed(links: [Link], contacts: [Contact], vocabulary: Vocabulary) -> Bool {
-  for at, link in links {
-    strokes = contacts[if at == 0 { 0 } else { link.center.start }..link.end()]
-    bonds = Int(at > 0)
-      + Int(at < links.size - 1)
-      + link.pendants.sum(pendant => pendant.count)
-      + strokes.sum(contact => contact.bonds)
-    is_nitro = link.center.name == "N"
-      and bonds == nitro.bonds
-      and strokes.sum(contact => contact.oxygens) == nitro.oxygens
-    if not is_nitro and not vocabulary.is_normal(link.center.name, bonds) { return false }
-  }
-
-  true
-}
-
 // A stroke at the Ph of -NPh- goes to the N. But the Ph of Cl-PhS- is meant as a link of the chain,
 // so that's only trusted in a sound label. Returns the characters of such groups in any other.
-fn letters_in_doubt(links: [Link], contacts: [Contact], vocabulary: Vocabulary) -> List<Size> {
+fn letters_in_doubt(chain: Chain) -> List<Size> {
+  Chain { links, vocabulary, .. } = chain
   var letters = List<Size>()
-  if is_sound_as_typed(links, contacts, vocabulary) { return letters }
+  if chain.is_sound_as_typed() { return letters }
   for link in links {
     for pendant in link.pendants {
       is_group = vocabulary.abbreviation(pendant.name) is not none
@@ -287,24 +162,24 @@ fn depends_on(
 // The H2 of OHCH2C belongs to the C after it if OHC is a group, and else to the one before. A
 // stroke over both rules out the second reading, which may be the one that's meant. Returns the
 // start of the first center if so.
-fn seam_of(
-  text: Str,
-  links: [Link],
-  contacts: [Contact],
-  touches: [[Touch]],
-  vocabulary: Vocabulary,
-) -> Size? {
+fn seam_of(chain: Chain) -> Size? {
+  Chain { text, touches, contacts, vocabulary, links, .. } = chain
   (first, seam) = (try links[0].pendants.first(), links[0].center.start)
   if not (first.start < seam and contacts[seam].is_shared and vocabulary.is_compound(first.name)) {
     return none
   }
 
-  is_sound = is_sound_as_typed(links, contacts, vocabulary)
+  is_sound_as_typed = chain.is_sound_as_typed()
   is_backward = vocabulary.abbreviation(first.name)?.naming == :backward
   for aim in [Aim.only_first, :only_last] {
     narrow = contacts_of(touches, aim)
-    if not is_sound and spelling.is_sound_with_dashes(text, narrow, vocabulary) { return seam }
-    if is_sound and is_backward and depends_on(first.name, text, links, narrow, vocabulary) {
+    if not is_sound_as_typed and spelling.is_sound_with_dashes(text, narrow, vocabulary) {
+      return seam
+    }
+
+    if is_sound_as_typed
+        and is_backward
+        and depends_on(first.name, text, links, narrow, vocabulary) {
       return seam
     }
   }
@@ -333,47 +208,20 @@ pub fn add(
     }
   }
 
-  contacts = contacts_of(touches, :as_drawn)
-  sound = spelling.sound_parts(text, contacts, vocabulary)
-  is_sound = sound is not none
-  parts = sound
-    else spelling.longest_parts(text, vocabulary)
-    else fail unreadable(place, "{text} isn't made of known elements and abbreviations")
-  links = links_of(parts, vocabulary)
-    else fail unreadable(place, "{text} doesn't show how its atoms are joined")
-  if parts.first_where(part => part.has_unclear_count(vocabulary)) is some(part) {
-    fail unreadable(place, "{text} has a count after {part.name}, so draw the group with strokes")
-  }
-
-  for link in links {
-    unclear = link.pendants.first_where(pendant => {
-      link.refuses(pendant, vocabulary) or could_be_center(pendant, contacts, is_sound, vocabulary)
-    })
-
-    if unclear is some(pendant) {
-      message = "{text} doesn't show what {pendant.name} joins, so draw the group with strokes"
-      fail unreadable(place, message)
-    }
-  }
-
-  if may_be_nitrite(links, vocabulary) {
-    fail unreadable(place, "{text} may be a nitrite, so draw it with strokes")
-  }
-
-  needs_dashes =
-    not is_sound and parts.size > 1 and spelling.is_sound_with_dashes(text, contacts, vocabulary)
+  chain = chains.read(text, touches, place, vocabulary)
+  Chain { parts, links, contacts, .. } = chain
+  needs_dashes = chain.split == :longest_names
+    and parts.size > 1
+    and spelling.is_sound_with_dashes(text, contacts, vocabulary)
   may_be_chain =
     needs_dashes or links.size > 1 or parts.any(part => vocabulary.is_compound(part.name))
   has_several_centers =
     links.size > 1 or parts.any(part => vocabulary.abbreviation(part.name) is not none)
-  var label = Label {
-    in_doubt: letters_in_doubt(links, contacts, vocabulary),
-    seam: seam_of(text, links, contacts, touches, vocabulary),
-  }
+  var label = Label { in_doubt: letters_in_doubt(chain), seam: seam_of(chain) }
 
   var previous: Size? = none
   first = parts[0].name
-  if is_sound
+  if chain.split == :found_sound
       and vocabulary.abbreviation(first)?.naming == :backward
       and depends_on(first, text, links, contacts, vocabulary) {
     label.doubtful_name = first

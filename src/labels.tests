@@ -65,7 +65,7 @@ test "an abbreviation keeps the hydrogens that its definition implies" {
   expect outcome("CH3VI", "VI: *-C=C") == "C3H6"
 }
 
-table Chain | label: Str       | with_dashes: Str {
+table Typed | label: Str       | with_dashes: Str {
   amine     | "H3CNHCH3"       | "CH3-NH-CH3"
   primary   | "H3CNH2"         | "CH3-NH2"
   dichloro  | "Cl2CHOCH3"      | "Cl2CH-O-CH3"
@@ -82,7 +82,7 @@ table Chain | label: Str       | with_dashes: Str {
 }
 
 test "capitals are the longest abbreviations that leave the label sound, or else elements" {
-  chain = each(Chain.all)
+  chain = each(Typed.all)
   expect is_same(drawn(chain.label), drawn(chain.with_dashes))
 }
 

@@ -13,11 +13,6 @@ pub data Link { center: Part, pendants: List<Part> }
 
 fn Link.bare(take center: Part) -> Link { Link { center, pendants: [] } }
 
-pub fn Link.has_hydrogens_on_both_sides(self) -> Bool {
-  starts = @pendants.filter(pendant => pendant.name == "H").map(pendant => pendant.start)
-  starts.any(start => start < @center.start) and starts.any(start => start > @center.start)
-}
-
 pub fn Link.end(self) -> Size { max(@center.end, @pendants.last()?.end else 0) }
 
 // Whether no chemist would mean a pendant to hang from this center.

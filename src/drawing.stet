@@ -1,13 +1,13 @@
 // Reads a drawing into the molecule that it shows, before any hydrogens are filled in.
 import ./circles
 import ./contacts { Touch }
+import ./demands { Demand }
 import ./endpoints { Layout, Letters }
 import ./grid { Cell, Grid, right }
 import ./hydrogens
-import ./labels { Demand }
+import ./labels
 import ./matching
 import ./molecule { Atom, Molecule }
-import ./nitro
 import ./source { Line, Place, Problem, Unreadable, unreadable }
 import ./strokes
 import ./vocabulary { Vocabulary }
@@ -144,18 +144,6 @@ fn Reading.add_strokes(edit self, layout: Layout, letters: Letters) {
   }
 }
 
-fn Reading.check_demands(edit self, vocabulary: Vocabulary) {
-  (loads, is_nitro) = (@molecule.loads(), nitro.centers(@molecule))
-  for demand in @demands {
-    if is_nitro[demand.atom] and demand.rule is :not_missing_dashes { continue }
-
-    atom = @molecule.atoms[demand.atom]
-    if demand.rule.complaint(atom.element, loads[demand.atom], vocabulary) is some(message) {
-      @problems.push(Problem { place: atom.place, message })
-    }
-  }
-}
-
 // A piece that nothing joins to the rest is most likely stray text, or the sign of a lost stroke.
 fn Reading.check_in_one_piece(edit self) {
   for loose in @molecule.loose_pieces() {
@@ -182,7 +170,7 @@ fn reading_of(
   reading.end_stage()
   reading.add_strokes(layout, letters)
   reading.end_stage()
-  reading.check_demands(vocabulary)
+  reading.problems.append(demands.unmet(reading.demands, reading.molecule, vocabulary))
   reading.check_in_one_piece()
   reading.end_stage()
   reading

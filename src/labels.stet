@@ -3,6 +3,7 @@ import ./chains {
   Chain, Link, count_in_link, count_in_links, count_in_name, count_in_parts, links_of,
 }
 import ./contacts { Aim, Contact, Touch, contacts_of }
+import ./demands { Demand }
 import ./formula { count_of_element }
 import ./hydrogens
 import ./matching
@@ -10,22 +11,6 @@ import ./molecule { Atom, Molecule }
 import ./source { Place, unreadable }
 import ./spelling { Part, spell }
 import ./vocabulary { Vocabulary }
-
-// Something that has to be true of an atom's bonds once all strokes are added.
-pub data Demand { atom: Size, rule: Rule }
-
-pub type Rule =
-  // A chain leaves out its bonds, so CHCH2 might be read with a single bond or a double one. It's
-  // only trusted if its atoms end up with no room for a hydrogen. A label such as H3COC may be a
-  // chain too.
-  | saturated
-  // In a backward chain such as H3CH2CO, the hydrogens after the first atom belong to the next. To
-  // call that atom overloaded would be to flag a sound molecule.
-  | not_backward
-  // The same goes for any label that would be sound with dashes, such as F3CH2COH.
-  | not_missing_dashes
-  // A second stroke on Ph mustn't quietly take the place of a hydrogen.
-  | as_defined(abbreviation: Text, inner_bonds: Int, open_bonds: Int)
 
 // `atom_at` has the atom that each of the label's characters stands for. A stroke is uncertain at
 // those `in_doubt`, or across the start of the `seam`. `doubtful_name` is a backward name that the
@@ -54,8 +39,7 @@ fn Label.add_name(
 
   group = vocabulary.abbreviation(name) else return molecule.add_atom(Atom { element: name, place })
   head = molecule.add_all(group.molecule, place) + group.head
-  rule = Rule.as_defined(name, group.molecule.loads()[group.head], group.open_bonds)
-  @demands.push(Demand { atom: head, rule })
+  @demands.push(demands.on_group(name, group, head))
   head
 }
 
@@ -100,6 +84,38 @@ fn Label.add_link(
   center
 }
 
+// Joins the links in a row, and returns their centers. The label's first character is at `start`.
+fn Label.add_links(
+  edit self,
+  edit molecule: Molecule,
+  links: [Link],
+  start: Place,
+  vocabulary: Vocabulary,
+) -> List<Size> {
+  claim (old molecule).atoms.is_prefix_of(molecule.atoms)
+  claim every element: Text {
+    count_of_element(molecule.atoms, element)
+      == count_of_element((old molecule).atoms, element)
+        + count_in_links(links, element, vocabulary)
+  }
+
+  var centers = List<Size>()
+  for at, link in links {
+    invariant every element: Text {
+      count_of_element(molecule.atoms, element)
+        == count_of_element((old molecule).atoms, element)
+          + count_in_links(links[..at], element, vocabulary)
+    }
+
+    place = Place { ..start, column: start.column + link.center.start }
+    center = @add_link(edit molecule, link, place, vocabulary)
+    if centers.last() is some(previous) { molecule.add_bond(previous, center, :single) }
+    centers.push(center)
+  }
+
+  centers
+}
+
 // A stroke at the Ph of -NPh- goes to the N. But the Ph of Cl-PhS- is meant as a link of the chain,
 // so that's only trusted in a sound label. Returns the characters of such groups in any other.
 fn letters_in_doubt(chain: Chain) -> List<Size> {
@@ -122,9 +138,12 @@ fn letters_in_doubt(chain: Chain) -> List<Size> {
 fn marked(links: [Link], has_more: Bool, contacts: [Contact], vocabulary: Vocabulary) -> Molecule {
   var molecule = Molecule(), label = Label {}
   place = Place { line: 1, column: 1 }
-  var chain = links.map(link => label.add_link(edit molecule, link, place, vocabulary))
-  if has_more { chain.push(molecule.add_atom(Atom { element: "*", place })) }
-  for at in 1..chain.size { molecule.add_bond(chain[at - 1], chain[at], :single) }
+  centers = label.add_links(edit molecule, links, place, vocabulary)
+  if has_more {
+    marker = molecule.add_atom(Atom { element: "*", place })
+    if centers.last() is some(last) { molecule.add_bond(last, marker, :single) }
+  }
+
   for x, atom in label.atom_at {
     for _ in 0..contacts[x].bonds {
       marker = molecule.add_atom(Atom { element: "*{x}", place })
@@ -210,16 +229,8 @@ pub fn add(
 
   chain = chains.read(text, touches, place, vocabulary)
   Chain { parts, links, contacts, .. } = chain
-  needs_dashes = chain.split == :longest_names
-    and parts.size > 1
-    and spelling.is_sound_with_dashes(text, contacts, vocabulary)
-  may_be_chain =
-    needs_dashes or links.size > 1 or parts.any(part => vocabulary.is_compound(part.name))
-  has_several_centers =
-    links.size > 1 or parts.any(part => vocabulary.abbreviation(part.name) is not none)
   var label = Label { in_doubt: letters_in_doubt(chain), seam: seam_of(chain) }
 
-  var previous: Size? = none
   first = parts[0].name
   if chain.split == :found_sound
       and vocabulary.abbreviation(first)?.naming == :backward
@@ -227,51 +238,7 @@ pub fn add(
     label.doubtful_name = first
   }
 
-  for at, link in links {
-    invariant every element: Text {
-      count_of_element(molecule.atoms, element)
-        == count_of_element((old molecule).atoms, element)
-          + count_in_links(links[..at], element, vocabulary)
-    }
-
-    center_place = Place { ..place, column: place.column + link.center.start }
-    center = label.add_link(edit molecule, link, center_place, vocabulary)
-    if previous is some(atom) { molecule.add_bond(atom, center, :single) }
-    previous = center
-    if not vocabulary.valences.has(link.center.name) { continue }
-    if may_be_chain {
-      label.demands.push(Demand { atom: center, rule: :saturated })
-    }
-
-    if has_several_centers and link.has_hydrogens_on_both_sides() {
-      label.demands.push(Demand { atom: center, rule: :not_backward })
-    } else if needs_dashes {
-      label.demands.push(Demand { atom: center, rule: :not_missing_dashes })
-    }
-  }
-
+  centers = label.add_links(edit molecule, chain.links, place, vocabulary)
+  label.demands.append(demands.on_centers(chain, centers))
   label
-}
-
-// Returns what's wrong with an atom of this element that makes `load` bonds in all.
-pub fn Rule.complaint(self, element: Str, load: Int, vocabulary: Vocabulary) -> Text? {
-  match self {
-    :saturated => {
-      if hydrogens.missing(vocabulary.valences.normal(element), load) == 0 { return none }
-      "its label leaves this {element} short of a bond, so draw the group with strokes"
-    }
-    :not_backward => {
-      if vocabulary.valences.normal(element).any(valence => valence >= load) { return none }
-      "the hydrogens on both sides would overload this {element}, so draw the group with strokes"
-    }
-    :not_missing_dashes => {
-      if vocabulary.valences.normal(element).any(valence => valence >= load) { return none }
-      "its label overloads this {element}, but would be sound with dashes between its groups"
-    }
-    :as_defined(name, inner_bonds, open_bonds) => {
-      made = load - inner_bonds
-      if made == open_bonds { return none }
-      "{name} is defined to make {open_bonds.with_noun("bond", "bonds")}, but makes {made} here"
-    }
-  }
 }

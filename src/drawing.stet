@@ -2,10 +2,10 @@
 import ./circles
 import ./contacts { Touch }
 import ./demands { Demand }
-import ./endpoints { Layout, Letters }
+import ./endpoints { Layout }
 import ./grid { Cell, Grid, right }
 import ./hydrogens
-import ./labels
+import ./labels { Letter }
 import ./matching
 import ./molecule { Atom, Molecule }
 import ./source { Line, Place, Problem, Unreadable, unreadable }
@@ -44,13 +44,19 @@ fn DoubtfulName.refusal(self, grid: Grid) -> Unreadable {
 // A molecule that's being read, and what has been found wrong so far.
 type Reading {
   molecule: Molecule = Molecule(),
+  letter_at: Map<Cell, Letter> = Map(),
   demands: List<Demand> = [],
-  doubtful_names: List<DoubtfulName> = [],
   problems: List<Problem> = [],
 }
 
 fn Reading.filled(self, vocabulary: Vocabulary) -> Molecule {
   hydrogens.fill(@molecule, vocabulary.valences)
+}
+
+fn Reading.doubtful_names(self) -> List<DoubtfulName> {
+  @letter_at.filter_map((start, letter) => {
+    if letter.doubt is some(:backward_name(name)) { DoubtfulName { name, start } } else { none }
+  })
 }
 
 fn Reading.report(edit self, place: Place, message: Str) {
@@ -76,15 +82,9 @@ fn Reading.check_circles(edit self, layout: Layout) {
   for cell in circles.find(layout) { @report(layout.grid.place(cell), message) }
 }
 
-fn Reading.add_labels(
-  edit self,
-  layout: Layout,
-  vocabulary: Vocabulary,
-  ignored: DoubtfulName?,
-) -> Letters {
+fn Reading.add_labels(edit self, layout: Layout, vocabulary: Vocabulary, ignored: DoubtfulName?) {
   grid = layout.grid
   touches_at = layout.touches()
-  var letters = Letters {}
   for word in words(grid) {
     touches = List<[Touch]>.filled_by(word.text.size, x => touches_at.get(word.cell(x)) else [])
     place = grid.place(word.start)
@@ -98,28 +98,21 @@ fn Reading.add_labels(
     }
 
     @demands.extend(label.demands)
-    if label.doubtful_name is some(name) {
-      @doubtful_names.push(DoubtfulName { name, start: word.start })
-    }
-
-    for x, atom in label.atom_at { letters.atom_at[word.cell(x)] = atom }
-    for x in label.in_doubt { letters.in_doubt.add(word.cell(x)) }
-    if label.seam is some(x) { letters.seams.add(word.cell(x)) }
+    for x, letter in label.letters { @letter_at[word.cell(x)] = letter }
   }
 
   for cell, mark in grid.marks {
     if mark.char == '*' {
-      letters.atom_at[cell] = @molecule.add_atom(Atom { element: star, place: mark.place })
+      atom = @molecule.add_atom(Atom { element: star, place: mark.place })
+      @letter_at[cell] = Letter { atom }
     }
   }
-
-  letters
 }
 
 // Returns two atoms for each stroke, in order.
-fn Reading.add_corners(edit self, layout: Layout, letters: Letters) -> List<Size> {
+fn Reading.add_corners(edit self, layout: Layout) -> List<Size> {
   var carbons = Map<Size, Size>()
-  layout.resolve(letters).map(endpoint => match endpoint {
+  layout.resolve(@letter_at).map(endpoint => match endpoint {
     :atom(atom) => atom
     :corner(end) => carbons.get_or_insert_by(end, () => {
       place = layout.grid.place(layout.strokes[end / 2].ends[end % 2].cells[0])
@@ -128,8 +121,8 @@ fn Reading.add_corners(edit self, layout: Layout, letters: Letters) -> List<Size
   })
 }
 
-fn Reading.add_strokes(edit self, layout: Layout, letters: Letters) {
-  atoms = @add_corners(layout, letters)
+fn Reading.add_strokes(edit self, layout: Layout) {
+  atoms = @add_corners(layout)
   var joined = Set.of(@molecule.bonds.map(bond => (bond.low, bond.high)))
   for at, stroke in layout.strokes {
     (one, other) = (atoms[2 * at], atoms[2 * at + 1])
@@ -163,12 +156,12 @@ fn reading_of(
   layout = Layout(grid, found.strokes)
   var reading = Reading {}
   reading.check_characters(grid, allows_stars)
-  letters = reading.add_labels(layout, vocabulary, ignored)
+  reading.add_labels(layout, vocabulary, ignored)
   reading.end_stage(may_be_prose: true)
   reading.problems.extend(found.problems)
   reading.check_circles(layout)
   reading.end_stage()
-  reading.add_strokes(layout, letters)
+  reading.add_strokes(layout)
   reading.end_stage()
   reading.problems.append(demands.unmet(reading.demands, reading.molecule, vocabulary))
   reading.check_in_one_piece()
@@ -184,7 +177,7 @@ pub fn read(lines: [Line], vocabulary: Vocabulary, allows_stars: Bool = false) -
 
   // Only the whole drawing shows whether a name matters, since OHCH2CO-H is the same either way.
   reading = reading_of(grid, vocabulary, allows_stars)
-  for doubtful in reading.doubtful_names {
+  for doubtful in reading.doubtful_names() {
     other = reading_of(grid, vocabulary, allows_stars, doubtful) catch _ {
       fail doubtful.refusal(grid)
     }

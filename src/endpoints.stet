@@ -5,28 +5,20 @@
 import graph { UnionFind }
 import ./contacts { Touch }
 import ./grid { Cell, Grid, right }
+import ./labels { Letter }
 import ./source { Problem, Unreadable }
 import ./strokes { End, Stroke, is_stroke, step_along }
 
 // A corner is an unlabeled carbon, and is known by the number of the first end that's there.
 pub type Endpoint = atom(Size) | corner(Size)
 
-// What the characters of labels stand for. A stroke at one that's `in_doubt` could be meant for its
-// atom or for the abbreviation that it spells. The one before a seam may stand for another atom
-// than the seam does.
-pub data Letters {
-  atom_at: Map<Cell, Size> = Map(),
-  in_doubt: Set<Cell> = Set(),
-  seams: Set<Cell> = Set(),
-}
-
-table Doubt | message: Str {
-  loose     | "it ends at no atom"
-  two_atoms | "it could end at either of two atoms"
-  at_group  | "it could end at the abbreviation or at the atom beside it, so draw the group out"
-  near_miss | "it stops near something without reaching it"
-  no_turn   | "it meets another stroke, but they make no corner"
-  hits_side | "it runs into the side of another stroke"
+table Uncertainty | message: Str {
+  loose           | "it ends at no atom"
+  two_atoms       | "it could end at either of two atoms"
+  at_group        | "it could end at the abbreviation or at the atom beside it, so draw the group out"
+  near_miss       | "it stops near something without reaching it"
+  no_turn         | "it meets another stroke, but they make no corner"
+  hits_side       | "it runs into the side of another stroke"
 }
 
 pub fn label_cells(grid: Grid, cells: [Cell]) -> List<Cell> {
@@ -221,11 +213,13 @@ pub fn Layout.joins(self) -> List<(Cell, Cell)> {
 }
 
 fn Layout.check_way_is_clear(self, junction: [Size]) {
-  if not @hold_only(junction.flat_map(end => @ends[end].ahead()), junction) { fail Doubt.hits_side }
+  if not @hold_only(junction.flat_map(end => @ends[end].ahead()), junction) {
+    fail Uncertainty.hits_side
+  }
 }
 
 fn Layout.check_corner(self, junction: [Size]) {
-  if @is_straight(junction) { fail Doubt.no_turn }
+  if @is_straight(junction) { fail Uncertainty.no_turn }
   @check_way_is_clear(junction)
 }
 
@@ -234,27 +228,28 @@ fn Layout.check_corner(self, junction: [Size]) {
 fn Layout.check_free_end(self, end: Size) {
   origin = @junction_of(end ^ 1)
   if not @hold_only(@ends[end].ahead().flat_map(cell => cell.surroundings()), origin) {
-    fail Doubt.near_miss
+    fail Uncertainty.near_miss
   }
 
   is_from_corner = origin.size > 1 and origin.all(other => in_reach(@grid, @ends[other]).is_empty())
-  if not is_from_corner { fail Doubt.loose }
+  if not is_from_corner { fail Uncertainty.loose }
 }
 
-fn Layout.endpoint(self, junction: [Size], letters: Letters) -> Endpoint {
-  if junction.any(end => @meets[end].stops_short) { fail Doubt.near_miss }
+fn Layout.endpoint(self, junction: [Size], letter_at: Map<Cell, Letter>) -> Endpoint {
+  if junction.any(end => @meets[end].stops_short) { fail Uncertainty.near_miss }
 
   (first, cells) = (junction[0], @cells_at(junction))
-  atoms = cells.map(cell => letters.atom_at[cell])
+  atoms = cells.map(cell => letter_at[cell].atom)
   if atoms.first() is some(atom) {
-    crosses_seam = cells.any(cell => letters.seams.has(cell) and cells.has(cell.minus(right)))
-    if crosses_seam or atoms.any(other => other != atom) { fail Doubt.two_atoms }
+    crosses_seam =
+      cells.any(cell => letter_at[cell].doubt is some(:at_seam) and cells.has(cell.minus(right)))
+    if crosses_seam or atoms.any(other => other != atom) { fail Uncertainty.two_atoms }
     if @pointed_at[first].is_empty() {
-      if junction.any(end => in_reach(@grid, @ends[end]).is_empty()) { fail Doubt.near_miss }
+      if junction.any(end => in_reach(@grid, @ends[end]).is_empty()) { fail Uncertainty.near_miss }
       @check_way_is_clear(junction)
     }
 
-    if cells.any(cell => letters.in_doubt.has(cell)) { fail Doubt.at_group }
+    if cells.any(cell => letter_at[cell].doubt is some(:at_group)) { fail Uncertainty.at_group }
     return :atom(atom)
   }
 
@@ -263,11 +258,11 @@ fn Layout.endpoint(self, junction: [Size], letters: Letters) -> Endpoint {
 }
 
 // Returns two endpoints for each stroke, in order.
-pub fn Layout.resolve(self, letters: Letters) -> List<Endpoint> {
+pub fn Layout.resolve(self, letter_at: Map<Cell, Letter>) -> List<Endpoint> {
   var endpoints = Map<Size, Endpoint>(), problems = List<Problem>()
   for first, junction in @junctions {
-    endpoints[first] = @endpoint(junction, letters) catch doubt {
-      problems.push(uncertain(@grid, @ends[first], doubt))
+    endpoints[first] = @endpoint(junction, letter_at) catch why {
+      problems.push(uncertain(@grid, @ends[first], why))
       continue
     }
   }
@@ -283,10 +278,10 @@ table side_name(x: Int, y: Int) -> Str {
   _  | _  => "right"
 }
 
-fn uncertain(grid: Grid, end: End, doubt: Doubt) -> Problem {
+fn uncertain(grid: Grid, end: End, why: Uncertainty) -> Problem {
   side = side_name(end.heading.x, end.heading.y)
   Problem {
     place: grid.place(end.cells[0]),
-    message: "this stroke's {side} endpoint is uncertain: {doubt.message}",
+    message: "this stroke's {side} endpoint is uncertain: {why.message}",
   }
 }

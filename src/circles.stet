@@ -2,15 +2,16 @@
 // would otherwise be joined to it.
 import graph { UnionFind }
 import ./endpoints { Layout, label_cells }
+import ./ends { EndId }
 import ./grid { Cell, right }
 import ./rings
 
 // Returns each label that's just O and that no stroke needs for an endpoint, with the ends that
 // reach it all the same.
-fn spare_oxygens(layout: Layout) -> Map<Cell, List<Size>> {
+fn spare_oxygens(layout: Layout) -> Map<Cell, List<EndId>> {
   oxygens = layout.grid.marks.keys().filter(cell => layout.is_lone_oxygen(cell))
-  var spare = Map.of(oxygens, cell => (cell, List<Size>()))
-  for end in 0..layout.ends.size {
+  var spare = Map.of(oxygens, cell => (cell, List<EndId>()))
+  for end in layout.ends.ids() {
     if spare.is_empty() { break }
 
     reached = layout.reached_by(end)
@@ -28,25 +29,25 @@ fn spare_oxygens(layout: Layout) -> Map<Cell, List<Size>> {
 
 // Returns a number for each end, which is the same for those at one corner or one label. The spare
 // oxygens are left out, so a ring has to close without them.
-fn vertices(layout: Layout, spare: Map<Cell, List<Size>>) -> List<Size> {
+fn vertices(layout: Layout, spare: Map<Cell, List<EndId>>) -> SideTable<EndId, Size> {
   var sets = UnionFind(), label_at = Map<Cell, Size>()
   for cell in label_cells(layout.grid, layout.grid.marks.keys()) {
-    label_at[cell] = label_at.get(cell.minus(right)) else layout.ends.size + label_at.size
+    label_at[cell] = label_at.get(cell.minus(right)) else layout.ends.all.size + label_at.size
   }
 
-  for end in 0..layout.ends.size {
-    for other in layout.met_by(end) { _ = sets.union(end, other) }
+  for end in layout.ends.ids() {
+    for other in layout.met_by(end) { _ = sets.union(Int(end), Int(other)) }
     for cell in layout.reached_by(end) {
-      if not spare.has(cell) { _ = sets.union(end, label_at[cell]) }
+      if not spare.has(cell) { _ = sets.union(Int(end), label_at[cell]) }
     }
   }
 
-  sets.labels(layout.ends.size)
+  SideTable { items: sets.labels(layout.ends.all.size) }
 }
 
 // Where just two strokes reach an O and one runs straight to it, it's at a dent in the outline.
-fn is_at_dent(oxygen: Cell, reaching: [Size], layout: Layout) -> Bool {
-  reaching.size == 2 and reaching.any(end => layout.ends[end].ahead() == [oxygen])
+fn is_at_dent(oxygen: Cell, reaching: [EndId], layout: Layout) -> Bool {
+  reaching.size == 2 and reaching.any(end => layout.ends.all[end].ahead() == [oxygen])
 }
 
 // An O is a circle if it's inside a ring, and strokes only reach it at that ring's corners.

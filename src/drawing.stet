@@ -3,6 +3,7 @@ import ./circles
 import ./contacts { Touch }
 import ./demands { Demand }
 import ./endpoints { Layout }
+import ./ends { EndId, ends_of }
 import ./grid { Cell, Grid, right }
 import ./hydrogens
 import ./labels { Letter }
@@ -109,23 +110,25 @@ fn Reading.add_labels(edit self, layout: Layout, vocabulary: Vocabulary, ignored
   }
 }
 
-// Returns two atoms for each stroke, in order.
-fn Reading.add_corners(edit self, layout: Layout) -> List<Size> {
-  var carbons = Map<Size, Size>()
-  layout.resolve(@letter_at).map(endpoint => match endpoint {
+// Returns the atom at each end.
+fn Reading.add_corners(edit self, layout: Layout) -> SideTable<EndId, Size> {
+  var carbons = Map<EndId, Size>()
+  endpoints = layout.resolve(@letter_at)
+  layout.ends.table_of(end => match endpoints[end] {
     :atom(atom) => atom
-    :corner(end) => carbons.get_or_insert_by(end, () => {
-      place = layout.grid.place(layout.strokes[end / 2].ends[end % 2].cells[0])
+    :corner(first) => carbons.get_or_insert_by(first, () => {
+      place = layout.grid.place(layout.ends.all[first].cells[0])
       @molecule.add_atom(Atom { element: "C", place })
     })
   })
 }
 
 fn Reading.add_strokes(edit self, layout: Layout) {
-  atoms = @add_corners(layout)
+  atom_at = @add_corners(layout)
   var joined = Set.of(@molecule.bonds.map(bond => (bond.low, bond.high)))
   for at, stroke in layout.strokes {
-    (one, other) = (atoms[2 * at], atoms[2 * at + 1])
+    (first, last) = ends_of(at)
+    (one, other) = (atom_at[first], atom_at[last])
     place = layout.grid.place(stroke.cells[0])
     if one == other {
       @report(place, "this stroke's endpoints are uncertain: both are at the same atom")

@@ -69,7 +69,7 @@ fn without_prose(line: Line, quote: Str, vocabulary: Vocabulary) -> Line {
 // Has one problem for each line that's left out though a stroke joins it to a chosen one.
 fn cuts(grid: Grid, range: LineRange) -> List<Problem> {
   var by_line = Map<Int, Problem>()
-  for (stroke, reached) in Layout(grid, strokes.find(grid).strokes).joins() {
+  for (stroke, reached) in Layout(grid, strokes.find(grid).strokes).reaches() {
     (from, to) = (grid.place(stroke), grid.place(reached))
     if range.has(from.line) == range.has(to.line) { continue }
 

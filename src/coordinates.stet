@@ -118,7 +118,7 @@ fn site_of(line: Line) -> Site {
 }
 
 pub fn read(lines: [Line], radii: Radii) -> List<Site> {
-  require are_in(lines)
+  proved require are_in(lines)
 
   run_of(lines, radii).map(site_of)
 }

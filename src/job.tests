@@ -67,6 +67,9 @@ test "no line of a list is passed over" {
 
 const z_matrix_problem = "this starts a Z-matrix, which isn't read, so give the job as coordinates"
 
+// This is hexane, though its first two lines are spelled as a Z-matrix's.
+const like_z_matrix = "      C\nC  C  |\n|  |  |\nC--C--C"
+
 // What else a job may have. None of these makes a whole block, however many there are.
 table Extra  | text: Str {
   blank      | "\n"
@@ -154,6 +157,13 @@ test "a supplied radius makes its coordinates count outside a block" {
   expect read(lines, abbreviations.standard(), supplied) fails source.Unreadable { .. }
 }
 
+test "a Z-matrix inside a block comes before an atom outside it, and that before other problems" {
+  outside = "1: this atom is outside"
+  expect outcome("S 0 0 0\nstructure\nO\nH 1 0.96\nend") == "3: {z_matrix_problem}"
+  expect outcome("S 0 0 0\nstructure\n{each("C-", "atom 1", like_z_matrix)}\nend")
+    .starts_with(outside)
+}
+
 test "lines that only resemble a Z-matrix are passed over" {
   lines =
     each("O\nH 2 r", "O\nH N r", "O1\nH O2 r", "O\nH 1", "O\n\nH 1 r", "H2O\nH 1 r", "O\n1 1 r")
@@ -161,8 +171,7 @@ test "lines that only resemble a Z-matrix are passed over" {
 }
 
 test "a drawing whose first lines are spelled as a Z-matrix's is still a drawing" {
-  picture = "      C\nC  C  |\n|  |  |\nC--C--C"
-  expect outcome(each(picture, "structure\n{picture}\nend")) == "C6H14"
+  expect outcome(each(like_z_matrix, "structure\n{like_z_matrix}\nend")) == "C6H14"
 }
 
 table Scrap  | text: Str {

@@ -1,5 +1,5 @@
 import ./source { Place, Problem, Unreadable }
-import ./valences { Valences }
+import ./valences { standard_elements }
 
 fn standard_with(text: Str) -> Radii {
   var radii = Radii.standard()
@@ -8,7 +8,7 @@ fn standard_with(text: Str) -> Radii {
 }
 
 test "the standard elements each have a radius" {
-  expect Radii.standard().by_element.keys() == Valences.standard().elements()
+  expect Radii.standard().by_element.keys() == standard_elements()
 }
 
 test "the user's table adds elements, replaces others and keeps the rest" {

@@ -35,7 +35,18 @@ pub fn Valences.read(edit self, lines: [Line]) {
   }
 }
 
-pub fn Valences.elements(self) -> List<Text> { @by_element.keys() }
+// Returns the elements whose symbols a text starts with.
+pub fn Valences.elements_starting(self, text: Str) -> List<Text> {
+  claim every element in result { @has(element) and text.starts_with(element) }
+
+  var found = List<Text>()
+  for element, _ in @by_element {
+    if text.starts_with(element) { found.push(element) }
+  }
+
+  found
+}
+
 pub fn Valences.has(self, element: Str) -> Bool { @by_element.has(element) }
 
 // Returns the element's normal numbers of bonds, in no special order, or an empty list if it isn't

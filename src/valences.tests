@@ -1,5 +1,7 @@
 import ./source { Place, Problem, Unreadable }
 
+pub fn standard_elements() -> List<Text> { Valences.standard().by_element.keys() }
+
 fn standard_with(text: Str) -> Valences {
   var valences = Valences.standard()
   valences.read(source.lines(text))

@@ -48,7 +48,7 @@ pub fn Vocabulary.written_at(self, label: Str, start: Size, allows_backward: Boo
   claim every name in result { @knows(name) and appears_at(label, name, start) }
 
   rest = label[start..]
-  var names = @valences.elements().filter(name => rest.starts_with(name))
+  var names = @valences.elements_starting(rest)
   for name, group in @abbreviations {
     if rest.starts_with(name) and (allows_backward or group.naming != :backward) {
       names.push_unique(name)

@@ -13,13 +13,13 @@ import ./strokes { End, Stroke, is_stroke, step_along }
 // A corner is an unlabeled carbon, and is known by the first end that's there.
 pub type Endpoint = atom(Size) | corner(EndId)
 
-table Uncertainty | message: Str {
-  loose           | "it ends at no atom"
-  two_atoms       | "it could end at either of two atoms"
-  at_group        | "it could end at the abbreviation or at the atom beside it, so draw the group out"
-  near_miss       | "it stops near something without reaching it"
-  no_turn         | "it meets another stroke, but they make no corner"
-  hits_side       | "it runs into the side of another stroke"
+table Uncertain | message: Str {
+  loose         | "it ends at no atom"
+  two_atoms     | "it could end at either of two atoms"
+  at_group      | "it could end at the abbreviation or at the atom beside it, so draw the group out"
+  near_miss     | "it stops near something without reaching it"
+  no_turn       | "it meets another stroke, but they make no corner"
+  hits_side     | "it runs into the side of another stroke"
 }
 
 pub fn label_cells(grid: Grid, cells: [Cell]) -> List<Cell> {
@@ -225,12 +225,12 @@ pub fn Layout.reaches(self) -> List<(Cell, Cell)> {
 
 fn Layout.check_way_is_clear(self, junction: [EndId]) {
   if not @hold_only(junction.flat_map(end => @ends.all[end].ahead()), junction) {
-    fail Uncertainty.hits_side
+    fail Uncertain.hits_side
   }
 }
 
 fn Layout.check_corner(self, junction: [EndId]) {
-  if @is_straight(junction) { fail Uncertainty.no_turn }
+  if @is_straight(junction) { fail Uncertain.no_turn }
   @check_way_is_clear(junction)
 }
 
@@ -239,32 +239,32 @@ fn Layout.check_corner(self, junction: [EndId]) {
 fn Layout.check_free_end(self, end: EndId) {
   origin = @junction_of(end.opposite())
   if not @hold_only(@ends.all[end].ahead().flat_map(cell => cell.surroundings()), origin) {
-    fail Uncertainty.near_miss
+    fail Uncertain.near_miss
   }
 
   is_from_corner =
     origin.size > 1 and origin.all(other => in_reach(@grid, @ends.all[other]).is_empty())
-  if not is_from_corner { fail Uncertainty.loose }
+  if not is_from_corner { fail Uncertain.loose }
 }
 
 fn Layout.endpoint(self, junction: [EndId], letter_at: Map<Cell, Letter>) -> Endpoint {
-  if junction.any(end => @meets[end].stops_short) { fail Uncertainty.near_miss }
+  if junction.any(end => @meets[end].stops_short) { fail Uncertain.near_miss }
 
   (first, cells) = (junction[0], @cells_at(junction))
   atoms = cells.map(cell => letter_at[cell].atom)
   if atoms.first() is some(atom) {
     crosses_seam =
       cells.any(cell => letter_at[cell].doubt is some(:at_seam) and cells.has(cell.minus(right)))
-    if crosses_seam or atoms.any(other => other != atom) { fail Uncertainty.two_atoms }
+    if crosses_seam or atoms.any(other => other != atom) { fail Uncertain.two_atoms }
     if @pointed_at[first].is_empty() {
       if junction.any(end => in_reach(@grid, @ends.all[end]).is_empty()) {
-        fail Uncertainty.near_miss
+        fail Uncertain.near_miss
       }
 
       @check_way_is_clear(junction)
     }
 
-    if cells.any(cell => letter_at[cell].doubt is some(:at_group)) { fail Uncertainty.at_group }
+    if cells.any(cell => letter_at[cell].doubt is some(:at_group)) { fail Uncertain.at_group }
     return :atom(atom)
   }
 
@@ -293,7 +293,7 @@ table side_name(x: Int, y: Int) -> Str {
   _  | _  => "right"
 }
 
-fn uncertain(grid: Grid, end: End, why: Uncertainty) -> Problem {
+fn uncertain(grid: Grid, end: End, why: Uncertain) -> Problem {
   side = side_name(end.heading.x, end.heading.y)
   Problem {
     place: grid.place(end.cells[0]),

@@ -17,7 +17,7 @@ import ./vocabulary { Vocabulary }
 // What a stroke that ends at one of a label's characters is joined to.
 pub data Letter { atom: Size, doubt: Doubt? = none }
 
-// It has a letter for each of its characters.
+// `letters` has an item for each of the label's characters.
 pub data Label { letters: List<Letter> = [], demands: List<Demand> = [] }
 
 // Adds the atoms of a label that starts at `place`, and the bonds inside it. `touches` has the

@@ -1,16 +1,25 @@
 # molecule
 
-Reads a molecule that's typed with letters and strokes, as in an email. It fills in the implied
-hydrogens, flags overloaded atoms, writes the formula and an atom-and-bond list, and says whether a
-job file has the same molecule.
+This command is for support staff at a computing center, who get mail in which a user has drawn a
+molecule with letters and strokes. It tells you whether the user's job file has that same molecule.
 
-    molecule [DRAWING] [--job FILE] [--lines FIRST-LAST] [--abbreviations FILE] [--valences FILE]
-             [--radii FILE]
+It reads the drawing, fills in the hydrogens that were left out, and flags any atom that has too
+many bonds. Then it writes the formula and a list of the atoms and bonds. If it's uncertain where a
+stroke ends, it shows you the place and gives no answer.
 
-Build it with `stet build`, which writes tmp/main. The examples call that program `molecule`.
+## Checking a mailed drawing against a job
+Build the command from the top of this project. The examples all run in the folder tmp.
 
-```console
-$ cat mail
+```sh
+stet build
+cd tmp
+cp main molecule
+```
+
+Save the mail and the job as files. This mail has acetic acid on lines 3 to 7.
+
+```sh
+cat > mail <<'END'
 Is this what my job has?
 
 >      O
@@ -18,12 +27,19 @@ Is this what my job has?
 > H3C-C
 >      \
 >       OH
-$ cat job
+END
+cat > job <<'END'
 queue short
 structure
   HOOC-Me
 end
-$ molecule mail --lines 3-7 --job job
+END
+```
+
+Give the drawing's lines with `--lines`, and the job with `--job`. The mail's quoting can stay.
+
+```console
+$ ./molecule mail --lines 3-7 --job job
 formula C2H4O2
 structure
   atom 1 O   # at 3:8
@@ -44,9 +60,25 @@ structure
 end
 job formula C2H4O2
 match: yes
-$ echo 'CH3-O-' | molecule
+```
+
+The last line is the answer, and after a `no` it says what differs. A match means that both have the
+same atoms, joined by the same kinds of bond. It says nothing about shape, so cis and trans forms
+match. Each atom that was drawn is listed with its line and column in the mail, so you can see how
+it was read. That's worth a look, since [some mistakes aren't reported](#limits).
+
+Without a file, the command reads the drawing from standard input, and without `--job` it only
+describes it. A problem is reported by its line and column.
+
+```console
+$ echo 'CH3-O-' | ./molecule
 stdin:1:6: this stroke's right endpoint is uncertain: it ends at no atom
 ```
+
+These are the options and the exit codes.
+
+    molecule [DRAWING] [--job FILE] [--lines FIRST-LAST] [--abbreviations FILE] [--valences FILE]
+             [--radii FILE]
 
 | Exit code | Meaning |
 |-|-|
@@ -56,7 +88,29 @@ stdin:1:6: this stroke's right endpoint is uncertain: it ends at no atom
 | 3 | Something in a file is uncertain or wrong. It's reported by line and column, with no formula. |
 | 4 | As for 0, but an atom is overloaded. |
 
+## Job files
+A job can give its structure as a drawing, as an atom-and-bond list like the one above, or as
+coordinates. The structure is the part between a `structure` line and an `end` line, or the whole
+file if it has no such block. So the command's output is a job file too. Lists and coordinates get
+no implied hydrogens, so a job that has lost a hydrogen doesn't match.
+
+An XYZ, Gaussian or ORCA job is read by its coordinate lines. **Charge, spin, Z-matrices and units
+other than ångströms aren't read.** After a mismatch, the `more in` lines show where to look.
+
+```console
+$ printf '! B3LYP def2-SVP Opt\n* xyz 0 1\nO 0 0 0\nH 0.96 0 0\n*\n' > job
+$ echo H2O | ./molecule --job job | tail -5
+job formula HO
+note on the job: kinds of bond are taken from the valences
+more in the drawing: O joined to H H, at 1:3
+more in the job: O joined to H, at 3:1
+match: no, only the hydrogens differ
+```
+
 ## Drawings
+A drawing is made of labels and the strokes that join them. A label is an element, an
+[abbreviation](tables/abbreviations.txt), or a group such as `CH3`, `H2N`, `NMe2` or `CH2CH2OH`.
+
 | Bond | Strokes, of any length |
 |-|-|
 | single | `-` `_` `\|` `/` `\` |
@@ -80,142 +134,67 @@ stdin:1:6: this stroke's right endpoint is uncertain: it ends at no atom
   |        |       |
    \ /      \ / \ /
   ```
-- A label is an element, an abbreviation, or a group such as `CH3`, `H2N`, `NMe2` or `CH2CH2OH`.
-- Capitals that spell an abbreviation can also be just those elements. A label is read so that,
-  counting its strokes, each atom makes a normal number of bonds and each abbreviation those that
-  it's defined with. So `H3CNHCH3` is dimethylamine, and has no `CN` group. If several readings do
-  that, the longest name wins, from the left: `CH3SOCH3` is the sulfoxide, and `CH3-S-O-CH3` needs
-  its dashes. If none does, the longest names are taken, and the label is filled, flagged or
-  reported.
-- An abbreviation that's spelled only in capitals and digits, such as `CN` or `H3CO`, has two limits
-  inside a longer label. It takes no count, so `CH2CN2` is reported. And the label gets no hydrogens
-  beyond those that it shows, so `H3COC-CH3` is reported as short of a bond. A name of your own with
-  several capitals, such as `MeO` or `COCl`, has the same limits. Names such as `Me` and `Ph` have
-  neither.
-- A stroke at a one-bond abbreviation in a longer label goes to the atom that it hangs from, as in
-  `CH3-NPh-CH3`. Unless the abbreviation has a count, the label then has to be sound as typed, with
-  nothing filled in or overloaded, or the stroke is reported. So `Cl-PhS-CH3`, `O2N-PhOH` and
-  `CH3-CPh-CH3` are reported, and `NMe3-CH3` is flagged.
-- Two kinds of reading are never taken. An abbreviation with those limits only hangs from the atom
-  after it if it starts the label, as in `CNCH2CN`. And `SO` and `SO2` have no hydrogen of the same
-  label on their sulfur. So `Me2CHOCOCH3` is the ester, and `CH3SOH` is `CH3-S-OH`. If no sound
-  reading is left, and the longest names give one of these, the label is reported, as `PhCNO` and
-  `CH3SO2H` are.
-- A label that starts with a backward name, such as `OHC`, `HOOC` or one of your own, is reported if
-  it's also sound without that name, and is then another molecule. So `OHCH2COOH` and `OHCOCH3` need
-  dashes. `H3COCH3` is the same both ways, and `OHCH2CH2OH` is only sound one way, so they don't.
-- A stroke that lies over two groups of a label is reported, such as a `||` over the `2C` of
-  `HOCH2C-CH3`. So it is in `OHCH2C-CH3`, where they're only two groups if `OHC` isn't one.
-- A chain that's typed backward, such as `H3CH2CO-CH3`, isn't read. A label with no sound reading is
-  reported, and never flagged, if it would be sound with dashes between its groups, as `CH3H2COH`
-  would. So is a label with several centers, where an abbreviation counts as one, if an atom has
-  hydrogens typed on both sides and would be overloaded. `CH3CH3COCH3` is flagged.
-- `NO2` and `O2N` are the nitro group: an N with a double bond to each of two O atoms, and one
-  single bond to the rest. It's sound, and isn't flagged, whether it's typed, drawn out or in a
-  job's list. `HNO2` and `NaNO2` usually mean nitrites, so a label that would join the group to its
-  own H, Li, Na or K is reported. `H-NO2` is read. Only those four make a nitrite, so if a valences
-  file adds `Ag 1`, `AgNO2` is read with a nitro group.
 - Parentheses, charges and a circle inside a ring aren't read, and are reported. An `O` is a circle
   if it lies inside a ring and has no stroke of its own, even if the ring's sides touch it.
 
-`--lines` is refused if it cuts through a drawing, so that a stroke on one side points at, touches
-or makes a corner with a stroke or a label on the other. Outside the chosen lines, words that aren't
-made of known names don't count, nor do lines that are quoted differently. So prose can lie right
-beside a drawing, unless a stroke reaches a word such as `I` or `OK`, or a dash that doesn't link
-two words.
-
-### Limits
-These aren't reported, though the answer may not be the molecule that was meant.
-- A label that leaves out a double or triple bond can be read as an isomer. `CH2CHOCH3` is read as
-  propanal, `OCNCH3` as methyl cyanate, and `Ph2POCl` as a chain of P, O and Cl. Draw those bonds.
-- A name is one group wherever it stands. `CN-Ph` is the nitrile, and not the isocyanide. The `Ph`
-  of `ClPhOH` is a phenyl with one bond, and not a ring between the Cl and the OH, so the O is
-  flagged.
-- `--lines` can cut off any unknown label unnoticed, such as `OTs` or a misspelled one. The stroke
-  that led to it may then end in a carbon.
-- `--lines` can hide a stroke that misses its label by a column.
-- `Ph-C1` and `Ph-CI`, which are typos for `Ph-Cl`, are read with a carbon.
-- An ester that's typed backward can be read as an isomer, as `MeOOCOMe` is.
-- A damaged atom's line is passed over if a blank or a comment parts it from the coordinates. So is
-  one such as `Zn x1 0 0`, whose element has no radius. The job can then match.
-- A list or a drawing outside a `structure` block is passed over. So a job that's just a wrong
-  drawing matches once the command's report is appended.
-
-## Job files
-A job's structure is an atom-and-bond list like the one above, a drawing, or coordinates. It's the
-whole file, or else the part between a `structure` line and an `end` line. So the command's output
-is a job file too. Lists and coordinates get no implied hydrogens, so a job that has lost a hydrogen
-doesn't match.
-
-If the block holds a list or a drawing, the first line outside it that has the coordinates of an
-element with a radius, or starts a Z-matrix, is reported. Other lines are passed over, such as
-`np 4 4 4`. So is everything outside a block that holds coordinates.
-
-A match means the same atoms joined by the same kinds of bond. It says nothing about shape, so cis
-and trans forms match.
-
-### Coordinates
-An XYZ, Gaussian or ORCA job is read by its coordinate lines. **Charge, spin, Z-matrices and units
-other than ångströms aren't read.**
-
-```console
-$ cat job
-! B3LYP def2-SVP Opt
-* xyz 0 1
-O  0     0  0
-H  0.96  0  0
-*
-$ echo H2O | molecule --job job | tail -5
-job formula HO
-note on the job: kinds of bond are taken from the valences
-more in the drawing: O joined to H H, at 1:3
-more in the job: O joined to H, at 3:1
-match: no, only the hydrogens differ
-```
-
-- A coordinate line is a symbol and three numbers. The symbol is one or two letters in either case,
-  perhaps followed by digits, as in `CL2`. A number may have a sign, a point and an exponent, and
-  counts to the nearest millionth. `#` starts a comment.
-- Other lines are passed over. If the first is just a whole number, it has to be the count of atoms,
-  and the second is a title. A second run of coordinate lines is reported. So is a line right beside
-  the run that begins with a symbol and a number, ends with three numbers, or begins with the whole
-  symbol of an element that has a radius. `H x1 0 0`, `H,0,0,1` and `cl2(Iso=37)` begin with one,
-  and `H2O` and `Cluster` don't. The title after a count is always passed over.
-- A Z-matrix is reported at its first line, whatever else the job has, unless it's outside a
-  `structure` block, where the rule above applies. One starts at a line that's just a symbol, if the next has three words: a symbol,
-  then `1` or that first symbol, then any word.
-- Two atoms are joined at up to 0.30 beyond the sum of their [radii](tables/radii.txt), and apart
-  from 0.45 beyond it. A distance in between, or under half the sum, is reported. So are an element
-  with no radius, and a job in several pieces.
-- Coordinates show no kinds of bond. They match just when the atoms, hydrogens included, pair off
-  with the same elements and joins, and the drawing has no overloaded atom. So both drawings of
-  ortho-xylene match its coordinates. For `overloaded in the job`, each join counts as one bond.
-- After a mismatch, each atom other than H is described by its neighbors. A `more in` line gives a
-  description that's commoner on one side, and the places of all the atoms there that it fits.
-
 ## Your own abbreviations, valences and radii
-These files add to the standard ones in [tables/](tables/), and replace entries of the same name. In
-an abbreviation's drawing, each `*` marks a bond to the rest of the molecule. A radii file has lines
-such as `Hg 1.32`, in ångströms.
+You can add to the standard tables in [tables/](tables/) with files of your own, whose entries
+replace those of the same name. A valences file gives the numbers of bonds that an element normally
+makes. In an abbreviation's drawing, each `*` marks a bond to the rest of the molecule. A radii file
+has lines such as `Hg 1.32`, in ångströms.
 
-```console
-$ cat valences
-Te 2 4 6
-$ cat groups
+```sh
+echo 'Te 2 4 6' > valences
+cat > groups <<'END'
 Vi, Vinyl: *-CH=CH2
 Tfa:
       O
       ||
     *-C-CF3
-$ echo 'Vi-Te-Tfa' | molecule --valences valences --abbreviations groups | grep formula
+END
+```
+
+```console
+$ echo 'Vi-Te-Tfa' | ./molecule --valences valences --abbreviations groups | grep formula
 formula C4H3F3OTe
 ```
 
+## Limits
+These mistakes aren't reported, so the answer may not be about the molecule that was meant.
+
+**In labels**
+- A label that leaves out a double or triple bond can be read as an isomer. `CH2CHOCH3` is read as
+  propanal, `OCNCH3` as methyl cyanate, and `Ph2POCl` as a chain of P, O and Cl. Draw those bonds.
+- A name is one group wherever it stands. `CN-Ph` is the nitrile, and not the isocyanide. The `Ph`
+  of `ClPhOH` is a phenyl with one bond, and not a ring between the Cl and the OH, so the O is
+  flagged.
+- `Ph-C1` and `Ph-CI`, which are typos for `Ph-Cl`, are read with a carbon.
+- An ester that's typed backward can be read as an isomer, as `MeOOCOMe` is.
+
+**With `--lines`**
+- `--lines` can cut off any unknown label unnoticed, such as `OTs` or a misspelled one. The stroke
+  that led to it may then end in a carbon.
+- `--lines` can hide a stroke that misses its label by a column.
+
+**In jobs**
+- A damaged atom's line is passed over if a blank or a comment parts it from the coordinates. So is
+  one such as `Zn x1 0 0`, whose element has no radius. The job can then match.
+- A list or a drawing outside a `structure` block is passed over. So a job that's just a wrong
+  drawing matches once the command's report is appended.
+
+Very large molecules are slow to compare. For two chains, the time grows with the square of their
+length, and is under two seconds for 2,000 carbons and about ten for 5,000. Chains, rings and sheets
+of 3,000 atoms in coordinates take about a second at most.
+
 ## What's proved and what's tested
-The proofs start from what was read: the atoms, bonds and coordinates, and the tables. **That the
-files are read rightly is only tested,** apart from what's under Labels below. So a misread drawing,
-or an atom's line that's passed over in a job, can still give a wrong formula or a wrong match. That
-a run finishes, and doesn't panic, is only tested too.
+What's proved holds for every input, and what's only tested holds for the inputs that were tried.
+In short, the hydrogens, the flags and the formula are proved right, no match is missed, and each
+match is checked before it's printed. The proofs start from what was read, which is the atoms, bonds
+and coordinates, and the tables.
+
+**That the files are read rightly is only tested,** apart from what's under Labels below. So a
+misread drawing, or an atom's line that's passed over in a job, can still give a wrong formula or a
+wrong match. That a run finishes, and doesn't panic, is only tested too.
 
 **Hydrogens and overloaded atoms**
 - Each atom gets the fewest hydrogens that bring it to a normal number of bonds, or none if it's
@@ -271,24 +250,113 @@ a run finishes, and doesn't panic, is only tested too.
 
 **The rest is only tested.** That includes choosing a drawing's lines, finding its labels and
 strokes, deciding what each stroke joins or that it's uncertain, and reading job files and tables.
-So it's only tested that turning a drawing gives the same molecule. The tests:
-- draw generated molecules in all eight orientations, with rings, corners, labels such as `CH2OH`
-  and `H3C`, abbreviations and overloaded atoms
-- take a label or a piece of a stroke out of such drawings, and check that no other molecule is read
-- cut generated drawings with `--lines` in every way, and put prose right beside them
-- draw skeletons that double back on themselves, and check for a carbon at each turn of the ink
-- put an `O` in every blank in and around rings of many shapes, and in generated fused rings
-- put supplied names such as `MeO` and `COCl` inside longer labels
-- aim strokes at the letters of generated labels from every side, and compare the reading with a
-  trial of every way to split the label, or to put dashes in it
-- lay double and triple strokes over every stretch of many labels, and check that no letter under
-  them would give another sound molecule
-- compare generated chains with and without their dashes, and the search with one that tries every
-  pairing
-- compare chains whose nitro group is typed as `NO2`, typed as `O2N` and drawn out
-- write generated molecules as coordinates, turned and shuffled, and with an atom lost, changed or
-  moved
+So it's only tested that turning a drawing gives the same molecule. Here is what the tests do.
+- They draw generated molecules in all eight orientations, with rings, corners, labels such as
+  `CH2OH` and `H3C`, abbreviations and overloaded atoms.
+- They take a label or a piece of a stroke out of such drawings, and check that no other molecule is
+  read.
+- They cut generated drawings with `--lines` in every way, and put prose right beside them.
+- They draw skeletons that double back on themselves, and check for a carbon at each turn of the
+  ink.
+- They put an `O` in every blank in and around rings of many shapes, and in generated fused rings.
+- They put supplied names such as `MeO` and `COCl` inside longer labels.
+- They aim strokes at the letters of generated labels from every side, and compare the reading with
+  a trial of every way to split the label, or to put dashes in it.
+- They lay double and triple strokes over every stretch of many labels, and check that no letter
+  under them would give another sound molecule.
+- They compare generated chains with and without their dashes, and the search with one that tries
+  every pairing.
+- They compare chains whose nitro group is typed as `NO2`, typed as `O2N` and drawn out.
+- They write generated molecules as coordinates, turned and shuffled, and with an atom lost, changed
+  or moved.
 
-The time to compare two chains grows with the square of their length. For 2,000 carbons it's under
-two seconds, and for 5,000 about ten. Chains, rings and sheets of 3,000 atoms in coordinates take
-about a second at most.
+`stet prove` checks the proofs, and `stet test --scripts` runs the tests. A module's tests are
+beside it in src/, those of the whole command are in src/main.tests and src/command/, and the
+scripts in test/ run the built program.
+
+## Fine points
+You'll mostly need these when something is reported, or isn't read as you expected.
+[NOTES.md](NOTES.md) has the rules that are finer still.
+
+### Choosing lines
+`--lines` is refused if it cuts through a drawing, so that a stroke on one side points at, touches
+or makes a corner with a stroke or a label on the other. Outside the chosen lines, words that aren't
+made of known names don't count, nor do lines that are quoted differently. So prose can lie right
+beside a drawing, unless a stroke reaches a word such as `I` or `OK`, or a dash that doesn't link
+two words.
+
+### Lines outside a job's block
+If the block holds a list or a drawing, the first line outside it that has the coordinates of an
+element with a radius, or starts a Z-matrix, is reported. Other lines are passed over, such as
+`np 4 4 4`. So is everything outside a block that holds coordinates.
+
+### Finding a job's coordinates
+- A coordinate line is a symbol and three numbers. The symbol is one or two letters in either case,
+  perhaps followed by digits, as in `CL2`. A number may have a sign, a point and an exponent, and
+  counts to the nearest millionth. `#` starts a comment.
+- Other lines are passed over. If the first is just a whole number, it has to be the count of atoms,
+  and the second is a title. A second run of coordinate lines is reported. So is a line right beside
+  the run that begins with a symbol and a number, ends with three numbers, or begins with the whole
+  symbol of an element that has a radius. `H x1 0 0`, `H,0,0,1` and `cl2(Iso=37)` begin with one,
+  and `H2O` and `Cluster` don't. The title after a count is always passed over.
+- A Z-matrix is reported at its first line, whatever else the job has, unless it's outside a
+  `structure` block, where the rule above applies. One starts at a line that's just a symbol, if the
+  next has three words: a symbol, then `1` or that first symbol, then any word.
+
+### Matching coordinates
+- Two atoms are joined at up to 0.30 beyond the sum of their [radii](tables/radii.txt), and apart
+  from 0.45 beyond it. A distance in between, or under half the sum, is reported. So are an element
+  with no radius, and a job in several pieces.
+- Coordinates show no kinds of bond. They match just when the atoms, hydrogens included, pair off
+  with the same elements and joins, and the drawing has no overloaded atom. So both drawings of
+  ortho-xylene match its coordinates. For `overloaded in the job`, each join counts as one bond.
+- After a mismatch, each atom other than H is described by its neighbors. A `more in` line gives a
+  description that's commoner on one side, and the places of all the atoms there that it fits.
+
+### How a label is split
+A label is *sound* if, counting its strokes, each atom makes a normal number of bonds and each
+abbreviation makes those that it's defined with. A *center* is an atom or an abbreviation that
+normally makes more than one bond, and the label's other parts hang from it.
+
+- Capitals that spell an abbreviation can also be just those elements, and a label is read in a way
+  that's sound. So `H3CNHCH3` is dimethylamine, and has no `CN` group.
+- If several readings are sound, the longest name wins, from the left. So `CH3SOCH3` is the
+  sulfoxide, and `CH3-S-O-CH3` needs its dashes.
+- If none is, the longest names are taken, and the label is filled, flagged or reported.
+
+### Abbreviations inside a label
+- An abbreviation that's spelled only in capitals and digits, such as `CN` or `H3CO`, has two limits
+  inside a longer label. It takes no count, so `CH2CN2` is reported. And the label gets no hydrogens
+  beyond those that it shows, so `H3COC-CH3` is reported as short of a bond. A name of your own with
+  several capitals, such as `MeO` or `COCl`, has the same limits. Names such as `Me` and `Ph` have
+  neither.
+- Two kinds of reading are never taken. An abbreviation with those limits only hangs from the atom
+  after it if it starts the label, as in `CNCH2CN`. And `SO` and `SO2` have no hydrogen of the same
+  label on their sulfur. So `Me2CHOCOCH3` is the ester, and `CH3SOH` is `CH3-S-OH`. If no sound
+  reading is left, and the longest names give one of these, the label is reported, as `PhCNO` and
+  `CH3SO2H` are.
+
+### Strokes at a label
+- A stroke at a one-bond abbreviation in a longer label goes to the atom that it hangs from, as in
+  `CH3-NPh-CH3`. Unless the abbreviation has a count, the label then has to be sound as typed, with
+  nothing filled in or overloaded, or the stroke is reported. So `Cl-PhS-CH3`, `O2N-PhOH` and
+  `CH3-CPh-CH3` are reported, and `NMe3-CH3` is flagged.
+- A stroke that lies over two groups of a label is reported, such as a `||` over the `2C` of
+  `HOCH2C-CH3`. So it is in `OHCH2C-CH3`, where they're only two groups if `OHC` isn't one.
+
+### Labels that are typed backward
+- A label that starts with a backward name, such as `OHC`, `HOOC` or one of your own, is reported if
+  it's also sound without that name, and is then another molecule. So `OHCH2COOH` and `OHCOCH3` need
+  dashes. `H3COCH3` is the same both ways, and `OHCH2CH2OH` is only sound one way, so they don't.
+- A chain that's typed backward, such as `H3CH2CO-CH3`, isn't read. A label with no sound reading is
+  reported, and never flagged, if it would be sound with dashes between its groups, as `CH3H2COH`
+  would. So is a label with several centers, where an abbreviation counts as one, if an atom has
+  hydrogens typed on both sides and would be overloaded. `CH3CH3COCH3` is flagged.
+
+### Nitro groups and nitrites
+- `NO2` and `O2N` are the nitro group, which is an N with a double bond to each of two O atoms, and
+  one single bond to the rest. It's sound, and isn't flagged, whether it's typed, drawn out or in a
+  job's list.
+- `HNO2` and `NaNO2` usually mean nitrites, so a label that would join the group to its own H, Li,
+  Na or K is reported. `H-NO2` is read. Only those four make a nitrite, so if a valences file adds
+  `Ag 1`, `AgNO2` is read with a nitro group.

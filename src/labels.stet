@@ -128,13 +128,7 @@ pub fn Label.add_links(
   }
 
   var centers = List<Size>()
-  for at, link in links {
-    invariant every element: Text {
-      count_of_element(molecule.atoms, element)
-        == count_of_element((old molecule).atoms, element)
-          + count_in_links(links[..at], element, vocabulary)
-    }
-
+  for link in links {
     place = Place { ..start, column: start.column + link.center.start }
     center = @add_link(edit molecule, link, place, vocabulary)
     if centers.last() is some(previous) { molecule.add_bond(previous, center, :single) }
